@@ -1,10 +1,13 @@
 // Signing up, and logging in and out.
+import error
+import json { Json }
 import server/http { Anyone, NoLimit, Request, Response, SignedIn }
 import server/members
 import server/verbs { Verbs }
 import ./state { database }
 
 pub fn add_routes(edit router: http.Router<Text>) {
+  router.read("GET /me", show)
   router.write("POST /logout", log_out)
 
   // These hash a password, so they get a longer time limit.
@@ -25,4 +28,12 @@ fn log_in(_: Anyone<NoLimit>, request: Request) -> Response {
 
 fn log_out(caller: SignedIn<Text>, request: Request) -> Response {
   members.log_out(request, caller, database)
+}
+
+data Account is Json { id: Text, name: Text }
+
+// A member gives this id to the owner of a team that they want to join.
+fn show(caller: SignedIn<Text>) -> Account {
+  member = error.found(database.members().get(caller.id))
+  Account { id: member.id, name: member.name }
 }

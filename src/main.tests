@@ -2,18 +2,28 @@
 import server/access_test { Customer }
 import server/request_search
 import server/scenarios
-import ./clients { create_team, log_in, sign_up, with_server }
+import ./clients { add_member, create_team, sign_up, with_server }
 
 // Creates one team, with a client for each role.
 fn set_up_customer(name: Str) -> Customer {
-  (owner, spare) = (sign_up(name), log_in(name))
-  _ = create_team(owner, name)
-  Customer { people: [owner], leavers: [(spare, spare.new_request("POST", "/logout", ""))] }
+  (owner, member, spare) = (sign_up(name), sign_up("{name}-member"), sign_up("{name}-spare"))
+  team = create_team(owner, name)
+  _ = add_member(owner, team, member)
+  spare_seat = add_member(owner, team, spare, "owner")
+  Customer {
+    people: [owner, member],
+    refused: [(member, "PUT DELETE /teams/:team/members/*")],
+    leavers: [(spare, owner.new_request("DELETE", spare_seat, ""))],
+  }
 }
 
 test "each route keeps teams apart" with scenarios {
   set_time_limit(5m)
-  access_test.run(with_server, set_up_customer)
+
+  // Any account may be added to any team, by an owner who has been given its id.
+  access_test.run(with_server, set_up_customer, [
+    :shared_input("PUT /teams/:team/members/:id", "id"),
+  ])
 }
 
 // This fails if a generated request breaks a rule in state.stet, causes a panic or gets a 500.

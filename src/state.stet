@@ -9,6 +9,11 @@ pub type Role = owner | member
 // `roles` is keyed by the member's id.
 pub data Team { name: Name, creator: Text, roles: Map<Text, Role> }
 
+fn Team.without(take self, member: Str) -> Team {
+  @roles.retain((id, _) => id != member)
+  self
+}
+
 pub data TeamIndexes { creator: store.Index<Text>, member: store.Index<Text> }
 
 pub TeamIndexes is store.Indexes<Text, Team> {
@@ -20,6 +25,10 @@ pub TeamIndexes is store.Indexes<Text, Team> {
 
 pub type State { pub teams: store.Table<Text, Team, store.InMemory, TeamIndexes> = store.Table() }
 pub State is store.Tables
+
+pub fn State.role(self, team: Str, member: Str) -> Role? {
+  try @teams.read(team, row => copy row.roles.get(member))
+}
 
 pub const database = saved_state.Database<State>.new()
 
@@ -33,11 +42,33 @@ pub State is saved_state.Stored {
     true_creator = teams.all_new_values(before.teams, team => team.creator, id => id == tx.user_id)
     tx.guard_rule("a team's creator is the member who made it", true_creator)
 
+    by_owner = teams.all_changes(before.teams, (_, was, now) => match (was, now) {
+      (none, _) => true
+      (some(old_team), some(new_team)) => {
+        old_team.roles.get(tx.user_id) == :owner or new_team == old_team.without(tx.user_id)
+      }
+      (some(_), none) => false
+    })
+
+    tx.guard_rule("only an owner changes a team, though anyone may leave", by_owner)
+
     // A rule with a message is one that a request may break, and gets 409 with that text.
     tx.guard_rule(
       "a member creates at most 20 teams",
       teams.count_by(it => it.creator, tx.user_id) <= 20,
       message: "You can create at most 20 teams.",
+    )
+
+    tx.guard_rule(
+      "a team has an owner, and at most 1,000 members",
+      teams.all_new_values(
+        before.teams,
+        team => team.roles,
+        roles => {
+          roles.size <= 1000 and roles.any((_, role) => role is :owner)
+        },
+      ),
+      message: "A team needs an owner, and can have at most 1,000 members.",
     )
   }
 }

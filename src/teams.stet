@@ -1,10 +1,19 @@
 // Teams, and who is in them.
+import error
 import json { Json }
 import server/http { Created, Reply, Request, Response, SignedIn }
 import server/verbs { Verbs }
+import ./access
+import ./paging { Page, Wanted }
 import ./state { database, Name, Role, Team }
 
-pub fn add_routes(edit router: http.Router<Text>) { router.write("POST /teams", create) }
+pub fn add_routes(edit router: http.Router<Text>) {
+  router.write("POST /teams", create)
+  router.read("GET /teams", list)
+  router.read("GET /teams/:team/members", list_members)
+  router.write("PUT /teams/:team/members/:id", set_member)
+  router.write("DELETE /teams/:team/members/:id", remove_member)
+}
 
 data NewTeam is Json { name: Name }
 
@@ -17,5 +26,61 @@ fn create(caller: SignedIn<Text>, request: Request, new: NewTeam) -> Response {
     roles = Map.of_pairs([(tx.user_id, Role.owner)])
     state.teams.insert(id, Team { name: new.name, creator: tx.user_id, roles })
     Created(TeamReply { id, name: new.name, role: :owner }).respond()
+  })
+}
+
+fn list(caller: SignedIn<Text>, request: Request, wanted: Wanted) -> Page<TeamReply> {
+  database.read(request, state => {
+    rows = state.teams.all_with_key(it => it.member, caller.id)
+    Page.of(rows.page(wanted.cursor, wanted.limit, (id, team) => {
+      TeamReply { id, name: team.name, role: try team.roles.get(caller.id) }
+    }))
+  })
+}
+
+data MemberReply is Json { id: Text, name: Text, role: Role }
+data MembersReply is Json { items: List<MemberReply> }
+
+fn list_members(caller: SignedIn<Text>, request: Request, team: Str) -> MembersReply {
+  roles = access.read(caller, request, team, :see_people, (state, viewer) => {
+    copy error.found(state.teams.get(viewer.team())).roles
+  })
+
+  accounts = database.members()
+  items = roles.map((id, role) => {
+    account = accounts.get(id) else panic("accounts are never removed")
+    MemberReply { id, name: account.name, role }
+  })
+
+  MembersReply { items }
+}
+
+data Seat is Json { role: Role }
+
+// Adds an account, or changes its role. It goes by id, which can't be guessed as a name can, so
+// that nobody is pulled into a stranger's team.
+fn set_member(
+  caller: SignedIn<Text>,
+  request: Request,
+  team: Str,
+  id: Str,
+  seat: Seat,
+) -> Response {
+  database.write(request, caller, (state, tx) => {
+    viewer = access.viewer_for(state, caller, team, :manage)
+    account = error.found(tx.members.get(id))
+    _ = state.teams.update(viewer.team(), row => { row.roles[account.id] = seat.role })
+    http.json_of(200, MemberReply { id: account.id, name: account.name, role: seat.role })
+  })
+}
+
+// Anyone may leave, but only an owner removes others.
+fn remove_member(caller: SignedIn<Text>, request: Request, team: Str, id: Str) -> Response {
+  database.write(request, caller, (state, tx) => {
+    viewer = access.viewer_for(state, caller, team, if id == caller.id { :leave } else { :manage })
+    _ = error.found(state.role(viewer.team(), id))
+    _ = state.teams.update(viewer.team(), row => row.roles.retain((member, _) => member != id))
+    tx.withhold_stored_responses(id)
+    http.empty(204)
   })
 }

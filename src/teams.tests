@@ -1,5 +1,6 @@
-import server/scenarios { kill, start, stored_rows }
-import ./clients { sign_up, with_server }
+import tasks
+import server/scenarios { kill, start }
+import ./clients { add_member, create_team, sign_up, with_server }
 
 test "a team is saved once for each idempotency key, and survives a crash" with scenarios {
   with_server(() => {
@@ -10,6 +11,36 @@ test "a team is saved once for each idempotency key, and survives a crash" with 
 
     kill()
     start([])
-    expect stored_rows("teams").size == 1
+    expect ann.get("/teams").int_at("items.size") == 1
+  })
+}
+
+test "an owner adds people, who can look and leave but not manage" with scenarios {
+  with_server(() => {
+    (ann, bo, cy) = (sign_up("ann"), sign_up("bo"), sign_up("cy"))
+    team = create_team(ann, "red")
+    expect bo.get("{team}/members").status() == 404
+    expect ann.put("{team}/members/nobody", `{"role":"member"}`).status() == 404
+
+    (bo_seat, cy_seat) = (add_member(ann, team, bo), add_member(ann, team, cy))
+    expect bo.get("/teams").text_at("items.0.role") == "member"
+    expect bo.get("{team}/members").text_at("items.2.name") == "cy"
+    expect bo.put(bo_seat, `{"role":"owner"}`).status() == 403
+    expect bo.delete(cy_seat).status() == 403
+
+    expect bo.delete(bo_seat).status() == 204
+    expect bo.get("{team}/members").status() == 404
+    expect bo.get("/teams").int_at("items.size") == 0
+  })
+}
+
+test "when both owners leave at once, one has to stay" with scenarios {
+  with_server(() => {
+    owners = [sign_up("ann"), sign_up("bo")]
+    team = create_team(owners[0], "red")
+    seats = owners.map(owner => add_member(owners[0], team, owner, "owner"))
+    statuses =
+      simulate(only: [], () => tasks.map_index(2, i => owners[i].delete(seats[i]).status()))
+    expect statuses.sorted() == [204, 409]
   })
 }
