@@ -3,14 +3,14 @@
 import error
 import server/http { Request, Response, SignedIn }
 import server/private_rows { Private, Reader }
-import ./state { database, Role, State }
+import ./state { database, Key, Role, State }
 
-pub type Action = see_people | leave | manage
+pub type Action = see_runs | submit | see_people | leave | manage
 
 table may(role: Role, action: Action) -> Bool {
-  :owner  | _                     => true
-  :member | :see_people or :leave => true
-  :member | :manage               => false
+  :owner  | _       => true
+  :member | :manage => false
+  :member | :see_runs or :submit or :see_people or :leave => true
 }
 
 // The right to work with one team's rows. It can't be saved, so each request gets its own.
@@ -32,13 +32,26 @@ pub fn viewer_for(state: State, caller: SignedIn<Text>, team: Str, action: Actio
 
 pub fn Viewer.team(self) -> Str { @reader.owner }
 
+pub fn Viewer.key(self, id: Str) -> Key { (@team(), id) }
+
+// Makes a row that only this team can open.
+pub fn Viewer.seal<T>(self, take row: T) -> Private<T> { Private(@team(), row) }
+
+// A row that's missing, or is another team's, gets 404.
+pub fn Viewer.open<T: Copy + Owned>(self, stored: Private<T>?) -> T {
+  claim if succeeds { stored is some(row) and row.owner == @reader.owner }
+
+  row = error.found(stored)
+  error.found(copy row.read(@reader))
+}
+
 // Like `database.read`, for a caller who may take this action in the team.
 pub fn read<T: Copy + Owned>(
   caller: SignedIn<Text>,
   request: Request,
   team: Str,
   action: Action,
-  f: pure fn(State, Viewer) -> T fails error.Error,
+  f: fn(State, Viewer) -> T fails error.Error,
 ) -> T {
   database.read(request, state => f(state, viewer_for(state, caller, team, action)))
 }

@@ -20,3 +20,17 @@ pub fn add_member(owner: TestClient, team: Str, member: TestClient, role: Str = 
   expect owner.put(seat, json.object().put("role", role).finish()).status() == 200
   seat
 }
+
+// A minute of five nodes, in which node 1 is paused past its timeout and node 2 crashes.
+pub const small_run = """
+  \{"name": "check", "seed": 1, "duration_ms": 60000,
+   "parameters": \{"cluster_size": 5, "probe_interval_ms": 1000, "fanout": 2,
+                  "suspicion_timeout_ms": 4000, "indirect_probes": 2},
+   "faults": [\{"type": "pause", "node": 1, "from_ms": 5000, "until_ms": 25000},
+              \{"type": "crash", "node": 2, "at_ms": 35000}]}
+  """
+
+// Returns the new run's path.
+pub fn submit_run(client: TestClient, team: Str, body: Str = small_run) -> Text {
+  "{team}/runs/{client.post("{team}/runs", body).text_at("id")}"
+}

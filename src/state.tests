@@ -13,12 +13,37 @@ fn remove(edit state: State, member: Str) {
   _ = state.teams.update("red", team => { _ = team.roles.swap_remove(member) })
 }
 
+const parameters = Parameters {
+  cluster_size: 2,
+  probe_interval_ms: 1000,
+  fanout: 1,
+  suspicion_timeout_ms: 1000,
+  indirect_probes: 0,
+}
+
+const queued = Run {
+  order: Order {
+    name: none,
+    parameters,
+    seed: 1,
+    duration_ms: 1,
+    submitted_at: Moment.epoch(),
+    submitted_by: "ann",
+  },
+}
+
+fn put_run(edit state: State, id: Str, run: Run = queued) {
+  state.runs.put(("red", id), Private("red", run))
+}
+
 // Returns whether the rules let `user_id` make this edit, starting from a State in which Ann owns
-// the team "red", and Bo and Cy are members.
+// the team "red", and Bo and Cy are members. It has one run, called "queued".
 fn is_allowed(user_id: Str, make_edit: fn(edit State)) -> Bool {
   var before = State {}
   before.teams.put("red", team_of("ann"))
   for member in ["bo", "cy"] { set_role(edit before, member, :member) }
+  put_run(edit before, "queued")
+  before.scripts.put(("red", "queued"), Private("red", StoredScript { faults: [] }))
   var after = copy before, tx = saved_state.fake_tx(user_id, Moment.epoch())
   make_edit(edit after)
   saved_state.run_rules(before, after, edit tx)
@@ -47,4 +72,23 @@ test "a team has an owner, and at most 1,000 members" {
   expect not is_allowed("ann", state => remove(edit state, "ann"))
   expect is_allowed("ann", state => for i in 3..1000 { set_role(edit state, "{i}", :member) })
   expect not is_allowed("ann", state => for i in 3..1001 { set_role(edit state, "{i}", :member) })
+}
+
+test "only a team changes its runs" {
+  expect is_allowed("bo", state => put_run(edit state, "new"))
+  expect not is_allowed(each("di", ""), state => put_run(edit state, "new"))
+  expect not is_allowed(each("di", ""), state => state.runs.remove(("red", "queued")))
+  expect not is_allowed("bo", state => state.runs.put(("red", "new"), Private("blue", queued)))
+}
+
+test "a fault script never changes" {
+  script = Private("red", StoredScript { faults: [:crash(scenario.Crash { node: 0, at_ms: 0 })] })
+  expect is_allowed("ann", state => state.scripts.put(("red", "new"), script))
+  expect not is_allowed("ann", state => state.scripts.put(("red", "queued"), script))
+}
+
+test "a team keeps at most 50,000 runs" {
+  total = each(50_000, 50_001)
+  expect is_allowed("ann", state => for i in 1..total { put_run(edit state, "{i}") })
+    == (total == 50_000)
 }

@@ -1,0 +1,95 @@
+// Submitting a run, and seeing how it's doing.
+import error
+import json { Json }
+import server/http { Accepted, Reply, Request, Response, SignedIn }
+import server/verbs { Verbs }
+import ./access
+import ./gossip/scenario { LengthMs, Parameters, Scenario, Script }
+import ./paging { Page, Wanted }
+import ./state { database, Name, Order, Run, StoredScript }
+
+pub fn add_routes(edit router: http.Router<Text>) {
+  router.write("POST /teams/:team/runs", submit)
+  router.read("GET /teams/:team/runs", list)
+  router.read("GET /teams/:team/runs/:id", show)
+}
+
+// Lists leave out `faults`.
+data RunReply is Json {
+  id: Text,
+  name: Text?,
+  parameters: Parameters,
+  seed: Int,
+  duration_ms: Int,
+  faults: Script? = none,
+  submitted_at: Moment,
+  submitted_by: Text,
+}
+
+fn RunReply.of(id: Str, run: Run) -> RunReply {
+  Order { name, parameters, seed, duration_ms, submitted_at, submitted_by } = run.order
+  RunReply { id, name, parameters, seed, duration_ms, submitted_at, submitted_by }
+}
+
+// Fails with 400 if one of the faults could never take effect.
+fn check_script(scenario: Scenario) {
+  (at, flaw) = scenario.first_flaw() else return
+  fail error.bad_request(
+    match flaw {
+      :unknown_node => "faults[{at}] names a node that isn't in the cluster"
+      :link_to_itself => "faults[{at}] is a link from a node to itself"
+      :ends_before_it_begins => "faults[{at}] has to end after it begins"
+      :begins_after_the_run => "faults[{at}] has to begin before the run ends"
+    },
+    "bad_fault",
+  )
+}
+
+data NewRun is Json {
+  name: Name?,
+  parameters: Parameters,
+  seed: Int,
+  duration_ms: LengthMs,
+  faults: Script = [],
+}
+
+fn submit(caller: SignedIn<Text>, request: Request, team: Str, new: NewRun) -> Response {
+  database.write(request, caller, (state, tx) => {
+    viewer = access.viewer_for(state, caller, team, :submit)
+    NewRun { name, parameters, seed, duration_ms, faults } = new
+    check_script(Scenario { parameters, seed, duration_ms, faults })
+
+    id = tx.new_id()
+    run = Run {
+      order: Order {
+        name,
+        parameters,
+        seed,
+        duration_ms,
+        submitted_at: tx.now,
+        submitted_by: tx.user_id,
+      },
+    }
+
+    state.runs.insert(viewer.key(id), viewer.seal(run))
+    state.scripts.insert(viewer.key(id), viewer.seal(StoredScript { faults }))
+    Accepted(RunReply.of(id, run)).respond()
+  })
+}
+
+fn list(caller: SignedIn<Text>, request: Request, team: Str, wanted: Wanted) -> Page<RunReply> {
+  access.read(caller, request, team, :see_runs, (state, viewer) => {
+    rows = state.runs.all().under(viewer.team()).reversed()
+    Page.of(rows.page(wanted.cursor, wanted.limit, ((_, id), stored) => {
+      RunReply.of(id, viewer.open(stored))
+    }))
+  })
+}
+
+fn show(caller: SignedIn<Text>, request: Request, team: Str, id: Str) -> RunReply {
+  access.read(caller, request, team, :see_runs, (state, viewer) => {
+    run = viewer.open(state.runs.get(viewer.key(id)))
+    script = viewer.open(state.scripts.get(viewer.key(id)))
+    RunReply { ..RunReply.of(id, run), faults: script.faults }
+  })
+}
