@@ -30,6 +30,13 @@ pub fn viewer_for(state: State, caller: SignedIn<Text>, team: Str, action: Actio
   Viewer { reader: private_rows.read_as(team) }
 }
 
+// For a job that works on one of `team`'s runs. Only src/runner.stet may call this.
+pub fn viewer_for_job(team: Str) -> Viewer {
+  claim result.reader.owner == team
+
+  Viewer { reader: private_rows.read_as(team) }
+}
+
 pub fn Viewer.team(self) -> Str { @reader.owner }
 
 pub fn Viewer.key(self, id: Str) -> Key { (@team(), id) }

@@ -1,6 +1,6 @@
 // Helpers for the tests that run the real server on a simulated network, disk and clock.
 import json
-import server/scenarios { TestClient, anonymous, as_user }
+import server/scenarios { TestClient, anonymous, as_user, becomes_true }
 import ./main
 
 pub fn with_server(scene: fn()) { scenarios.run(main.main, scene) }
@@ -33,4 +33,8 @@ pub const small_run = """
 // Returns the new run's path.
 pub fn submit_run(client: TestClient, team: Str, body: Str = small_run) -> Text {
   "{team}/runs/{client.post("{team}/runs", body).text_at("id")}"
+}
+
+pub fn wait_for_status(client: TestClient, path: Str, status: Str = "finished") {
+  expect becomes_true(15m, () => client.get(path).text_at("status") == status)
 }

@@ -10,19 +10,28 @@ import server/members
 import server/private_rows
 import server/saved_state
 import server/saved_state_disk
+import server/work_queue
 import ./access
 import ./accounts
+import ./runner
 import ./runs
 import ./state { database }
 import ./teams
+import ./workers { Workers }
 
-// A team's rows can be opened only for a caller who is in that team.
-claim never uses private_rows.read_as except [access.viewer_for]
+// A team's rows can be opened only for a caller who is in that team, for the job that runs a
+// simulation, and by the rules on stored data.
+claim never uses private_rows.read_as except [
+  access.viewer_for,
+  access.viewer_for_job,
+  state.State.rules,
+]
 
-fn add_routes(edit router: http.Router<Text>) {
+fn add_routes(edit router: http.Router<Text>, capacity: runner.Capacity) {
   accounts.add_routes(edit router)
   teams.add_routes(edit router)
   runs.add_routes(edit router)
+  runner.start(edit router, capacity)
   router.health("/healthz", () => true)
 }
 
@@ -34,11 +43,12 @@ fn main() {
   system.private_file_modes()  // so that this machine's other users can't read what it saves
   host = settings.host("HOST") else "127.0.0.1"
   port = settings.port("PORT") else 8080
+  capacity = runner.Capacity { workers: settings.int("WORKERS", min: 1, max: 64) else 4 }
   http_config = http.Config { max_body: 256 << 10, logged_params: ["team", "id"] }
 
   // Check the settings first, since opening the data may upgrade it, and that can't be undone.
   http_config.validate(host)
-  with saved_state.Store = saved_state_disk.open(database) {
+  with saved_state.Store = saved_state_disk.open(database), Workers = work_queue.new(1024) {
     cores.each(config.core_count(port), _ => {
       http.serve(
         host,
@@ -46,7 +56,7 @@ fn main() {
         http_config,
         sign_in,
         http.coded_errors,
-        add_routes,
+        router => add_routes(edit router, capacity),
         store: database.upkeep(),
       )
     })

@@ -4,15 +4,19 @@ import json { Json }
 import server/http { Accepted, Reply, Request, Response, SignedIn }
 import server/verbs { Verbs }
 import ./access
+import ./gossip/outcome { Counts }
 import ./gossip/scenario { LengthMs, Parameters, Scenario, Script }
 import ./paging { Page, Wanted }
-import ./state { database, Name, Order, Run, StoredScript }
+import ./runner
+import ./state { database, Failure, Name, Order, Run, StoredScript }
 
 pub fn add_routes(edit router: http.Router<Text>) {
   router.write("POST /teams/:team/runs", submit)
   router.read("GET /teams/:team/runs", list)
   router.read("GET /teams/:team/runs/:id", show)
 }
+
+type Status = queued | running | finished | failed
 
 // Lists leave out `faults`.
 data RunReply is Json {
@@ -24,11 +28,30 @@ data RunReply is Json {
   faults: Script? = none,
   submitted_at: Moment,
   submitted_by: Text,
+  status: Status,
+  counts: Counts? = none,
+  failure: Failure? = none,
 }
 
 fn RunReply.of(id: Str, run: Run) -> RunReply {
   Order { name, parameters, seed, duration_ms, submitted_at, submitted_by } = run.order
-  RunReply { id, name, parameters, seed, duration_ms, submitted_at, submitted_by }
+  queued = RunReply {
+    id,
+    name,
+    parameters,
+    seed,
+    duration_ms,
+    submitted_at,
+    submitted_by,
+    status: :queued,
+  }
+
+  match run.progress {
+    :queued => queued
+    :running => RunReply { ..queued, status: :running }
+    :finished(counts) => RunReply { ..queued, status: :finished, counts }
+    :failed(failure) => RunReply { ..queued, status: :failed, failure }
+  }
 }
 
 // Fails with 400 if one of the faults could never take effect.
@@ -73,6 +96,7 @@ fn submit(caller: SignedIn<Text>, request: Request, team: Str, new: NewRun) -> R
 
     state.runs.insert(viewer.key(id), viewer.seal(run))
     state.scripts.insert(viewer.key(id), viewer.seal(StoredScript { faults }))
+    runner.enqueue(edit tx, viewer.key(id))
     Accepted(RunReply.of(id, run)).respond()
   })
 }

@@ -2,6 +2,7 @@
 import server/private_rows { Private }
 import server/saved_state { Tx }
 import server/store { InMemory, OnDisk, Table }
+import ./gossip/outcome { Counts, Outcome }
 import ./gossip/scenario { LengthMs, Parameters, Scenario, Script }
 
 pub type Name = Text where 1 <= it.char_count() <= 100
@@ -49,12 +50,28 @@ pub fn Order.scenario(self, script: StoredScript) -> Scenario {
   }
 }
 
-pub data Run { order: Order }
+pub type Failure = internal_error
+pub type Progress = queued | running | finished(Counts) | failed(Failure)
+
+// A run goes through these stages in order, and never changes once it has ended.
+pub table stage(progress: Progress) -> Size {
+  :queued                    => 0
+  :running                   => 1
+  :finished(_) or :failed(_) => 2
+}
+
+pub data Run { order: Order, progress: Progress = :queued, event_count: Size = 0 }
+
+// A part of a run's event log, from `events.pack`.
+pub data Chunk { packed: List<u8> }
 
 pub type State {
   pub teams: Table<Text, Team, InMemory, TeamIndexes> = Table(),
   pub runs: Table<Key, Private<Run>> = Table(),
   pub scripts: Table<Key, Private<StoredScript>, OnDisk> = Table(),
+  pub outcomes: Table<Key, Private<Outcome>, OnDisk> = Table(),
+  // by team, run and position
+  pub logs: Table<(Text, Text, Int), Private<Chunk>, OnDisk> = Table(),
 }
 
 pub State is store.Tables
@@ -67,10 +84,11 @@ pub const database = saved_state.Database<State>.new()
 
 pub State is saved_state.Stored {
   keeps_members = true
+  keeps_jobs = true
 
   fn rules(before: State, after: State, edit tx: Tx) {
     // A new table won't compile until it's listed here. Give it a rule, or write `name: _`.
-    State { teams, runs, scripts } = after
+    State { teams, runs, scripts, outcomes, logs: _ } = after
 
     true_creator = teams.all_new_values(before.teams, team => team.creator, id => id == tx.user_id)
     tx.guard_rule("a team's creator is the member who made it", true_creator)
@@ -85,15 +103,29 @@ pub State is saved_state.Stored {
 
     tx.guard_rule("only an owner changes a team, though anyone may leave", by_owner)
 
-    by_team = runs.all_changes(before.runs, ((team, _), _, now) => {
-      after.role(team, tx.user_id) is not none and (now?.owner else team) == team
+    // A job's changes have no user. They may move a run on, but not add or remove one.
+    by_team = runs.all_changes(before.runs, ((team, _), was, now) => {
+      is_progress = tx.user_id == "" and was is not none and now is not none
+      (is_progress or after.role(team, tx.user_id) is not none) and (now?.owner else team) == team
     })
 
-    tx.guard_rule("only a team changes its runs", by_team)
+    tx.guard_rule("only a team adds or removes its runs", by_team)
 
-    scripts_are_fixed =
-      scripts.all_changes(before.scripts, (_, was, now) => was is none or now is none)
-    tx.guard_rule("a fault script never changes", scripts_are_fixed)
+    moves_forward = runs.all_changes(before.runs, ((team, _), was, now) => {
+      reader = private_rows.read_as(team)
+      old_run = was?.read(reader) else return true
+      new_run = now?.read(reader) else return true
+      new_run.order == old_run.order
+        and stage(old_run.progress) <= stage(new_run.progress)
+        and old_run.progress is :queued | :running
+    })
+
+    tx.guard_rule("a run only moves forward, and is fixed once it has ended", moves_forward)
+
+    are_fixed = scripts.all_changes(before.scripts, (_, was, now) => was is none or now is none)
+      and outcomes.all_changes(before.outcomes, (_, was, now) => was is none or now is none)
+
+    tx.guard_rule("a fault script or a report never changes", are_fixed)
 
     // A rule with a message is one that a request may break, and gets 409 with that text.
     tx.guard_rule(

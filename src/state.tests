@@ -37,12 +37,19 @@ fn put_run(edit state: State, id: Str, run: Run = queued) {
 }
 
 // Returns whether the rules let `user_id` make this edit, starting from a State in which Ann owns
-// the team "red", and Bo and Cy are members. It has one run, called "queued".
+// the team "red", and Bo and Cy are members. It has the runs "queued", "running" and "finished".
 fn is_allowed(user_id: Str, make_edit: fn(edit State)) -> Bool {
   var before = State {}
   before.teams.put("red", team_of("ann"))
   for member in ["bo", "cy"] { set_role(edit before, member, :member) }
   put_run(edit before, "queued")
+  put_run(edit before, "running", Run { ..queued, progress: :running })
+  put_run(edit before, "finished", Run { ..queued, progress: :finished(Counts {}) })
+  before.outcomes.put(("red", "finished"), Private("red", Outcome {
+    false_deaths: [],
+    real_deaths: [],
+  }))
+
   before.scripts.put(("red", "queued"), Private("red", StoredScript { faults: [] }))
   var after = copy before, tx = saved_state.fake_tx(user_id, Moment.epoch())
   make_edit(edit after)
@@ -74,21 +81,35 @@ test "a team has an owner, and at most 1,000 members" {
   expect not is_allowed("ann", state => for i in 3..1001 { set_role(edit state, "{i}", :member) })
 }
 
-test "only a team changes its runs" {
+test "only a team adds or removes its runs" {
   expect is_allowed("bo", state => put_run(edit state, "new"))
   expect not is_allowed(each("di", ""), state => put_run(edit state, "new"))
   expect not is_allowed(each("di", ""), state => state.runs.remove(("red", "queued")))
   expect not is_allowed("bo", state => state.runs.put(("red", "new"), Private("blue", queued)))
 }
 
-test "a fault script never changes" {
+test "a fault script or a report never changes" {
   script = Private("red", StoredScript { faults: [:crash(scenario.Crash { node: 0, at_ms: 0 })] })
   expect is_allowed("ann", state => state.scripts.put(("red", "new"), script))
   expect not is_allowed("ann", state => state.scripts.put(("red", "queued"), script))
+
+  real_deaths = [outcome.RealDeath { node: 0, aware: 1, unaware: 0, is_missed: false }]
+  report = Private("red", Outcome { false_deaths: [], real_deaths })
+  expect is_allowed("", state => state.outcomes.put(("red", "running"), report))
+  expect not is_allowed("", state => state.outcomes.put(("red", "finished"), report))
 }
 
 test "a team keeps at most 50,000 runs" {
   total = each(50_000, 50_001)
-  expect is_allowed("ann", state => for i in 1..total { put_run(edit state, "{i}") })
+  expect is_allowed("ann", state => for i in 3..total { put_run(edit state, "{i}") })
     == (total == 50_000)
+}
+
+test "a run only moves forward, and is fixed once it has ended" {
+  finished = Run { ..queued, progress: :finished(Counts { false_deaths: 1 }) }
+  reseeded = Run { order: Order { ..queued.order, seed: 2 } }
+  expect is_allowed("", state => put_run(edit state, "running", finished))
+  expect not is_allowed("", state => put_run(edit state, "finished", finished))
+  expect not is_allowed("", state => put_run(edit state, "running", queued))
+  expect not is_allowed("ann", state => put_run(edit state, "queued", reseeded))
 }
