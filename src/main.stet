@@ -13,6 +13,7 @@ import server/saved_state_disk
 import server/work_queue
 import ./access
 import ./accounts
+import ./results
 import ./runner
 import ./runs
 import ./state { database }
@@ -31,6 +32,7 @@ fn add_routes(edit router: http.Router<Text>, capacity: runner.Capacity) {
   accounts.add_routes(edit router)
   teams.add_routes(edit router)
   runs.add_routes(edit router)
+  results.add_routes(edit router)
   runner.start(edit router, capacity)
   router.health("/healthz", () => true)
 }

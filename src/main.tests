@@ -2,7 +2,9 @@
 import server/access_test { Customer }
 import server/request_search
 import server/scenarios
-import ./clients { add_member, create_team, sign_up, small_run, submit_run, with_server }
+import ./clients {
+  add_member, create_team, sign_up, small_run, submit_run, wait_for_status, with_server,
+}
 
 // Creates one team, with a client for each role.
 fn set_up_customer(name: Str) -> Customer {
@@ -10,7 +12,10 @@ fn set_up_customer(name: Str) -> Customer {
   team = create_team(owner, name)
   _ = add_member(owner, team, member)
   spare_seat = add_member(owner, team, spare, "owner")
-  _ = submit_run(member, team, small_run.replace("check", name))
+
+  network_faults = `[{"type":"loss","rate":0.1},{"type":"link","sender":0,"receiver":3},`
+  run = small_run.replace("check", name).replace("[", network_faults)
+  wait_for_status(member, submit_run(member, team, run))
   Customer {
     people: [owner, member],
     refused: [(member, "PUT DELETE /teams/:team/members/*")],

@@ -18,7 +18,7 @@ pub fn add_routes(edit router: http.Router<Text>) {
 
 type Status = queued | running | finished | failed
 
-// Lists leave out `faults`.
+// Lists leave out `faults`. `event_count` is how much of the log has been saved.
 data RunReply is Json {
   id: Text,
   name: Text?,
@@ -29,6 +29,7 @@ data RunReply is Json {
   submitted_at: Moment,
   submitted_by: Text,
   status: Status,
+  event_count: Int,
   counts: Counts? = none,
   failure: Failure? = none,
 }
@@ -44,6 +45,7 @@ fn RunReply.of(id: Str, run: Run) -> RunReply {
     submitted_at,
     submitted_by,
     status: :queued,
+    event_count: run.event_count,
   }
 
   match run.progress {
