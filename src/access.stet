@@ -5,12 +5,12 @@ import server/http { Request, Response, SignedIn }
 import server/private_rows { Private, Reader }
 import ./state { database, Key, Role, State }
 
-pub type Action = see_runs | submit | see_people | leave | manage
+pub type Action = see_runs | submit | delete | see_people | leave | manage
 
 table may(role: Role, action: Action) -> Bool {
   :owner  | _       => true
   :member | :manage => false
-  :member | :see_runs or :submit or :see_people or :leave => true
+  :member | :see_runs or :submit or :delete or :see_people or :leave => true
 }
 
 // The right to work with one team's rows. It can't be saved, so each request gets its own.

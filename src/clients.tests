@@ -5,6 +5,10 @@ import ./main
 
 pub fn with_server(scene: fn()) { scenarios.run(main.main, scene) }
 
+pub fn with_setting(setting: Str, scene: fn()) {
+  scenarios.run(main.main, settings: [setting], scene)
+}
+
 pub fn sign_up(name: Str) -> TestClient {
   as_user(name).with_login(anonymous().post("/join", "name={name}&password={name}+password", :form))
 }
@@ -28,6 +32,13 @@ pub const small_run = """
                   "suspicion_timeout_ms": 4000, "indirect_probes": 2},
    "faults": [\{"type": "pause", "node": 1, "from_ms": 5000, "until_ms": 25000},
               \{"type": "crash", "node": 2, "at_ms": 35000}]}
+  """
+
+// This takes several turns, and logs several chunks.
+pub const long_run = """
+  \{"seed": 9, "duration_ms": 300000,
+   "parameters": \{"cluster_size": 10, "probe_interval_ms": 100, "fanout": 2,
+                  "suspicion_timeout_ms": 500, "indirect_probes": 1, "loss_rate": 0.2}}
   """
 
 // Returns the new run's path.

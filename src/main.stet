@@ -45,7 +45,12 @@ fn main() {
   system.private_file_modes()  // so that this machine's other users can't read what it saves
   host = settings.host("HOST") else "127.0.0.1"
   port = settings.port("PORT") else 8080
-  capacity = runner.Capacity { workers: settings.int("WORKERS", min: 1, max: 64) else 4 }
+  capacity = runner.Capacity {
+    workers: settings.int("WORKERS", min: 1, max: 64) else 4,
+    events_per_run: settings.int("MAX_RUN_EVENTS", min: 1) else 100_000_000,
+    log_bytes_per_team: settings.int("MAX_TEAM_LOG_BYTES", min: 1) else 20_000_000_000,
+  }
+
   http_config = http.Config { max_body: 256 << 10, logged_params: ["team", "id"] }
 
   // Check the settings first, since opening the data may upgrade it, and that can't be undone.

@@ -60,13 +60,7 @@ data Submitted is Json {
 test "a log of several turns pages back whole, though the server was killed as it ran"
     with scenarios {
   set_time_limit(5m)
-  body = """
-    \{"seed": 9, "duration_ms": 300000,
-     "parameters": \{"cluster_size": 10, "probe_interval_ms": 100, "fanout": 2,
-                    "suspicion_timeout_ms": 500, "indirect_probes": 1, "loss_rate": 0.2}}
-    """
-
-  Submitted { parameters, seed, duration_ms } = json.decode<Submitted>(body)
+  Submitted { parameters, seed, duration_ms } = json.decode<Submitted>(clients.long_run)
   var direct = Simulation(Scenario { parameters, seed, duration_ms })
   expected = direct.advance(Int.max_value())
 
@@ -76,7 +70,7 @@ test "a log of several turns pages back whole, though the server was killed as i
 
     // A slow disk keeps the run going for long enough to catch it with part of its log saved.
     scenarios.set_disk_fault(:slow(1s))
-    run = submit_run(ann, team, body)
+    run = submit_run(ann, team, clients.long_run)
     expect scenarios.becomes_true(1m, () => ann.get(run).int_at("event_count") > 0)
     expect ann.get(run).text_at("status") == "running"
     expect ann.get("{run}/events").status() == 409 and ann.get("{run}/report").status() == 409

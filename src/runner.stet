@@ -2,21 +2,23 @@
 //
 // The workers' queue is in memory, so a run also has a saved job. After a restart the job begins
 // again from the seed, and writes the same log over the part that it had saved.
+import error
 import json { Json }
 import tasks
 import server/http
 import server/jobs
 import server/rules
 import server/saved_state { Tx }
-import ./access
+import ./access { Viewer }
 import ./gossip/outcome { Outcome }
 import ./gossip/scenario { Scenario }
 import ./state { Chunk, database, Failure, Key, Run, State }
 import ./workers { events_per_chunk, Work }
 
-pub data Capacity { workers: Int }
+pub data Capacity { workers: Int, events_per_run: Int, log_bytes_per_team: Int }
 
-// Each run in progress keeps its simulation in memory, which is up to about 10 MB.
+// Each run in progress keeps its simulation in memory, which is about 10 MB for the largest
+// cluster.
 const max_runs_in_progress = 128
 
 // A simulation that fails this often has met a bug, and not a passing shortage.
@@ -32,10 +34,38 @@ Simulations is jobs.Queue {
   Value = RunId
 }
 
+// A log can be too large to remove in one change, so these jobs remove it a part at a time.
+data Purges {}
+
+Purges is jobs.Queue {
+  name = "purges"
+  Value = RunId
+}
+
+const chunks_per_purge = 100
+
+// A deleted run's job stays until its turn comes, so the limit on runs doesn't bound the jobs.
+const max_jobs_per_team = 50_000
+
 // Call this in the change that adds the run.
 pub fn enqueue(edit tx: Tx, key: Key) {
   (team, run) = key
+  if Simulations {}.count_for(tx, team) >= max_jobs_per_team {
+    fail error.conflict("the team has too many runs waiting", "queue_full")
+  }
+
   Simulations {}.add(edit tx, team, RunId { team, run })
+}
+
+// Removes a run and its results. If it's in progress, it stops after its current turn.
+pub fn remove(edit state: State, edit tx: Tx, viewer: Viewer, id: Str) {
+  run = viewer.open(state.runs.get(viewer.key(id)))
+  tx.allow_when_full()
+  state.runs.remove(viewer.key(id))
+  state.outcomes.remove(viewer.key(id))
+  if run.event_count > 0 {
+    Purges {}.add(edit tx, viewer.team(), RunId { team: viewer.team(), run: id })
+  }
 }
 
 pub fn start(edit router: http.Router<Text>, capacity: Capacity) {
@@ -48,17 +78,23 @@ pub fn start(edit router: http.Router<Text>, capacity: Capacity) {
   }
 
   router.background(() => workers.serve(capacity.workers))
-  router.background(() => Simulations {}.run(database, :exact, simulate_run, save_ending, options))
+  router.background(() => {
+    Simulations {}.run(database, :exact, job => simulate_run(job, capacity), save_ending, options)
+  })
+
+  router.background(() => {
+    Purges {}.run(database, :one_peer, _ => (), purge, jobs.Options { give_up: :not_ever })
+  })
 }
 
 type Ending = finished(Outcome) | failed(Failure) | deleted
 
-fn simulate_run(job: jobs.Job<RunId>) -> Ending {
+fn simulate_run(job: jobs.Job<RunId>, capacity: Capacity) -> Ending {
   id = job.value
   scenario =
     database.change(rules.no_caller(), (state, _) => begin(edit state, id)) else return :deleted
 
-  var work = Frozen.of(Work(scenario)), chunks_saved = 0
+  var work = Frozen.of(Work(scenario)), saved = Saved {}
   while not work.simulation.is_over() {
     work = workers.take_turn(id.team, work) catch e {
       if tasks.is_canceled() or job.earlier_tries + 1 < max_tries { fail e }
@@ -66,13 +102,15 @@ fn simulate_run(job: jobs.Job<RunId>) -> Ending {
       return :failed(:internal_error)
     }
 
+    if not database.state().runs.has((id.team, id.run)) { return :deleted }
+    if work.event_count > capacity.events_per_run { return :failed(:too_many_events) }
     if work.chunks.is_empty() { continue }
-    is_saved = database.change(rules.no_caller(), (state, _) => {
-      save_chunks(edit state, id, work, chunks_saved)
-    })
 
-    if not is_saved { return :deleted }
-    chunks_saved += work.chunks.size
+    saved = database.change(rules.no_caller(), (state, _) => {
+      save_chunks(edit state, id, work, saved, capacity)
+    }) catch Stop(stop) {
+      return stop.ending
+    }
   }
 
   :finished(Outcome.of(work.simulation.cluster))
@@ -93,25 +131,58 @@ fn begin(edit state: State, id: RunId) -> Scenario? {
   run.order.scenario(viewer.open(state.scripts.get(viewer.key(id.run))))
 }
 
-// Returns false if the run has been deleted.
-fn save_chunks(edit state: State, id: RunId, work: Work, first_position: Int) -> Bool {
+// How much of its log this try has saved.
+data Saved { chunks: Size = 0, bytes: Size = 0 }
+
+data Stop { ending: Ending }
+
+// Fails with a Stop, which undoes the change, if the run can't go on.
+fn save_chunks(
+  edit state: State,
+  id: RunId,
+  work: Work,
+  saved: Saved,
+  capacity: Capacity,
+) -> Saved {
   viewer = access.viewer_for_job(id.team)
-  _ = update_run(edit state, id, run => run.event_count = work.event_count) else return false
-  for at, packed in work.chunks {
-    state.logs.put((id.team, id.run, first_position + at), viewer.seal(Chunk { packed }))
+  bytes = saved.bytes + work.chunks.sum(packed => packed.size)
+  _ = update_run(edit state, id, run => {
+    run.event_count = work.event_count - work.unpacked.size
+    run.log_bytes = bytes
+  }) else fail Stop { ending: :deleted }
+
+  if state.runs.sum_by(it => it.log_bytes, id.team) > capacity.log_bytes_per_team {
+    fail Stop { ending: :failed(:over_quota) }
   }
 
-  true
+  for at, packed in work.chunks {
+    state.logs.put((id.team, id.run, saved.chunks + at), viewer.seal(Chunk { packed }))
+  }
+
+  Saved { chunks: saved.chunks + work.chunks.size, bytes }
 }
 
-fn save_ending(edit state: State, edit _tx: Tx, id: RunId, ending: Ending) {
+fn save_ending(edit state: State, edit tx: Tx, id: RunId, ending: Ending) {
   viewer = access.viewer_for_job(id.team)
   match ending {
     :deleted => {}
-    :failed(failure) => _ = update_run(edit state, id, run => run.progress = :failed(failure))
+    :failed(failure) => {
+      _ = update_run(edit state, id, run => run = Run {
+        order: run.order,
+        progress: :failed(failure),
+      })
+
+      Purges {}.add(edit tx, id.team, id)
+    }
     :finished(outcome) => {
       _ = update_run(edit state, id, run => run.progress = :finished(outcome.counts())) else return
       state.outcomes.insert(viewer.key(id.run), viewer.seal(outcome))
     }
   }
+}
+
+fn purge(edit state: State, edit tx: Tx, id: RunId, _answer: ()) {
+  tx.allow_when_full()
+  removed = state.logs.remove_range(:under((id.team, id.run)), limit: chunks_per_purge)
+  if removed.size == chunks_per_purge { Purges {}.add(edit tx, id.team, id) }
 }

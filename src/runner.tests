@@ -1,5 +1,8 @@
-import server/scenarios
-import ./clients { create_team, sign_up, small_run, submit_run, wait_for_status, with_server }
+import server/scenarios { becomes_true }
+import server/scenarios_disk
+import ./clients {
+  create_team, long_run, sign_up, small_run, submit_run, wait_for_status, with_server, with_setting,
+}
 
 const small_counts =
   `{"false_deaths":1,"false_deaths_while_paused":1,"real_deaths":1,"missed_deaths":0}`
@@ -36,4 +39,72 @@ test "whatever fails, an accepted run finishes, and a retry doesn't add another"
     expect ann.get(run).json_at("counts") == small_counts
     expect ann.get("{team}/runs").int_at("items.size") == 1
   })
+}
+
+fn rows_in(table: Str) -> Int { scenarios_disk.disk_store_rows(table).size }
+
+fn is_all_gone() -> Bool {
+  ["runs", "scripts", "outcomes", "logs"].all(table => rows_in(table) == 0)
+}
+
+test "deleting a run removes all of it, even while it's being simulated" with scenarios {
+  set_time_limit(5m)
+  with_server(() => {
+    ann = sign_up("ann")
+    team = create_team(ann, "red")
+    finished = submit_run(ann, team)
+    wait_for_status(ann, finished)
+    expect rows_in("logs") == 1 and rows_in("outcomes") == 1
+    expect ann.delete(finished).status() == 204
+    expect ann.get(finished).status() == 404 and ann.delete(finished).status() == 404
+
+    scenarios.set_disk_fault(:slow(1s))
+    running = submit_run(ann, team, long_run.replace("300000", "86400000"))
+    expect becomes_true(1m, () => ann.get(running).int_at("event_count") > 0)
+    expect ann.delete(running).status() == 204
+    scenarios.set_disk_fault(:ok)
+    scenarios.wait(1m)
+    expect is_all_gone()
+  })
+}
+
+test "a run with too many events fails, and keeps no part of its log" with scenarios {
+  set_time_limit(5m)
+  with_setting("MAX_RUN_EVENTS=20000", () => {
+    ann = sign_up("ann")
+    run = submit_run(ann, create_team(ann, "red"), long_run.replace("300000", "86400000"))
+    wait_for_status(ann, run, "failed")
+    expect ann.get(run).text_at("failure") == "too_many_events"
+    expect ann.get("{run}/events").status() == 409
+    expect becomes_true(1m, () => rows_in("logs") == 0)
+  })
+}
+
+test "a team whose logs fill its quota can run again once it deletes some" with scenarios {
+  with_setting("MAX_TEAM_LOG_BYTES=300", () => {
+    (ann, bo) = (sign_up("ann"), sign_up("bo"))
+    team = create_team(ann, "red")
+    first = submit_run(ann, team)
+    wait_for_status(ann, first)
+
+    second = submit_run(ann, team)
+    wait_for_status(ann, second, "failed")
+    expect ann.get(second).text_at("failure") == "over_quota"
+    wait_for_status(bo, submit_run(bo, create_team(bo, "blue")))
+
+    expect ann.delete(first).status() == 204
+    wait_for_status(ann, submit_run(ann, team))
+  })
+}
+
+test "a purge that leaves some of a log behind is followed by another" {
+  var state = State {}, tx = saved_state.fake_tx("", Moment.epoch())
+  chunk = access.viewer_for_job("red").seal(Chunk { packed: [] })
+  for position in 0..150 { state.logs.put(("red", "a", position), chunk) }
+  state.logs.put(("red", "ab", 0), chunk)
+
+  for left in [51, 1] {
+    purge(edit state, edit tx, RunId { team: "red", run: "a" }, ())
+    expect state.logs.size() == left and Purges {}.count_for(tx, "red") == 1
+  }
 }

@@ -14,6 +14,7 @@ pub fn add_routes(edit router: http.Router<Text>) {
   router.write("POST /teams/:team/runs", submit)
   router.read("GET /teams/:team/runs", list)
   router.read("GET /teams/:team/runs/:id", show)
+  router.write("DELETE /teams/:team/runs/:id", delete)
 }
 
 type Status = queued | running | finished | failed
@@ -117,5 +118,14 @@ fn show(caller: SignedIn<Text>, request: Request, team: Str, id: Str) -> RunRepl
     run = viewer.open(state.runs.get(viewer.key(id)))
     script = viewer.open(state.scripts.get(viewer.key(id)))
     RunReply { ..RunReply.of(id, run), faults: script.faults }
+  })
+}
+
+fn delete(caller: SignedIn<Text>, request: Request, team: Str, id: Str) -> Response {
+  database.write(request, caller, (state, tx) => {
+    viewer = access.viewer_for(state, caller, team, :delete)
+    runner.remove(edit state, edit tx, viewer, id)
+    state.scripts.remove(viewer.key(id))
+    http.empty(204)
   })
 }

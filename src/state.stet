@@ -50,7 +50,7 @@ pub fn Order.scenario(self, script: StoredScript) -> Scenario {
   }
 }
 
-pub type Failure = internal_error
+pub type Failure = too_many_events | over_quota | internal_error
 pub type Progress = queued | running | finished(Counts) | failed(Failure)
 
 // A run goes through these stages in order, and never changes once it has ended.
@@ -60,14 +60,29 @@ pub table stage(progress: Progress) -> Size {
   :finished(_) or :failed(_) => 2
 }
 
-pub data Run { order: Order, progress: Progress = :queued, event_count: Size = 0 }
+// `event_count` and `log_bytes` are for the part of the log that has been saved.
+pub data Run {
+  order: Order,
+  progress: Progress = :queued,
+  event_count: Size = 0,
+  log_bytes: Size = 0,
+}
+
+// `log_bytes` is summed for each team.
+pub data RunIndexes { log_bytes: store.Index<Text> }
+
+pub RunIndexes is store.Indexes<Key, Private<Run>> {
+  fn add_keys(edit self, key: Key, stored: Private<Run>) {
+    @log_bytes.add_amount(key.0, stored.read_for_index(@log_bytes).log_bytes)
+  }
+}
 
 // A part of a run's event log, from `events.pack`.
 pub data Chunk { packed: List<u8> }
 
 pub type State {
   pub teams: Table<Text, Team, InMemory, TeamIndexes> = Table(),
-  pub runs: Table<Key, Private<Run>> = Table(),
+  pub runs: Table<Key, Private<Run>, InMemory, RunIndexes> = Table(),
   pub scripts: Table<Key, Private<StoredScript>, OnDisk> = Table(),
   pub outcomes: Table<Key, Private<Outcome>, OnDisk> = Table(),
   // by team, run and position
