@@ -46,6 +46,20 @@ pub fn submit_run(client: TestClient, team: Str, body: Str = small_run) -> Text 
   "{team}/runs/{client.post("{team}/runs", body).text_at("id")}"
 }
 
+// Four runs with the faults of `small_run`. Only the shorter timeout ends during the pause.
+pub const small_sweep = """
+  \{"name": "timeouts", "seeds": [1, 2], "duration_ms": 90000,
+   "parameters": \{"cluster_size": [5], "probe_interval_ms": [1000], "fanout": [2],
+                  "suspicion_timeout_ms": [4000, 60000], "indirect_probes": [2]},
+   "faults": [\{"type": "pause", "node": 1, "from_ms": 5000, "until_ms": 25000},
+              \{"type": "crash", "node": 2, "at_ms": 35000}]}
+  """
+
+// Returns the new sweep's path.
+pub fn submit_sweep(client: TestClient, team: Str, body: Str = small_sweep) -> Text {
+  "{team}/sweeps/{client.post("{team}/sweeps", body).text_at("id")}"
+}
+
 pub fn wait_for_status(client: TestClient, path: Str, status: Str = "finished") {
   expect becomes_true(15m, () => client.get(path).text_at("status") == status)
 }

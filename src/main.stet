@@ -17,6 +17,7 @@ import ./results
 import ./runner
 import ./runs
 import ./state { database }
+import ./sweeps
 import ./teams
 import ./workers { Workers }
 
@@ -33,6 +34,7 @@ fn add_routes(edit router: http.Router<Text>, capacity: runner.Capacity) {
   teams.add_routes(edit router)
   runs.add_routes(edit router)
   results.add_routes(edit router)
+  sweeps.add_routes(edit router)
   runner.start(edit router, capacity)
   router.health("/healthz", () => true)
 }

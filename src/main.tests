@@ -3,7 +3,8 @@ import server/access_test { Customer }
 import server/request_search
 import server/scenarios
 import ./clients {
-  add_member, create_team, sign_up, small_run, submit_run, wait_for_status, with_server,
+  add_member, create_team, sign_up, small_run, small_sweep, submit_run, submit_sweep,
+  wait_for_status, with_server,
 }
 
 // Creates one team, with a client for each role.
@@ -16,6 +17,8 @@ fn set_up_customer(name: Str) -> Customer {
   network_faults = `[{"type":"loss","rate":0.1},{"type":"link","sender":0,"receiver":3},`
   run = small_run.replace("check", name).replace("[", network_faults)
   wait_for_status(member, submit_run(member, team, run))
+  sweep = small_sweep.replace("timeouts", name).replace("[1, 2]", "[1]")
+  wait_for_status(member, submit_sweep(member, team, sweep))
   Customer {
     people: [owner, member],
     refused: [(member, "PUT DELETE /teams/:team/members/*")],

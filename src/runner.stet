@@ -12,7 +12,7 @@ import server/saved_state { Tx }
 import ./access { Viewer }
 import ./gossip/outcome { Outcome }
 import ./gossip/scenario { Scenario }
-import ./state { Chunk, database, Failure, Key, Run, State }
+import ./state { Chunk, database, Failure, Order, Run, State }
 import ./workers { events_per_chunk, Work }
 
 pub data Capacity { workers: Int, events_per_run: Int, log_bytes_per_team: Int }
@@ -45,16 +45,20 @@ Purges is jobs.Queue {
 const chunks_per_purge = 100
 
 // A deleted run's job stays until its turn comes, so the limit on runs doesn't bound the jobs.
-const max_jobs_per_team = 50_000
+const max_jobs_per_line = 50_000
 
-// Call this in the change that adds the run.
-pub fn enqueue(edit tx: Tx, key: Key) {
-  (team, run) = key
-  if Simulations {}.count_for(tx, team) >= max_jobs_per_team {
+// Saves a new run, and returns it. Its script has to be saved in the same change.
+pub fn add(edit state: State, edit tx: Tx, viewer: Viewer, id: Str, order: Order) -> ignorable Run {
+  // Sweeps wait in a line of their own, so they don't hold up their own team's quick checks either.
+  line = if order.sweep is none { copy viewer.team() } else { "{viewer.team()}/sweeps" }
+  if Simulations {}.count_for(tx, line) >= max_jobs_per_line {
     fail error.conflict("the team has too many runs waiting", "queue_full")
   }
 
-  Simulations {}.add(edit tx, team, RunId { team, run })
+  Simulations {}.add(edit tx, line, RunId { team: viewer.team(), run: id })
+  run = Run { order }
+  state.runs.insert(viewer.key(id), viewer.seal(run))
+  run
 }
 
 // Removes a run and its results. If it's in progress, it stops after its current turn.
@@ -128,7 +132,7 @@ fn update_run(edit state: State, id: RunId, change: fn(edit Run)) -> Run? {
 fn begin(edit state: State, id: RunId) -> Scenario? {
   viewer = access.viewer_for_job(id.team)
   run = try update_run(edit state, id, run => run.progress = :running)
-  run.order.scenario(viewer.open(state.scripts.get(viewer.key(id.run))))
+  run.order.scenario(viewer.open(state.scripts.get(viewer.key(run.order.script_id(id.run)))))
 }
 
 // How much of its log this try has saved.

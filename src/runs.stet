@@ -5,7 +5,7 @@ import server/http { Accepted, Reply, Request, Response, SignedIn }
 import server/verbs { Verbs }
 import ./access
 import ./gossip/outcome { Counts }
-import ./gossip/scenario { LengthMs, Parameters, Scenario, Script }
+import ./gossip/scenario { LengthMs, Parameters, Script }
 import ./paging { Page, Wanted }
 import ./runner
 import ./state { database, Failure, Name, Order, Run, StoredScript }
@@ -17,12 +17,13 @@ pub fn add_routes(edit router: http.Router<Text>) {
   router.write("DELETE /teams/:team/runs/:id", delete)
 }
 
-type Status = queued | running | finished | failed
+pub type Status = queued | running | finished | failed
 
 // Lists leave out `faults`. `event_count` is how much of the log has been saved.
-data RunReply is Json {
+pub data RunReply is Json {
   id: Text,
   name: Text?,
+  sweep: Text?,
   parameters: Parameters,
   seed: Int,
   duration_ms: Int,
@@ -35,11 +36,12 @@ data RunReply is Json {
   failure: Failure? = none,
 }
 
-fn RunReply.of(id: Str, run: Run) -> RunReply {
-  Order { name, parameters, seed, duration_ms, submitted_at, submitted_by } = run.order
+pub fn RunReply.of(id: Str, run: Run) -> RunReply {
+  Order { name, sweep, parameters, seed, duration_ms, submitted_at, submitted_by } = run.order
   queued = RunReply {
     id,
     name,
+    sweep,
     parameters,
     seed,
     duration_ms,
@@ -58,8 +60,8 @@ fn RunReply.of(id: Str, run: Run) -> RunReply {
 }
 
 // Fails with 400 if one of the faults could never take effect.
-fn check_script(scenario: Scenario) {
-  (at, flaw) = scenario.first_flaw() else return
+pub fn check_script(faults: Script, parameters: Parameters, duration_ms: LengthMs) {
+  (at, flaw) = scenario.first_flaw(faults, parameters.cluster_size, duration_ms) else return
   fail error.bad_request(
     match flaw {
       :unknown_node => "faults[{at}] names a node that isn't in the cluster"
@@ -83,30 +85,29 @@ fn submit(caller: SignedIn<Text>, request: Request, team: Str, new: NewRun) -> R
   database.write(request, caller, (state, tx) => {
     viewer = access.viewer_for(state, caller, team, :submit)
     NewRun { name, parameters, seed, duration_ms, faults } = new
-    check_script(Scenario { parameters, seed, duration_ms, faults })
+    check_script(faults, parameters, duration_ms)
 
     id = tx.new_id()
-    run = Run {
-      order: Order {
-        name,
-        parameters,
-        seed,
-        duration_ms,
-        submitted_at: tx.now,
-        submitted_by: tx.user_id,
-      },
+    order = Order {
+      name,
+      sweep: none,
+      parameters,
+      seed,
+      duration_ms,
+      submitted_at: tx.now,
+      submitted_by: tx.user_id,
     }
 
-    state.runs.insert(viewer.key(id), viewer.seal(run))
     state.scripts.insert(viewer.key(id), viewer.seal(StoredScript { faults }))
-    runner.enqueue(edit tx, viewer.key(id))
+    run = runner.add(edit state, edit tx, viewer, id, order)
     Accepted(RunReply.of(id, run)).respond()
   })
 }
 
+// Lists the runs that aren't in a sweep, newest first.
 fn list(caller: SignedIn<Text>, request: Request, team: Str, wanted: Wanted) -> Page<RunReply> {
   access.read(caller, request, team, :see_runs, (state, viewer) => {
-    rows = state.runs.all().under(viewer.team()).reversed()
+    rows = state.runs.all_with_key(it => it.sweep, viewer.key("")).reversed()
     Page.of(rows.page(wanted.cursor, wanted.limit, ((_, id), stored) => {
       RunReply.of(id, viewer.open(stored))
     }))
@@ -116,7 +117,7 @@ fn list(caller: SignedIn<Text>, request: Request, team: Str, wanted: Wanted) -> 
 fn show(caller: SignedIn<Text>, request: Request, team: Str, id: Str) -> RunReply {
   access.read(caller, request, team, :see_runs, (state, viewer) => {
     run = viewer.open(state.runs.get(viewer.key(id)))
-    script = viewer.open(state.scripts.get(viewer.key(id)))
+    script = viewer.open(state.scripts.get(viewer.key(run.order.script_id(id))))
     RunReply { ..RunReply.of(id, run), faults: script.faults }
   })
 }
@@ -124,6 +125,10 @@ fn show(caller: SignedIn<Text>, request: Request, team: Str, id: Str) -> RunRepl
 fn delete(caller: SignedIn<Text>, request: Request, team: Str, id: Str) -> Response {
   database.write(request, caller, (state, tx) => {
     viewer = access.viewer_for(state, caller, team, :delete)
+    if viewer.open(state.runs.get(viewer.key(id))).order.sweep is not none {
+      fail error.conflict("a sweep's runs are deleted with the sweep", "in_sweep")
+    }
+
     runner.remove(edit state, edit tx, viewer, id)
     state.scripts.remove(viewer.key(id))
     http.empty(204)

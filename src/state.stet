@@ -4,6 +4,7 @@ import server/saved_state { Tx }
 import server/store { InMemory, OnDisk, Table }
 import ./gossip/outcome { Counts, Outcome }
 import ./gossip/scenario { LengthMs, Parameters, Scenario, Script }
+import ./grid { Grid }
 
 pub type Name = Text where 1 <= it.char_count() <= 100
 
@@ -26,12 +27,13 @@ pub TeamIndexes is store.Indexes<Text, Team> {
   }
 }
 
-// A team's id, and the id of one of its runs.
+// A team's id, and the id of one of its runs or sweeps.
 pub type Key = (Text, Text)
 
 // What was asked for. The fault script may be long, so it's kept in a table of its own.
 pub data Order {
   name: Name?,
+  sweep: Text?,
   parameters: Parameters,
   seed: Int,
   duration_ms: LengthMs,
@@ -40,6 +42,9 @@ pub data Order {
 }
 
 pub data StoredScript { faults: Script }
+
+// A sweep's runs share one script, which is kept under the sweep's id.
+pub fn Order.script_id(self, run_id: Str) -> Text { @sweep else run_id }
 
 pub fn Order.scenario(self, script: StoredScript) -> Scenario {
   Scenario {
@@ -68,13 +73,23 @@ pub data Run {
   log_bytes: Size = 0,
 }
 
-// `log_bytes` is summed for each team.
-pub data RunIndexes { log_bytes: store.Index<Text> }
+// `log_bytes` is summed for each team. `sweep` has "" for a run that was submitted by itself.
+pub data RunIndexes { log_bytes: store.Index<Text>, sweep: store.Index<Key> }
 
 pub RunIndexes is store.Indexes<Key, Private<Run>> {
   fn add_keys(edit self, key: Key, stored: Private<Run>) {
     @log_bytes.add_amount(key.0, stored.read_for_index(@log_bytes).log_bytes)
+    @sweep.add((key.0, stored.read_for_index(@sweep).order.sweep else ""))
   }
+}
+
+pub data Sweep {
+  name: Name?,
+  grid: Grid,
+  seeds: List<Int>,
+  duration_ms: LengthMs,
+  submitted_at: Moment,
+  submitted_by: Text,
 }
 
 // A part of a run's event log, from `events.pack`.
@@ -83,6 +98,7 @@ pub data Chunk { packed: List<u8> }
 pub type State {
   pub teams: Table<Text, Team, InMemory, TeamIndexes> = Table(),
   pub runs: Table<Key, Private<Run>, InMemory, RunIndexes> = Table(),
+  pub sweeps: Table<Key, Private<Sweep>> = Table(),
   pub scripts: Table<Key, Private<StoredScript>, OnDisk> = Table(),
   pub outcomes: Table<Key, Private<Outcome>, OnDisk> = Table(),
   // by team, run and position
@@ -103,7 +119,7 @@ pub State is saved_state.Stored {
 
   fn rules(before: State, after: State, edit tx: Tx) {
     // A new table won't compile until it's listed here. Give it a rule, or write `name: _`.
-    State { teams, runs, scripts, outcomes, logs: _ } = after
+    State { teams, runs, sweeps, scripts, outcomes, logs: _ } = after
 
     true_creator = teams.all_new_values(before.teams, team => team.creator, id => id == tx.user_id)
     tx.guard_rule("a team's creator is the member who made it", true_creator)
@@ -125,6 +141,14 @@ pub State is saved_state.Stored {
     })
 
     tx.guard_rule("only a team adds or removes its runs", by_team)
+
+    sweeps_by_team = sweeps.all_changes(before.sweeps, ((team, id), was, now) => {
+      after.role(team, tx.user_id) is not none
+        and (was is none or now is none)
+        and (now is none) == (runs.count_by(it => it.sweep, (team, id)) == 0)
+    })
+
+    tx.guard_rule("only a team adds or removes its sweeps, along with their runs", sweeps_by_team)
 
     moves_forward = runs.all_changes(before.runs, ((team, _), was, now) => {
       reader = private_rows.read_as(team)

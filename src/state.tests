@@ -24,6 +24,7 @@ const parameters = Parameters {
 const queued = Run {
   order: Order {
     name: none,
+    sweep: none,
     parameters,
     seed: 1,
     duration_ms: 1,
@@ -112,4 +113,35 @@ test "a run only moves forward, and is fixed once it has ended" {
   expect not is_allowed("", state => put_run(edit state, "finished", finished))
   expect not is_allowed("", state => put_run(edit state, "running", queued))
   expect not is_allowed("ann", state => put_run(edit state, "queued", reseeded))
+}
+
+fn put_sweep(edit state: State, id: Str) {
+  grid = Grid {
+    cluster_size: [2],
+    probe_interval_ms: [1000],
+    fanout: [1],
+    suspicion_timeout_ms: [1000],
+    indirect_probes: [0],
+  }
+
+  sweep = Sweep {
+    name: none,
+    grid,
+    seeds: [1],
+    duration_ms: 1,
+    submitted_at: Moment.epoch(),
+    submitted_by: "ann",
+  }
+
+  state.sweeps.put(("red", id), Private("red", sweep))
+}
+
+test "only a team adds or removes its sweeps, along with their runs" {
+  user = each("bo", "di")
+  expect (user == "bo") == is_allowed(user, state => {
+    put_sweep(edit state, "s")
+    put_run(edit state, "new", Run { order: Order { ..queued.order, sweep: "s" } })
+  })
+
+  expect not is_allowed(user, state => put_sweep(edit state, "s"))
 }

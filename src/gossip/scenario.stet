@@ -71,9 +71,13 @@ fn Fault.flaw(self, cluster_size: ClusterSize, duration_ms: LengthMs) -> Flaw? {
 }
 
 // Returns the position of the first fault that could never take effect, and why.
-pub fn Scenario.first_flaw(self) -> (Int, Flaw)? {
-  for at, fault in @faults {
-    if fault.flaw(@parameters.cluster_size, @duration_ms) is some(flaw) { return (at, flaw) }
+pub fn first_flaw(
+  faults: [Fault],
+  cluster_size: ClusterSize,
+  duration_ms: LengthMs,
+) -> (Int, Flaw)? {
+  for at, fault in faults {
+    if fault.flaw(cluster_size, duration_ms) is some(flaw) { return (at, flaw) }
   }
 
   none

@@ -23,8 +23,8 @@ test "a fault that could never take effect is a flaw" {
   )
 
   sound = `{"type":"crash","node":2,"at_ms":99}`
-  expect scripted(sound).first_flaw() is none
-  expect scripted("{sound},{fault}").first_flaw() == (1, flaw)
+  expect first_flaw(scripted(sound).faults, 3, 100) is none
+  expect first_flaw(scripted("{sound},{fault}").faults, 3, 100) == (1, flaw)
 }
 
 test "overlapping losses each take their share, from their start up to their end" {
