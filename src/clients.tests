@@ -63,3 +63,5 @@ pub fn submit_sweep(client: TestClient, team: Str, body: Str = small_sweep) -> T
 pub fn wait_for_status(client: TestClient, path: Str, status: Str = "finished") {
   expect becomes_true(15m, () => client.get(path).text_at("status") == status)
 }
+
+pub fn id_of(path: Str) -> Str { path.cut_last('/').1 else panic("a path has a slash") }

@@ -13,6 +13,7 @@ import server/saved_state_disk
 import server/work_queue
 import ./access
 import ./accounts
+import ./comparison
 import ./results
 import ./runner
 import ./runs
@@ -35,6 +36,7 @@ fn add_routes(edit router: http.Router<Text>, capacity: runner.Capacity) {
   runs.add_routes(edit router)
   results.add_routes(edit router)
   sweeps.add_routes(edit router)
+  comparison.add_routes(edit router)
   runner.start(edit router, capacity)
   router.health("/healthz", () => true)
 }

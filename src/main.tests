@@ -3,7 +3,7 @@ import server/access_test { Customer }
 import server/request_search
 import server/scenarios
 import ./clients {
-  add_member, create_team, sign_up, small_run, small_sweep, submit_run, submit_sweep,
+  add_member, create_team, id_of, sign_up, small_run, small_sweep, submit_run, submit_sweep,
   wait_for_status, with_server,
 }
 
@@ -18,7 +18,9 @@ fn set_up_customer(name: Str) -> Customer {
   run = small_run.replace("check", name).replace("[", network_faults)
   wait_for_status(member, submit_run(member, team, run))
   sweep = small_sweep.replace("timeouts", name).replace("[1, 2]", "[1]")
-  wait_for_status(member, submit_sweep(member, team, sweep))
+  sweep_path = submit_sweep(member, team, sweep)
+  wait_for_status(member, sweep_path)
+  _ = member.get("{team}/comparison?sweep={id_of(sweep_path)}")
   Customer {
     people: [owner, member],
     refused: [(member, "PUT DELETE /teams/:team/members/*")],

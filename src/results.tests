@@ -93,7 +93,7 @@ test "a log of several turns pages back whole, though the server was killed as i
 test "another team gets none of a run's results, by either team's path" with scenarios {
   with_finished(clients.small_run, (_, run) => {
     bo = sign_up("bo")
-    by_own_team = "{create_team(bo, "blue")}/runs/{run.cut_last('/').1 else panic("it's a path")}"
+    by_own_team = "{create_team(bo, "blue")}/runs/{clients.id_of(run)}"
     for result in ["report", "events", "timeline", "views"] {
       expect bo.get("{run}/{result}").status() == 404
       expect bo.get("{by_own_team}/{result}").status() == 404

@@ -107,3 +107,15 @@ pub fn Scenario.process(self, node: NodeId, now_ms: Int) -> Process {
   if active.any(fault => fault is :pause(pause) and pause.node == node) { return :paused }
   :running
 }
+
+// How long nodes spend crashed during a run, added up over all of them.
+pub fn crashed_node_ms(faults: [Fault], duration_ms: LengthMs) -> Int {
+  var longest = Map<NodeId, Int>()
+  for fault in faults {
+    :crash(crash) = fault else continue
+    edit down_ms = longest.get_or_insert(crash.node, 0)
+    down_ms = max(down_ms, duration_ms - crash.at_ms)
+  }
+
+  longest.values().sum()
+}

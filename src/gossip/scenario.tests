@@ -52,3 +52,9 @@ test "overlapping pauses end with the last, and a crash outlasts them" {
     == [:running, :paused, :running, :paused, :crashed, :crashed]
   expect scenario.process(0, 55) == :running
 }
+
+test "a node is down from its first crash" {
+  crashes: List<(NodeId, TimeMs)> = [(0, 90), (1, 60), (0, 70), (0, 80)]
+  faults = crashes.map(((node, at_ms)) => Fault.crash(Crash { node, at_ms }))
+  expect crashed_node_ms(faults, 100) == 30 + 40
+}

@@ -1,0 +1,110 @@
+// Sweeps side by side: their rates of false and missed deaths, for each set of parameters.
+import json { Json }
+import server/http { Request, SignedIn }
+import server/verbs { Verbs }
+import ./access { Viewer }
+import ./gossip/scenario { Parameters }
+import ./state { Run, State }
+import ./sweeps { RunCounts }
+
+pub fn add_routes(edit router: http.Router<Text>) {
+  router.read("GET /teams/:team/comparison", show)
+}
+
+const ms_per_hour = 3_600_000.0
+
+// The totals of some runs, of which only those that finished count. `live_node_ms` is how long
+// their nodes were alive, which is when they could be falsely declared dead. A rate is none if it
+// has nothing to divide by.
+pub data Totals {
+  runs: RunCounts = RunCounts {},
+  live_node_ms: Int = 0,
+  false_deaths: Int = 0,
+  false_deaths_while_paused: Int = 0,
+  false_deaths_per_node_hour: F64? = none,
+  real_deaths: Int = 0,
+  missed_deaths: Int = 0,
+  missed_death_rate: F64? = none,
+}
+
+Totals is Json { writes_null = true }
+
+fn Totals.add(edit self, run: Run, crashed_node_ms: Int) {
+  @runs.add(run)
+  :finished(counts) = run.progress else return
+  @live_node_ms += run.order.parameters.cluster_size * run.order.duration_ms - crashed_node_ms
+  @false_deaths += counts.false_deaths
+  @false_deaths_while_paused += counts.false_deaths_while_paused
+  @real_deaths += counts.real_deaths
+  @missed_deaths += counts.missed_deaths
+  @false_deaths_per_node_hour = ratio(F64(@false_deaths) * ms_per_hour, @live_node_ms)
+  @missed_death_rate = ratio(F64(@missed_deaths), @real_deaths)
+}
+
+fn ratio(amount: F64, whole: Int) -> F64? {
+  if whole == 0 { none } else { amount / F64(whole) }
+}
+
+pub data Column { id: Text, name: Text?, totals: Totals }
+
+// `cells` has an item for each sweep, which is none if that sweep didn't try these parameters.
+pub data Row { parameters: Parameters, cells: List<Totals?> }
+
+pub data Comparison is Json { sweeps: List<Column>, rows: List<Row> }
+
+type RowKey = (Int, Int, Int, Int, Int, u64)
+
+// Rows are matched and sorted by this. A rate that isn't negative sorts as its bits do, and `abs`
+// is for -0.
+fn row_key(parameters: Parameters) -> RowKey {
+  Parameters {
+    cluster_size,
+    probe_interval_ms,
+    fanout,
+    suspicion_timeout_ms,
+    indirect_probes,
+    loss_rate,
+  } = parameters
+
+  (
+    cluster_size,
+    probe_interval_ms,
+    fanout,
+    suspicion_timeout_ms,
+    indirect_probes,
+    loss_rate.abs().bits(),
+  )
+}
+
+type SweepIds = List<Text> where 1 <= it.size <= 20, "must name 1 to 20 sweeps"
+pub data Chosen is http.Query { sweep: SweepIds }
+
+pub fn compare(state: State, viewer: Viewer, chosen: Chosen) -> Comparison {
+  var columns = List<Column>(), rows = Map<RowKey, Row>()
+  for position, id in chosen.sweep {
+    sweep = viewer.open(state.sweeps.get(viewer.key(id)))
+    script = viewer.open(state.scripts.get(viewer.key(id)))
+    crashed_node_ms = scenario.crashed_node_ms(script.faults, sweep.duration_ms)
+
+    var totals = Totals {}
+    for (_, run) in sweeps.runs_of(state, viewer, id) {
+      parameters = run.order.parameters
+      edit row = rows.get_or_insert_by(row_key(parameters), () => {
+        Row { parameters, cells: List.filled(chosen.sweep.size, none) }
+      })
+
+      var cell = row.cells[position] else Totals {}
+      cell.add(run, crashed_node_ms)
+      row.cells[position] = cell
+      totals.add(run, crashed_node_ms)
+    }
+
+    columns.push(Column { id, name: sweep.name, totals })
+  }
+
+  Comparison { sweeps: columns, rows: rows.values().sorted_by(row => row_key(row.parameters)) }
+}
+
+fn show(caller: SignedIn<Text>, request: Request, team: Str, chosen: Chosen) -> Comparison {
+  access.read(caller, request, team, :see_runs, (state, viewer) => compare(state, viewer, chosen))
+}
