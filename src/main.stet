@@ -14,6 +14,7 @@ import server/work_queue
 import ./access
 import ./accounts
 import ./comparison
+import ./downloads
 import ./results
 import ./runner
 import ./runs
@@ -37,6 +38,7 @@ fn add_routes(edit router: http.Router<Text>, capacity: runner.Capacity) {
   results.add_routes(edit router)
   sweeps.add_routes(edit router)
   comparison.add_routes(edit router)
+  downloads.add_routes(edit router)
   runner.start(edit router, capacity)
   router.health("/healthz", () => true)
 }

@@ -20,7 +20,10 @@ fn set_up_customer(name: Str) -> Customer {
   sweep = small_sweep.replace("timeouts", name).replace("[1, 2]", "[1]")
   sweep_path = submit_sweep(member, team, sweep)
   wait_for_status(member, sweep_path)
-  _ = member.get("{team}/comparison?sweep={id_of(sweep_path)}")
+  for route in ["comparison", "comparison.csv"] {
+    _ = member.get("{team}/{route}?sweep={id_of(sweep_path)}")
+  }
+
   Customer {
     people: [owner, member],
     refused: [(member, "PUT DELETE /teams/:team/members/*")],

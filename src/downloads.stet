@@ -1,0 +1,133 @@
+// Sweeps and their comparisons as spreadsheets.
+import csv
+import server/http { Request, Response, SignedIn }
+import server/sheets
+import server/verbs { Verbs }
+import ./access
+import ./comparison { Chosen, Comparison, Totals }
+import ./gossip/scenario { Parameters }
+import ./runs { RunReply }
+import ./sweeps
+
+pub fn add_routes(edit router: http.Router<Text>) {
+  router.read("GET /teams/:team/sweeps/:id/runs.csv", download_runs)
+  router.read("GET /teams/:team/comparison.csv", download_comparison)
+}
+
+const parameter_headings: List<Text> = [
+  "cluster_size",
+  "probe_interval_ms",
+  "fanout",
+  "suspicion_timeout_ms",
+  "indirect_probes",
+  "loss_rate",
+]
+
+fn parameter_cells(parameters: Parameters) -> List<Text> {
+  [
+    "{parameters.cluster_size}",
+    "{parameters.probe_interval_ms}",
+    "{parameters.fanout}",
+    "{parameters.suspicion_timeout_ms}",
+    "{parameters.indirect_probes}",
+    "{parameters.loss_rate}",
+  ]
+}
+
+// A number that isn't known is blank, so that a spreadsheet doesn't average it as 0.
+fn cell<T: Shown>(number: T?) -> Text {
+  if number is some(known) { "{known}" } else { "" }
+}
+
+const run_headings: List<Text> = [
+  "seed",
+  "duration_ms",
+  "status",
+  "false_deaths",
+  "false_deaths_while_paused",
+  "real_deaths",
+  "missed_deaths",
+]
+
+fn run_cells(run: RunReply) -> List<Text> {
+  [
+    "{run.seed}",
+    "{run.duration_ms}",
+    run.status.name,
+    cell(run.counts?.false_deaths),
+    cell(run.counts?.false_deaths_while_paused),
+    cell(run.counts?.real_deaths),
+    cell(run.counts?.missed_deaths),
+  ]
+}
+
+fn download_runs(caller: SignedIn<Text>, request: Request, team: Str, id: Str) -> Response {
+  access.read(caller, request, team, :see_runs, (state, viewer) => {
+    _ = viewer.open(state.sweeps.get(viewer.key(id)))
+    headings = parameter_headings + run_headings + ["run"]
+
+    // A spreadsheet would round a long seed, or read an id as a number.
+    formats = headings.map(heading => {
+      if heading is "seed" | "run" { csv.ColumnFormat.words } else { csv.ColumnFormat.general }
+    })
+
+    var sheet = csv.Writer.for_people(',', formats)
+    sheet.write_row(headings)
+    for (run_id, run) in sweeps.runs_of(state, viewer, id) {
+      reply = RunReply.of(run_id, run)
+      sheet.write_row(parameter_cells(reply.parameters) + run_cells(reply) + [reply.id])
+    }
+
+    sheets.download("sweep-{id}.csv", sheet)
+  })
+}
+
+const total_headings: List<Text> = [
+  "finished_runs",
+  "false_deaths",
+  "false_deaths_while_paused",
+  "false_deaths_per_node_hour",
+  "real_deaths",
+  "missed_deaths",
+  "missed_death_rate",
+]
+
+fn total_cells(totals: Totals?) -> List<Text> {
+  [
+    cell(totals?.runs.finished),
+    cell(totals?.false_deaths),
+    cell(totals?.false_deaths_while_paused),
+    cell(totals?.false_deaths_per_node_hour),
+    cell(totals?.real_deaths),
+    cell(totals?.missed_deaths),
+    cell(totals?.missed_death_rate),
+  ]
+}
+
+// Each sweep has a group of columns, which are numbered since two sweeps may share a name.
+fn comparison_sheet(compared: Comparison) -> csv.Writer {
+  var sheet = csv.Writer.for_people(','), headings = copy parameter_headings
+  for at, sweep in compared.sweeps {
+    for heading in total_headings {
+      headings.push("{at + 1}. {sweep.name else sweep.id}: {heading}")
+    }
+  }
+
+  sheet.write_row(headings)
+  for row in compared.rows {
+    sheet.write_row(parameter_cells(row.parameters) + row.cells.flat_map(total_cells))
+  }
+
+  sheet
+}
+
+fn download_comparison(
+  caller: SignedIn<Text>,
+  request: Request,
+  team: Str,
+  chosen: Chosen,
+) -> Response {
+  access.read(caller, request, team, :see_runs, (state, viewer) => {
+    sheets.download("comparison.csv", comparison_sheet(comparison.compare(state, viewer, chosen)))
+  })
+}

@@ -1,0 +1,42 @@
+import server/scenarios { Reply }
+import ./clients {
+  create_team, id_of, sign_up, small_sweep, submit_sweep, wait_for_status, with_server,
+}
+
+fn lines_of(reply: Reply) -> List<Text> {
+  expect reply.header("content-type") == sheets.content_type
+  reply.body.trim_prefix("\u{feff}").lines().map(line => copy line)
+}
+
+test "a sweep downloads with a row for each run" with scenarios {
+  with_server(() => {
+    ann = sign_up("ann")
+    sweep = submit_sweep(ann, create_team(ann, "red"))
+    wait_for_status(ann, sweep)
+
+    lines = lines_of(ann.get("{sweep}/runs.csv"))
+    expect lines.size == 5
+    expect lines[0].ends_with(
+      "status,false_deaths,false_deaths_while_paused,real_deaths,missed_deaths,run"
+    )
+    expect lines[1].starts_with("5,1000,2,4000,2,0,1,90000,finished,1,1,1,0,")
+    expect lines[4].starts_with("5,1000,2,60000,2,0,2,90000,finished,0,0,1,1,")
+  })
+}
+
+test "a comparison downloads side by side, blank where a sweep has no runs" with scenarios {
+  with_server(() => {
+    ann = sign_up("ann")
+    team = create_team(ann, "red")
+    first = submit_sweep(ann, team)
+    second = submit_sweep(ann, team, small_sweep.replace("4000, ", "").replace("timeouts", "slow"))
+    for sweep in [first, second] { wait_for_status(ann, sweep) }
+
+    lines = lines_of(ann.get("{team}/comparison.csv?sweep={id_of(first)}&sweep={id_of(second)}"))
+    expect lines[0].contains("1. timeouts: missed_death_rate,2. slow: finished_runs")
+    expect lines[1..] == [
+      "5,1000,2,4000,2,0,2,2,2,{7200.0 / 790.0},2,0,0,,,,,,,",
+      "5,1000,2,60000,2,0,2,0,0,0,2,2,1,2,0,0,0,2,2,1",
+    ]
+  })
+}
