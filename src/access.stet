@@ -1,29 +1,48 @@
 // Who may do what. Handlers reach a team's rows only through a Viewer, and don't test the caller
 // themselves.
 import error
+import server/api_keys
 import server/http { Request, Response, SignedIn }
+import server/members { Members }
 import server/private_rows { Private, Reader }
 import ./state { database, Key, Role, State }
 
 pub type Action = see_runs | submit | delete | see_people | leave | manage
 
-table may(role: Role, action: Action) -> Bool {
-  :owner  | _       => true
-  :member | :manage => false
-  :member | :see_runs or :submit or :delete or :see_people or :leave => true
+// A rig is a caller with one of the team's API keys.
+type Standing = person(Role) | rig
+
+table may(standing: Standing, action: Action) -> Bool {
+  _               | :see_runs or :submit             => true
+  :person(_)      | :delete or :see_people or :leave => true
+  :person(:owner) | :manage                          => true
+  _               | _                                => false
 }
 
 // The right to work with one team's rows. It can't be saved, so each request gets its own.
 pub check Viewer { reader: Reader }
 
 // Someone outside the team gets 404, as if it didn't exist.
-pub fn viewer_for(state: State, caller: SignedIn<Text>, team: Str, action: Action) -> Viewer {
+pub fn viewer_for(
+  state: State,
+  accounts: Members,
+  caller: SignedIn<Text>,
+  team: Str,
+  action: Action,
+) -> Viewer {
   claim if succeeds {
-    result.reader.owner == team and state.teams.row(team) is some(row) and row.roles.has(caller.id)
+    result.reader.owner == team
+      and (state.teams.row(team) is some(row) and row.roles.has(caller.id)
+        or api_keys.team_of(accounts, caller) == team)
   }
 
-  role = error.found(state.role(team, caller.id))
-  if not may(role, action) {
+  standing: Standing = if api_keys.team_of(accounts, caller) == team {
+    :rig
+  } else {
+    :person(error.found(state.role(team, caller.id)))
+  }
+
+  if not may(standing, action) {
     fail error.forbidden("your role doesn't allow this", "not_allowed")
   }
 
@@ -60,5 +79,6 @@ pub fn read<T: Copy + Owned>(
   action: Action,
   f: fn(State, Viewer) -> T fails error.Error,
 ) -> T {
-  database.read(request, state => f(state, viewer_for(state, caller, team, action)))
+  accounts = database.members()
+  database.read(request, state => f(state, viewer_for(state, accounts, caller, team, action)))
 }

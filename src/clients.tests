@@ -25,6 +25,13 @@ pub fn add_member(owner: TestClient, team: Str, member: TestClient, role: Str = 
   seat
 }
 
+// Returns a client that has a new key of the team's, and the key's path.
+pub fn add_rig(owner: TestClient, team: Str, label: Str) -> (TestClient, Text) {
+  reply = owner.post("{team}/keys", json.object().put("label", label).finish())
+  rig = as_user(label).with_header("authorization", "Bearer {reply.text_at("key")}")
+  (rig, "{team}/keys/{reply.text_at("id")}")
+}
+
 // A minute of five nodes, in which node 1 is paused past its timeout and node 2 crashes.
 pub const small_run = """
   \{"name": "check", "seed": 1, "duration_ms": 60000,

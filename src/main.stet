@@ -15,6 +15,7 @@ import ./access
 import ./accounts
 import ./comparison
 import ./downloads
+import ./keys
 import ./results
 import ./runner
 import ./runs
@@ -34,11 +35,17 @@ claim never uses private_rows.read_as except [
 fn add_routes(edit router: http.Router<Text>, capacity: runner.Capacity) {
   accounts.add_routes(edit router)
   teams.add_routes(edit router)
-  runs.add_routes(edit router)
-  results.add_routes(edit router)
-  sweeps.add_routes(edit router)
-  comparison.add_routes(edit router)
-  downloads.add_routes(edit router)
+  keys.add_routes(edit router)
+
+  // These take a team's API key as well as a session.
+  router.with(http.Options { caller_kinds: ["_", "team_key"] }, group => {
+    runs.add_routes(edit group)
+    results.add_routes(edit group)
+    sweeps.add_routes(edit group)
+    comparison.add_routes(edit group)
+    downloads.add_routes(edit group)
+  })
+
   runner.start(edit router, capacity)
   router.health("/healthz", () => true)
 }

@@ -3,8 +3,8 @@ import server/access_test { Customer }
 import server/request_search
 import server/scenarios
 import ./clients {
-  add_member, create_team, id_of, sign_up, small_run, small_sweep, submit_run, submit_sweep,
-  wait_for_status, with_server,
+  add_member, add_rig, create_team, id_of, sign_up, small_run, small_sweep, submit_run,
+  submit_sweep, wait_for_status, with_server,
 }
 
 // Creates one team, with a client for each role.
@@ -13,6 +13,8 @@ fn set_up_customer(name: Str) -> Customer {
   team = create_team(owner, name)
   _ = add_member(owner, team, member)
   spare_seat = add_member(owner, team, spare, "owner")
+  (rig, _) = add_rig(owner, team, "{name}-rig")
+  (old_rig, old_key) = add_rig(owner, team, "{name}-old-rig")
 
   network_faults = `[{"type":"loss","rate":0.1},{"type":"link","sender":0,"receiver":3},`
   run = small_run.replace("check", name).replace("[", network_faults)
@@ -25,9 +27,16 @@ fn set_up_customer(name: Str) -> Customer {
   }
 
   Customer {
-    people: [owner, member],
-    refused: [(member, "PUT DELETE /teams/:team/members/*")],
-    leavers: [(spare, owner.new_request("DELETE", spare_seat, ""))],
+    people: [owner, member, rig],
+    refused: [
+      (member, "PUT DELETE /teams/:team/members/*"),
+      (member, "GET POST DELETE /teams/:team/keys/*"),
+      (rig, "PUT DELETE /*"),
+    ],
+    leavers: [
+      (spare, owner.new_request("DELETE", spare_seat, "")),
+      (old_rig, owner.new_request("DELETE", old_key, "")),
+    ],
   }
 }
 

@@ -83,7 +83,7 @@ data NewRun is Json {
 
 fn submit(caller: SignedIn<Text>, request: Request, team: Str, new: NewRun) -> Response {
   database.write(request, caller, (state, tx) => {
-    viewer = access.viewer_for(state, caller, team, :submit)
+    viewer = access.viewer_for(state, tx.members, caller, team, :submit)
     NewRun { name, parameters, seed, duration_ms, faults } = new
     check_script(faults, parameters, duration_ms)
 
@@ -124,7 +124,7 @@ fn show(caller: SignedIn<Text>, request: Request, team: Str, id: Str) -> RunRepl
 
 fn delete(caller: SignedIn<Text>, request: Request, team: Str, id: Str) -> Response {
   database.write(request, caller, (state, tx) => {
-    viewer = access.viewer_for(state, caller, team, :delete)
+    viewer = access.viewer_for(state, tx.members, caller, team, :delete)
     if viewer.open(state.runs.get(viewer.key(id))).order.sweep is not none {
       fail error.conflict("a sweep's runs are deleted with the sweep", "in_sweep")
     }

@@ -1,4 +1,5 @@
 // The stored data, and the rules that every change to it has to pass.
+import server/api_keys
 import server/private_rows { Private }
 import server/saved_state { Tx }
 import server/store { InMemory, OnDisk, Table }
@@ -111,6 +112,15 @@ pub fn State.role(self, team: Str, member: Str) -> Role? {
   try @teams.read(team, row => copy row.roles.get(member))
 }
 
+// Whether a change is made by one of the team's members, or with one of its keys.
+fn State.is_by_team(self, tx: Tx, team: Str) -> Bool {
+  if tx.user_id.strip_prefix("key:") is some(key_id) {
+    return api_keys.list(tx.members, :team(team)).any(key => key.id == key_id)
+  }
+
+  @role(team, tx.user_id) is not none
+}
+
 pub const database = saved_state.Database<State>.new()
 
 pub State is saved_state.Stored {
@@ -137,13 +147,13 @@ pub State is saved_state.Stored {
     // A job's changes have no user. They may move a run on, but not add or remove one.
     by_team = runs.all_changes(before.runs, ((team, _), was, now) => {
       is_progress = tx.user_id == "" and was is not none and now is not none
-      (is_progress or after.role(team, tx.user_id) is not none) and (now?.owner else team) == team
+      (is_progress or after.is_by_team(tx, team)) and (now?.owner else team) == team
     })
 
     tx.guard_rule("only a team adds or removes its runs", by_team)
 
     sweeps_by_team = sweeps.all_changes(before.sweeps, ((team, id), was, now) => {
-      after.role(team, tx.user_id) is not none
+      after.is_by_team(tx, team)
         and (was is none or now is none)
         and (now is none) == (runs.count_by(it => it.sweep, (team, id)) == 0)
     })

@@ -84,8 +84,11 @@ test "a team has an owner, and at most 1,000 members" {
 
 test "only a team adds or removes its runs" {
   expect is_allowed("bo", state => put_run(edit state, "new"))
-  expect not is_allowed(each("di", ""), state => put_run(edit state, "new"))
-  expect not is_allowed(each("di", ""), state => state.runs.remove(("red", "queued")))
+  expect not is_allowed(each("di", "key:unknown", ""), state => put_run(edit state, "new"))
+  expect not is_allowed(
+    each("di", "key:unknown", ""),
+    state => state.runs.remove(("red", "queued")),
+  )
   expect not is_allowed("bo", state => state.runs.put(("red", "new"), Private("blue", queued)))
 }
 

@@ -67,7 +67,7 @@ fn set_member(
   seat: Seat,
 ) -> Response {
   database.write(request, caller, (state, tx) => {
-    viewer = access.viewer_for(state, caller, team, :manage)
+    viewer = access.viewer_for(state, tx.members, caller, team, :manage)
     account = error.found(tx.members.get(id))
     _ = state.teams.update(viewer.team(), row => { row.roles[account.id] = seat.role })
     http.json_of(200, MemberReply { id: account.id, name: account.name, role: seat.role })
@@ -77,7 +77,13 @@ fn set_member(
 // Anyone may leave, but only an owner removes others.
 fn remove_member(caller: SignedIn<Text>, request: Request, team: Str, id: Str) -> Response {
   database.write(request, caller, (state, tx) => {
-    viewer = access.viewer_for(state, caller, team, if id == caller.id { :leave } else { :manage })
+    viewer = access.viewer_for(
+      state,
+      tx.members,
+      caller,
+      team,
+      if id == caller.id { :leave } else { :manage },
+    )
     _ = error.found(state.role(viewer.team(), id))
     _ = state.teams.update(viewer.team(), row => row.roles.retain((member, _) => member != id))
     tx.withhold_stored_responses(id)
