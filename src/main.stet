@@ -16,6 +16,7 @@ import ./accounts
 import ./comparison
 import ./downloads
 import ./keys
+import ./live
 import ./results
 import ./runner
 import ./runs
@@ -44,6 +45,7 @@ fn add_routes(edit router: http.Router<Text>, capacity: runner.Capacity) {
     sweeps.add_routes(edit group)
     comparison.add_routes(edit group)
     downloads.add_routes(edit group)
+    live.add_routes(edit group)
   })
 
   runner.start(edit router, capacity)

@@ -74,13 +74,15 @@ pub data Run {
   log_bytes: Size = 0,
 }
 
-// `log_bytes` is summed for each team. `sweep` has "" for a run that was submitted by itself.
+// `log_bytes` is summed for each team. `sweep` has "" for a run that was submitted by itself, and
+// sums the runs' stages, which gives a number that rises whenever one of them moves on.
 pub data RunIndexes { log_bytes: store.Index<Text>, sweep: store.Index<Key> }
 
 pub RunIndexes is store.Indexes<Key, Private<Run>> {
   fn add_keys(edit self, key: Key, stored: Private<Run>) {
     @log_bytes.add_amount(key.0, stored.read_for_index(@log_bytes).log_bytes)
-    @sweep.add((key.0, stored.read_for_index(@sweep).order.sweep else ""))
+    run = stored.read_for_index(@sweep)
+    @sweep.add_amount((key.0, run.order.sweep else ""), stage(run.progress))
   }
 }
 
