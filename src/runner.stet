@@ -19,10 +19,7 @@ pub data Capacity { workers: Int, events_per_run: Int, log_bytes_per_team: Int }
 
 // Each run in progress keeps its simulation in memory, which is about 10 MB for the largest
 // cluster.
-const max_runs_in_progress = 128
-
-// A simulation that fails this often has met a bug, and not a passing shortage.
-const max_tries = 3
+const max_runs_in_progress = 256
 
 data RunId { team: Text, run: Text }
 RunId is Json { is_saved = true }
@@ -83,7 +80,13 @@ pub fn start(edit router: http.Router<Text>, capacity: Capacity) {
 
   router.background(() => workers.serve(capacity.workers))
   router.background(() => {
-    Simulations {}.run(database, :exact, job => simulate_run(job, capacity), save_ending, options)
+    Simulations {}.run(
+      database,
+      :exact,
+      job => simulate_run(job.value, capacity),
+      save_ending,
+      options,
+    )
   })
 
   router.background(() => {
@@ -93,19 +96,13 @@ pub fn start(edit router: http.Router<Text>, capacity: Capacity) {
 
 type Ending = finished(Outcome) | failed(Failure) | deleted
 
-fn simulate_run(job: jobs.Job<RunId>, capacity: Capacity) -> Ending {
-  id = job.value
+fn simulate_run(id: RunId, capacity: Capacity) -> Ending {
   scenario =
     database.change(rules.no_caller(), (state, _) => begin(edit state, id)) else return :deleted
 
   var work = Frozen.of(Work(scenario)), saved = Saved {}
   while not work.simulation.is_over() {
-    work = workers.take_turn(id.team, work) catch e {
-      if tasks.is_canceled() or job.earlier_tries + 1 < max_tries { fail e }
-      Log.line("run {id.run} has failed for good: {e}")
-      return :failed(:internal_error)
-    }
-
+    work = workers.take_turn(id.team, work) else return :failed(:internal_error)
     if not database.state().runs.has((id.team, id.run)) { return :deleted }
     if work.event_count > capacity.events_per_run { return :failed(:too_many_events) }
     if work.chunks.is_empty() { continue }

@@ -54,9 +54,21 @@ pub fn serve(count: Int) {
   }))
 }
 
-// Waits for one of `team`'s turns, and returns the work as it is after that.
-pub fn take_turn(team: Str, work: Frozen<Work>) -> Frozen<Work> {
+// A turn that fails this many times in a row has met a bug, and not a passing shortage.
+const max_tries = 3
+
+// Waits for one of `team`'s turns, and returns the work as it is after that, or none if it can't be
+// done. Fails if this task is canceled, as by a shutdown, which says nothing against the work.
+pub fn take_turn(team: Str, work: Frozen<Work>) -> Frozen<Work>? {
   // The queue tells tenants apart by a number other than 0.
   runtime.set_tenant(1 + Int(sha256.sha256(team).load_le64(0) >> 2))
-  work_queue.call(Workers, work)
+  for _ in 0..max_tries {
+    return work_queue.call(Workers, work) catch e {
+      if tasks.sleep(10s) is not :woke { fail e }
+      Log.line("a turn of team {team}'s simulation failed: {e}")
+      continue
+    }
+  }
+
+  none
 }

@@ -52,3 +52,23 @@ test "a team that asks for one turn doesn't wait behind another's twenty" {
     expect Finishers.teams().size == 21 and Finishers.teams()[..3].has("small")
   }
 }
+
+// Asks for a turn from a worker that fails for the first `outage`, and waits at most `patience`.
+fn turn_after(outage: Duration, patience: Duration) -> Frozen<Work>? {
+  mended = Clock.monotonic() + outage
+  with Workers = work_queue.new(100) {
+    tasks.cancel_when(
+      () => tasks.limit_waits(patience, () => take_turn("red", Frozen.of(Work(lossy(100))))),
+      () => work_queue.worker(Workers, work => {
+        if Clock.monotonic() < mended { fail error.other("out of memory") }
+        work
+      }),
+    )
+  }
+}
+
+test "a turn is given up after three failures, but never because of a cancel" {
+  expect turn_after(outage: 15s, patience: 1h) is not none
+  expect turn_after(outage: 1h, patience: 1h) is none
+  expect turn_after(outage: 1h, patience: 25s) fails error.Error { .. }
+}
