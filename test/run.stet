@@ -3,12 +3,20 @@
 import exec
 import json { Json }
 import settings
+import tasks
 import unix
 import web
 
 data Login is Json { name: Text, password: Text }
 data Joined is Json { token: Text }
 data Created is Json { id: Text }
+data Counts { false_deaths: Int, real_deaths: Int, missed_deaths: Int }
+data Run is Json { status: Text, counts: Counts? }
+data RunCounts { queued: Int, running: Int }
+data Sweep is Json { runs: RunCounts }
+
+data Pause { kind: Text, node: Int, from_ms: Int, until_ms: Int }
+Pause is Json { kind as "type" }
 
 // Starts the server, and waits until it says that it's ready.
 fn start() -> exec.Child {
@@ -19,17 +27,91 @@ fn start() -> exec.Child {
   server
 }
 
-fn main() {
+fn check(holds: Bool, what: Literal) {
+  if not holds { panic("it isn't true that {what}") }
+}
+
+// Signs up a member with a team of their own. Returns their client and the team's id.
+fn join(name: Str) -> (web.Client, Text) {
   url = settings.url("URL") else panic("URL isn't set")
-  var api = web.Client { site: web.site(url) }, server = start()
-  login = Login { name: "ann", password: "a long password" }
-  token = api.post_json<Joined>("/join", json.encode(login)).token
+  var api = web.Client { site: web.site(url) }
+  token =
+    api.post_json<Joined>("/join", json.encode(Login { name, password: "a long password" })).token
   api.auth = web.bearer_from_secret(copy token, url)
-  _ = api.post_json<Created>("/teams", `{"name":"red"}`)
+  team = api.post_json<Created>("/teams", `{"name":"lab"}`).id
+  (api, team)
+}
+
+fn wait_for_counts(api: web.Client, team: Str, id: Str, patience: Duration) -> Counts {
+  deadline = Clock.monotonic() + patience
+  loop {
+    run = api.get_json<Run>("/teams/{team}/runs/{id}")
+    if run.counts is some(counts) { return counts }
+    check(run.status != "failed" and Clock.monotonic() < deadline, "the run finishes in time")
+    _ = tasks.sleep(50ms)
+  }
+}
+
+// The largest sweep: 2,000 runs of a day each, on 512 nodes at the shortest interval, with 500
+// faults. Each of its runs takes many minutes.
+fn largest_sweep() -> Text {
+  parameters = json.object()
+    .put("cluster_size", [512])
+    .put("probe_interval_ms", [50])
+    .put("fanout", [3])
+    .put("suspicion_timeout_ms", [500])
+    .put("indirect_probes", [3])
+
+  pauses = List.filled_by(500, node => {
+    Pause { kind: "pause", node, from_ms: node * 60_000, until_ms: node * 60_000 + 900 }
+  })
+
+  json
+    .object()
+    .object("parameters", parameters)
+    .put("seeds", List.filled_by(2000, seed => seed))
+    .put("duration_ms", 86_400_000)
+    .put("faults", pauses)
+    .finish()
+}
+
+const two_hours = """
+  \{"seed": 1, "duration_ms": 7200000,
+   "parameters": \{"cluster_size": 100, "probe_interval_ms": 1000, "fanout": 3,
+                  "suspicion_timeout_ms": 2000, "indirect_probes": 3, "loss_rate": 0.1},
+   "faults": [\{"type": "crash", "node": 7, "at_ms": 3600000}]}
+  """
+
+fn main() {
+  var server = start()
+  ((ann, red), (bo, blue)) = (join("ann"), join("bo"))
+
+  // Ann's sweep takes every worker, and Bo's check finishes before any of her runs does.
+  sweep = ann.post_json<Created>("/teams/{red}/sweeps", largest_sweep()).id
+  _ = tasks.sleep(1s)
+  first = bo.post_json<Created>("/teams/{blue}/runs", two_hours).id
+  counts = wait_for_counts(bo, blue, first, 2m)
+  check(
+    counts.false_deaths > 0 and counts.real_deaths == 1 and counts.missed_deaths == 0,
+    "deaths are counted",
+  )
+  runs = ann.get_json<Sweep>("/teams/{red}/sweeps/{sweep}").runs
+  check(runs == RunCounts { queued: 1996, running: 4 }, "the sweep is still on its first runs")
+  _ = ann.request("/teams/{red}/sweeps/{sweep}", web.Request { method: "DELETE" })
+
+  // A run that's cut off by a kill begins again, and ends just as it would have.
+  second = bo.post_json<Created>("/teams/{blue}/runs", two_hours).id
+  _ = tasks.sleep(300ms)
+  _ = exec.stop(server, :kill, 0s)
+  server = start()
+  check(wait_for_counts(bo, blue, second, 2m) == counts, "the same seed gives the same counts")
+  [one, other] = [first, second].map(id => {
+    bo.get("/teams/{blue}/runs/{id}/events?from_ms=7000000&limit=10000").body
+  }) else panic("there are two runs")
+
+  check(one.size > 100_000 and one == other, "the same seed gives the same log")
 
   // On Windows, :term is a kill.
-  stopped = exec.stop(server, :term, 10s)
-  if stopped is not :exited(0) and Process.system() is not :windows {
-    panic("the server didn't stop cleanly")
-  }
+  stopped = exec.stop(server, :term, 30s)
+  check(stopped is :exited(0) or Process.system() is :windows, "the server stops cleanly")
 }
