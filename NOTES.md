@@ -4,13 +4,30 @@
 - **Is a paused process "running"?** Here it counts as alive, so declaring it dead is a false death. Those are also counted apart, so a team that reads it the other way can subtract them.
 - **What is a real death?** The spec counts missed real deaths, but none of its faults kills a node. So a script can also have a `crash`, which is final.
 - **When is a real death missed?** Here, unless every surviving node sees it as dead when the run ends. So a crash just before the end is missed.
-- **Who may use the lab?** Anyone who can reach it may sign up and create teams, and each team gets its own turns.
+- **Who may use the lab?** Anyone who can reach it may sign up and create teams, and each team gets its own turns. So someone with many teams gets many turns.
+- **Who draws the run pages?** This is a JSON service with no pages of its own. It has the event streams that a page needs.
 
 ## Rules that must always hold
 1. Only a node itself raises its incarnation number, and that number never decreases.
 2. Of two reports about a member, the higher incarnation wins. At equal incarnation, dead outranks suspect, and suspect outranks alive.
-3. A suspicion at incarnation k is cleared only by an alive report whose incarnation is greater than k.
+3. A suspicion at incarnation k is cleared only by an alive report whose incarnation is greater than k. A running node that hears that it's suspected sends such a report.
 4. The same seed, parameters and fault script always give me the same event log.
 5. Every node that's declared dead while its process was running is in my report as a false death.
 6. Another team's large sweep doesn't block my quick check, and a run that was accepted isn't lost.
 7. Nobody outside my team can see or change its runs.
+
+## Other rules
+- A false death is counted once for each incarnation of a node, however many others come to believe it. It's "while paused" if the node was paused at the first declaration.
+- A suspicion at a higher incarnation replaces an older one, and starts the timeout again.
+- A node that was declared dead can rejoin by refuting that. Each interval a node picks one member at random, and pings it if it thinks it dead, so a split cluster heals.
+- A paused node keeps up to 256 messages. When it resumes, it reads them before its overdue timers fire. A refutation that arrives in the same millisecond as the timeout is in time.
+- A paused node counts as a survivor. If no node survives, every real death is missed.
+- Losses that overlap each take their own share. A fault that could never take effect is refused, and so is a sweep with a repeated value.
+- The false-death rate is for each hour that a node hadn't crashed. Rates count only finished runs, and are null or blank when there's nothing to divide by.
+- A comparison matches rows by parameters alone, even if the sweeps differ in faults, seeds or duration.
+- A run whose log would pass a limit fails, with `too_many_events` or `over_quota`, and keeps no results. A sweep is `finished` once all of its runs have ended, even if some failed.
+- A team has as many single runs in progress as there are workers, and as many again from its sweeps. Past 256 in all, runs wait for one to end.
+- After a restart, a run that was in progress begins again from its seed.
+- A sweep's runs are listed and deleted only with the sweep.
+- A key belongs to the team, and works until it's revoked, even if the owner who made it leaves.
+- A member can create 20 teams. A team always has an owner, and can have 1,000 members, 100 keys and 50,000 runs. Accounts and teams can't be deleted.
