@@ -1,5 +1,5 @@
 import server/scenarios { becomes_true }
-import server/scenarios_disk
+import ./census { row_counts, with_census }
 import ./clients {
   create_team, long_run, sign_up, small_run, submit_run, wait_for_status, with_server, with_setting,
 }
@@ -41,20 +41,14 @@ test "whatever fails, an accepted run finishes, and a retry doesn't add another"
   })
 }
 
-fn rows_in(table: Str) -> Int { scenarios_disk.disk_store_rows(table).size }
-
-fn is_all_gone() -> Bool {
-  ["runs", "scripts", "outcomes", "logs"].all(table => rows_in(table) == 0)
-}
-
 test "deleting a run removes all of it, even while it's being simulated" with scenarios {
   set_time_limit(5m)
-  with_server(() => {
+  with_census(() => {
     ann = sign_up("ann")
     team = create_team(ann, "red")
     finished = submit_run(ann, team)
     wait_for_status(ann, finished)
-    expect rows_in("logs") == 1 and rows_in("outcomes") == 1
+    expect row_counts() == "runs=1 scripts=1 outcomes=1 logs=1"
     expect ann.delete(finished).status() == 204
     expect ann.get(finished).status() == 404 and ann.delete(finished).status() == 404
 
@@ -64,19 +58,20 @@ test "deleting a run removes all of it, even while it's being simulated" with sc
     expect ann.delete(running).status() == 204
     scenarios.set_disk_fault(:ok)
     scenarios.wait(1m)
-    expect is_all_gone()
+    expect row_counts() == ""
   })
 }
 
 test "a run with too many events fails, and keeps no part of its log" with scenarios {
   set_time_limit(5m)
-  with_setting("MAX_RUN_EVENTS=20000", () => {
+  with_census(["MAX_RUN_EVENTS=20000"], () => {
     ann = sign_up("ann")
     run = submit_run(ann, create_team(ann, "red"), long_run.replace("300000", "86400000"))
     wait_for_status(ann, run, "failed")
     expect ann.get(run).text_at("failure") == "too_many_events"
     expect ann.get("{run}/events").status() == 409
-    expect becomes_true(1m, () => rows_in("logs") == 0)
+    scenarios.wait(1m)
+    expect row_counts() == "runs=1 scripts=1"
   })
 }
 

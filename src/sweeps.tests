@@ -1,6 +1,6 @@
 import tasks
 import server/scenarios
-import server/scenarios_disk
+import ./census { row_counts, with_census }
 import ./clients {
   create_team, sign_up, small_run, small_sweep, submit_run, submit_sweep, wait_for_status,
   with_server,
@@ -30,17 +30,17 @@ test "a sweep runs every combination, and each run is the same as if submitted a
 }
 
 test "a sweep is refused whole if a fault doesn't fit one of its sizes" with scenarios {
-  with_server(() => {
+  with_census(() => {
     ann = sign_up("ann")
     team = create_team(ann, "red")
     expect ann.post("{team}/sweeps", small_sweep.replace("[5]", "[5, 2]")).status() == 400
-    expect scenarios_disk.disk_store_rows("runs").is_empty()
+    expect row_counts() == ""
   })
 }
 
 test "a sweep's runs go only with the sweep, even if it's deleted as they run" with scenarios {
   set_time_limit(5m)
-  with_server(() => {
+  with_census(() => {
     ann = sign_up("ann")
     team = create_team(ann, "red")
     simulate(only: [], () => {
@@ -51,9 +51,7 @@ test "a sweep's runs go only with the sweep, even if it's deleted as they run" w
     })
 
     scenarios.wait(10s)
-    for table in ["sweeps", "runs", "scripts", "outcomes", "logs"] {
-      expect scenarios_disk.disk_store_rows(table).is_empty()
-    }
+    expect row_counts() == ""
   })
 }
 
