@@ -103,3 +103,29 @@ test "a purge that leaves some of a log behind is followed by another" {
     expect state.logs.size() == left and Purges {}.count_for(tx, "red") == 1
   }
 }
+
+test "a run that's deleted at any step of its job leaves nothing behind" with scenarios {
+  set_time_limit(5m)
+  brief = """
+    \{"seed": 1, "duration_ms": 1, "faults": [\{"type": "crash", "node": 0, "at_ms": 0}],
+     "parameters": \{"cluster_size": 2, "probe_interval_ms": 50, "fanout": 1,
+                    "suspicion_timeout_ms": 50, "indirect_probes": 0}}
+    """
+
+  with_census(() => {
+    ann = sign_up("ann")
+    team = create_team(ann, "red")
+
+    // Each of the job's three changes takes a second, so these fall before and after each of them.
+    scenarios.set_disk_fault(:slow(1s))
+    for delay in [0s, 500ms, 1500ms, 2500ms, 3500ms] {
+      run = submit_run(ann, team, brief)
+      scenarios.wait(delay)
+      expect ann.delete(run).status() == 204
+      scenarios.wait(20s)
+    }
+
+    scenarios.set_disk_fault(:ok)
+    expect row_counts() == ""
+  })
+}
