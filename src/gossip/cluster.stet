@@ -63,9 +63,14 @@ pub fn Cluster.new(size: ClusterSize) -> Cluster {
 // What `node` believes about `member`.
 pub fn Cluster.view(self, node: NodeId, member: NodeId) -> Report { @nodes[node].view[member] }
 
+spec fn Cluster.verdict(self, member: NodeId, incarnation: u32) -> Verdict {
+  @nodes[member].verdicts[incarnation]
+}
+
 pub fn Cluster.set_process(edit self, node: NodeId, process: Process) {
   require node < @nodes.size
   require @nodes[node].process is not :crashed or process is :crashed  // A crash is final.
+  claim @nodes == (old @nodes).with_item_at(node, Node { ..(old @nodes)[node], process })
 
   @nodes[node].process = process
 }
@@ -107,6 +112,15 @@ pub fn Cluster.learn(edit self, node: NodeId, member: NodeId, report: Report) ->
           and subject.process is not :crashed)
     }
   }
+
+  // A new false death is reported to the caller, and says what the member's process was doing.
+  claim (result is :false_death)
+    == (@verdict(member, report.incarnation) != (old self).verdict(member, report.incarnation))
+  claim if result is :false_death {
+    (@verdict(member, report.incarnation) is :while_paused) == (@nodes[member].process is :paused)
+  }
+
+  claim every id, was in old @nodes { @nodes[id].process == was.process }
 
   previous = @view(node, member)
   merged = merge(previous, report)

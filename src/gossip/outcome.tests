@@ -1,3 +1,4 @@
+import ./cluster { Process }
 import ./reports { Report }
 
 const dead = Report { status: :dead }
@@ -28,4 +29,29 @@ test "a false death stays in the report though the node crashes later" {
   expect Outcome.of(cluster).false_deaths == [FalseDeaths { node: 1, count: 1, while_paused: 1 }]
   expect Outcome.of(cluster).counts()
     == Counts { false_deaths: 1, false_deaths_while_paused: 1, real_deaths: 1 }
+}
+
+test "the counts add up every incarnation of every node, and those while paused apart" {
+  var cluster = Cluster(3)
+  deaths: List<(NodeId, Process)> = [
+    (1, :running),
+    (1, :paused),
+    (1, :running),
+    (2, :paused),
+    (2, :paused),
+  ]
+
+  for (node, process) in deaths {
+    verdict = Report { ..cluster.view(node, node), status: :dead }
+    cluster.set_process(node, process)
+    expect cluster.learn(0, node, verdict) == :false_death
+    cluster.set_process(node, :running)
+    expect cluster.learn(node, node, verdict) == :refuted
+  }
+
+  expect Outcome.of(cluster).false_deaths == [
+    FalseDeaths { node: 1, count: 3, while_paused: 1 },
+    FalseDeaths { node: 2, count: 2, while_paused: 2 },
+  ]
+  expect Outcome.of(cluster).counts() == Counts { false_deaths: 5, false_deaths_while_paused: 3 }
 }
