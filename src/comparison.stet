@@ -30,6 +30,19 @@ pub data Totals {
 Totals is Json { writes_null = true }
 
 fn Totals.add(edit self, run: Run, crashed_node_ms: Int) {
+  // A finished run adds each of its counts to the total of the same name, and any other adds
+  // nothing.
+  claim if run.progress is :finished(counts) {
+    @runs.finished == old @runs.finished + 1
+      and @false_deaths == old @false_deaths + counts.false_deaths
+      and @false_deaths_while_paused
+        == old @false_deaths_while_paused + counts.false_deaths_while_paused
+      and @real_deaths == old @real_deaths + counts.real_deaths
+      and @missed_deaths == old @missed_deaths + counts.missed_deaths
+  } else {
+    @runs.finished == old @runs.finished and identical(self, Totals { ..old self, runs: @runs })
+  }
+
   @runs.add(run)
   :finished(counts) = run.progress else return
   @live_node_ms += run.order.parameters.cluster_size * run.order.duration_ms - crashed_node_ms

@@ -39,6 +39,12 @@ fn cell<T: Shown>(number: T?) -> Text {
   if number is some(known) { "{known}" } else { "" }
 }
 
+// Whether `row` has `text` in the column with this heading.
+spec fn shows(headings: [Text], row: [Text], heading: Str, text: Text) -> Bool {
+  row.size == headings.size
+    and any at in 0..row.size { headings[at] == heading and row[at] == text }
+}
+
 const run_headings: List<Text> = [
   "seed",
   "duration_ms",
@@ -50,6 +56,18 @@ const run_headings: List<Text> = [
 ]
 
 fn run_cells(run: RunReply) -> List<Text> {
+  claim if run.counts is some(counts) {
+    shows(run_headings, result, "false_deaths", "{counts.false_deaths}")
+      and shows(
+        run_headings,
+        result,
+        "false_deaths_while_paused",
+        "{counts.false_deaths_while_paused}",
+      )
+      and shows(run_headings, result, "real_deaths", "{counts.real_deaths}")
+      and shows(run_headings, result, "missed_deaths", "{counts.missed_deaths}")
+  }
+
   [
     "{run.seed}",
     "{run.duration_ms}",
@@ -93,6 +111,19 @@ const total_headings: List<Text> = [
 ]
 
 fn total_cells(totals: Totals?) -> List<Text> {
+  claim result.size == total_headings.size
+  claim if totals is some(known) {
+    shows(total_headings, result, "false_deaths", "{known.false_deaths}")
+      and shows(
+        total_headings,
+        result,
+        "false_deaths_while_paused",
+        "{known.false_deaths_while_paused}",
+      )
+      and shows(total_headings, result, "real_deaths", "{known.real_deaths}")
+      and shows(total_headings, result, "missed_deaths", "{known.missed_deaths}")
+  }
+
   [
     cell(totals?.runs.finished),
     cell(totals?.false_deaths),

@@ -37,6 +37,12 @@ pub data RunReply is Json {
 }
 
 pub fn RunReply.of(id: Str, run: Run) -> RunReply {
+  claim if run.progress is :finished(counts) {
+    result.status is :finished and result.counts == counts
+  } else {
+    result.status is not :finished and result.counts is none
+  }
+
   Order { name, sweep, parameters, seed, duration_ms, submitted_at, submitted_by } = run.order
   queued = RunReply {
     id,
