@@ -6,91 +6,17 @@ import sha256
 import ./events { Event, Kind }
 import ./outcome { FalseDeaths, Outcome }
 import ./reports { Report, Status }
-import ./scenario { Crash, Fault, Link, Loss, Parameters, Pause, Scenario }
+import ./scenario { Parameters, Scenario }
 import ./simulation { Simulation }
-
-type Few = Int where 0 <= it <= 4
-type Tenths = Int where 0 <= it <= 10
-type Ticks = Int where 0 <= it <= 40
-
-const tick_ms = 100
-
-// Small numbers, so that faults overlap and begin at the same moment.
-type FaultKind = loss | link | pause | crash
-
-data FaultSketch {
-  kind: FaultKind,
-  node: Few,
-  other: Few,
-  rate: Tenths,
-  from: Ticks,
-  length: Ticks,
-}
-
-data Sketch {
-  seed: Int,
-  extra_nodes: Few,
-  fanout: Few,
-  relays: Few,
-  timeout: Tenths,
-  loss: Few,
-  faults: List<FaultSketch>,
-}
-
-fn Sketch.scenario(self) -> Scenario {
-  size = 2 + @extra_nodes
-  faults = @faults.first_items(500).map(sketch => {
-    (node, from_ms) = (sketch.node % size, sketch.from * tick_ms)
-    until_ms: scenario.TimeMs? = if sketch.length == 0 {
-      none
-    } else {
-      from_ms + sketch.length * tick_ms
-    }
-
-    receiver = (node + 1 + sketch.other % (size - 1)) % size
-    match sketch.kind {
-      :loss => Fault.loss(Loss { rate: F64(sketch.rate) / 10.0, from_ms, until_ms })
-      :link => Fault.link(Link { sender: node, receiver, from_ms, until_ms })
-      :pause => Fault.pause(Pause { node, from_ms, until_ms })
-      :crash => Fault.crash(Crash { node, at_ms: from_ms })
-    }
-  })
-
-  parameters = Parameters {
-    cluster_size: size,
-    probe_interval_ms: tick_ms,
-    fanout: @fanout,
-    suspicion_timeout_ms: 1 + @timeout * tick_ms,
-    indirect_probes: @relays,
-    loss_rate: F64(@loss) / 10.0,
-  }
-
-  Scenario { parameters, seed: @seed, duration_ms: 60 * tick_ms, faults }
+import ./sketches {
+  calm_from_ms, fate, has_crashed, is_paused, is_running, max_latency_ms, next_running, Sketch,
+  stormy, Ticks,
 }
 
 fn play(scenario: Scenario, effort: Int) -> (List<Event>, Simulation) {
   var simulation = Simulation(scenario), log = List<Event>()
   while not simulation.is_over() { log.append(simulation.advance(effort)) }
   (log, simulation)
-}
-
-fn has_crashed(scenario: Scenario, node: Int, at_ms: Int) -> Bool {
-  scenario.faults.any(fault => fault is :crash(it) and it.node == node and it.at_ms <= at_ms)
-}
-
-fn is_paused(scenario: Scenario, node: Int, at_ms: Int) -> Bool {
-  scenario.faults.any(fault => {
-    fault is :pause(it) and it.node == node and it.from_ms <= at_ms < (it.until_ms else at_ms + 1)
-  })
-}
-
-// The first moment from `at_ms` on at which the node's timers can fire, or else the end of the run.
-fn next_running(scenario: Scenario, node: Int, at_ms: Int) -> Int {
-  for time in at_ms..scenario.duration_ms {
-    if not is_paused(scenario, node, time) and not has_crashed(scenario, node, time) { return time }
-  }
-
-  scenario.duration_ms
 }
 
 data Belief { report: Report = Report {}, since_ms: Int = 0 }
@@ -117,7 +43,118 @@ fn audit_change(scenario: Scenario, event: Event, was: Belief, now: Report, own:
   }
 }
 
-fn audit(scenario: Scenario) {
+// A node held this report about a member from one moment up to another.
+data Spell { report: Report, since_ms: Int, until_ms: Int }
+
+// `spells[node][member]` is all that the node ever believed about the member, in order.
+type Spells = List<List<List<Spell>>>
+
+fn spells_of(scenario: Scenario, log: [Event]) -> Spells {
+  (size, until_ms) = (scenario.parameters.cluster_size, scenario.duration_ms)
+  first: List<Spell> = [Spell { report: Report {}, since_ms: 0, until_ms }]
+  var spells = List.filled(size, List.filled(size, first))
+  for event in log {
+    report = event.new_view() else continue
+    edit held = spells[event.node][event.member]
+    held[held.size - 1].until_ms = event.at_ms
+    held.push(Spell { report, since_ms: event.at_ms, until_ms })
+  }
+
+  spells
+}
+
+// Whether a running node held a report that `fits`, at a moment when a message from it could have
+// reached `event.node` just in time for this event.
+fn has_source(scenario: Scenario, spells: Spells, event: Event, fits: fn(Report) -> Bool) -> Bool {
+  // A node that has just resumed reads all that came during its pause.
+  var arrival_ms = Int(event.at_ms)
+  while is_paused(scenario, event.node, arrival_ms - 1) { arrival_ms -= 1 }
+
+  for sender, held in spells {
+    if sender == event.node { continue }
+    for spell in held[event.member] {
+      if not fits(spell.report) { continue }
+      first_ms = max(spell.since_ms, arrival_ms - max_latency_ms)
+      for sent_ms in first_ms..min(spell.until_ms + 1, event.at_ms) {
+        if is_running(scenario, sender, sent_ms)
+            and fate(scenario, sender, event.node, sent_ms) is not :is_lost {
+          return true
+        }
+      }
+    }
+  }
+
+  false
+}
+
+// Whether both nodes are running, and every message between them gets through.
+fn are_in_touch(scenario: Scenario, a: Int, b: Int, at_ms: Int) -> Bool {
+  is_running(scenario, a, at_ms)
+    and is_running(scenario, b, at_ms)
+    and fate(scenario, a, b, at_ms) is :arrives
+    and fate(scenario, b, a, at_ms) is :arrives
+}
+
+// The longest time for which two nodes stay in touch, between two moments.
+fn longest_contact_ms(scenario: Scenario, a: Int, b: Int, from_ms: Int, until_ms: Int) -> Int {
+  var longest = 0, current = 0
+  for at_ms in from_ms..until_ms {
+    current = if are_in_touch(scenario, a, b, at_ms) { current + 1 } else { 0 }
+    longest = max(longest, current)
+  }
+
+  longest
+}
+
+// Nothing is learned from nowhere, or across a cut link or a total loss.
+fn audit_sources(scenario: Scenario, log: [Event], spells: Spells) {
+  interval_ms = scenario.parameters.probe_interval_ms
+  for at, event in log {
+    Event { at_ms, node, member, incarnation, .. } = event
+    match event.kind {
+      :heard_alive | :heard_suspect | :heard_dead => {
+        expect has_source(scenario, spells, event, report => report == event.new_view())
+      }
+      :refuted => expect has_source(scenario, spells, event, report => {
+        report.status is not :alive and report.incarnation + 1 == incarnation
+      })
+      :suspected => expect log[at - 1] == Event { ..event, kind: :probe_failed }
+      :probe_failed => {
+        expect longest_contact_ms(scenario, node, member, at_ms - interval_ms, at_ms) < interval_ms
+      }
+      :paused =>
+        expect is_paused(scenario, node, at_ms) and not is_paused(scenario, node, at_ms - 1)
+      :resumed => expect is_paused(scenario, node, at_ms - 1)
+      :crashed => {
+        expect has_crashed(scenario, node, at_ms) and not has_crashed(scenario, node, at_ms - 1)
+      }
+      :declared_dead | :false_death => {}  // `audit` has these.
+    }
+  }
+}
+
+// A node may have all the others to probe in this pass, and again in the next, before it comes to
+// one member. Its ping tells the member that it's suspected, and the ack has the refutation.
+fn time_to_refute_ms(scenario: Scenario) -> Int {
+  Parameters { cluster_size, probe_interval_ms, .. } = scenario.parameters
+  (2 * cluster_size - 3) * probe_interval_ms + 2 * max_latency_ms
+}
+
+// No suspicion lasts while its member is running and can be reached, whatever the timeout.
+fn audit_refutations(scenario: Scenario, spells: Spells) {
+  for node, held in spells {
+    for member, of_member in held {
+      for spell in of_member.filter(spell => spell.report.status is :suspect) {
+        if spell.until_ms - spell.since_ms <= time_to_refute_ms(scenario) { continue }
+        expect longest_contact_ms(scenario, node, member, spell.since_ms, spell.until_ms)
+          <= time_to_refute_ms(scenario)
+      }
+    }
+  }
+}
+
+// Returns the log.
+fn audit(scenario: Scenario) -> ignorable List<Event> {
   (log, simulation) = play(scenario, 1_000_000)
   (size, end_ms) = (scenario.parameters.cluster_size, scenario.duration_ms)
   expect log.map(event => event.at_ms).is_sorted() and log.all(event => event.at_ms < end_ms)
@@ -158,34 +195,25 @@ fn audit(scenario: Scenario) {
     expect outcome.real_deaths.filter(death => death.node == node).map(death => death.is_missed)
       == [not is_noticed].filter(_ => not survivors.has(node))
   }
+
+  spells = spells_of(scenario, log)
+  audit_sources(scenario, log, spells)
+  audit_refutations(scenario, spells)
+  log
 }
 
 test "every log obeys the protocol, and agrees with its report" (sketch: Sketch) {
   audit(sketch.scenario())
 }
 
-test "a scenario always gives the same log, however it's sliced" (sketch: Sketch, effort: Ticks) {
-  expect play(sketch.scenario(), 1 + effort).0 == play(sketch.scenario(), 1_000_000).0
+test "if the timeout outlasts the faults, every suspicion is refuted in time" (sketch: Sketch) {
+  timeout_ms = calm_from_ms + time_to_refute_ms(sketch.scenario()) + 1
+  log = audit(sketch.passing_storm(timeout_ms))
+  expect log.all(event => event.new_view()?.status != :dead)
 }
 
-fn stormy(seed: Int) -> Scenario {
-  parameters = Parameters {
-    cluster_size: 40,
-    probe_interval_ms: 200,
-    fanout: 2,
-    suspicion_timeout_ms: 600,
-    indirect_probes: 1,
-    loss_rate: 0.1,
-  }
-
-  faults = json.decode<List<Fault>>("""
-    [\{"type": "loss", "rate": 0.8, "from_ms": 2000, "until_ms": 4000},
-     \{"type": "link", "sender": 0, "receiver": 1},
-     \{"type": "pause", "node": 2, "from_ms": 1000, "until_ms": 5000},
-     \{"type": "crash", "node": 3, "at_ms": 3000}]
-    """)
-
-  Scenario { parameters, seed, duration_ms: 8000, faults }
+test "a scenario always gives the same log, however it's sliced" (sketch: Sketch, effort: Ticks) {
+  expect play(sketch.scenario(), 1 + effort).0 == play(sketch.scenario(), 1_000_000).0
 }
 
 test "the protocol is obeyed when there is more news than fits in a message" { audit(stormy(7)) }
