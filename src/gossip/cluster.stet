@@ -42,9 +42,11 @@ pub type Cluster { pub readonly nodes: List<Node> }
   }
 
   // No incarnation ever decreases, in any view, and no false death is ever taken off the record.
-  claim every method {
-    @nodes.size == (old @nodes).size and every id, was in old @nodes { follows(was, @nodes[id]) }
-  }
+  claim every method { @comes_after(old self) }
+
+pub spec fn Cluster.comes_after(self, earlier: Cluster) -> Bool {
+  @nodes.size == earlier.nodes.size and every id, was in earlier.nodes { follows(was, @nodes[id]) }
+}
 
 spec fn follows(was: Node, now: Node) -> Bool {
   now.view.size == was.view.size

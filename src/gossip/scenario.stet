@@ -51,6 +51,10 @@ fn Fault.is_active(self, now_ms: Int) -> Bool {
   from_ms <= now_ms and not (until_ms is some(end) and end <= now_ms)
 }
 
+spec fn covers(from_ms: TimeMs, until_ms: TimeMs?, now_ms: Int) -> Bool {
+  from_ms <= now_ms and if until_ms is some(end) { now_ms < end } else { true }
+}
+
 pub type Flaw = unknown_node | link_to_itself | ends_before_it_begins | begins_after_the_run
 
 fn Fault.flaw(self, cluster_size: ClusterSize, duration_ms: LengthMs) -> Flaw? {
@@ -94,6 +98,13 @@ pub fn Scenario.delivery_rate(self, now_ms: Int) -> F64 {
 }
 
 pub fn Scenario.is_cut(self, sender: NodeId, receiver: NodeId, now_ms: Int) -> Bool {
+  claim result == any fault in @faults {
+    fault is :link(link)
+      and link.sender == sender
+      and link.receiver == receiver
+      and covers(link.from_ms, link.until_ms, now_ms)
+  }
+
   @faults.any(fault => {
     fault is :link(link)
       and (link.sender, link.receiver) == (sender, receiver)
@@ -102,6 +113,19 @@ pub fn Scenario.is_cut(self, sender: NodeId, receiver: NodeId, now_ms: Int) -> B
 }
 
 pub fn Scenario.process(self, node: NodeId, now_ms: Int) -> Process {
+  // A false death is told from a real one by this, so only the script's own crashes count.
+  claim (result is :crashed) == any fault in @faults {
+    fault is :crash(crash) and crash.node == node and crash.at_ms <= now_ms
+  }
+
+  claim if result is not :crashed {
+    (result is :paused) == any fault in @faults {
+      fault is :pause(pause)
+        and pause.node == node
+        and covers(pause.from_ms, pause.until_ms, now_ms)
+    }
+  }
+
   active = @faults.filter(fault => fault.is_active(now_ms))
   if active.any(fault => fault is :crash(crash) and crash.node == node) { return :crashed }
   if active.any(fault => fault is :pause(pause) and pause.node == node) { return :paused }

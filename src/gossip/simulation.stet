@@ -91,7 +91,12 @@ pub fn Simulation.is_over(self) -> Bool {
 // Runs until the simulation is over, or has taken `effort` steps or logged that many events.
 // Returns the events. How a run is divided among calls makes no difference to it.
 pub fn Simulation.advance(edit self, effort: Int) -> List<Event> uses nothing {
+  // Over a whole run, no incarnation decreases and no false death leaves the record.
+  claim @cluster.comes_after(old @cluster)
+
   for _ in 0..effort {
+    invariant @cluster.comes_after(old @cluster)
+
     if @is_over() or @log.size >= effort { break }
     Entry { due, step } = @agenda.pop(is_sooner) else panic("it isn't over")
     @now_ms = due.0
@@ -120,6 +125,9 @@ fn Simulation.record(edit self, node: NodeId, kind: Kind, member: NodeId) {
 
 // Call this when `fault` begins or ends. Others may overlap it, so this asks the whole script.
 fn Simulation.apply(edit self, fault: Fault) {
+  claim @cluster.comes_after(old @cluster)
+  claim every id, was in (old @cluster).nodes { @cluster.nodes[id].view == was.view }
+
   match fault {
     :loss(_) => @delivery_rate = @scenario.delivery_rate(@now_ms)
     :link(link) => {
@@ -132,6 +140,8 @@ fn Simulation.apply(edit self, fault: Fault) {
 }
 
 fn Simulation.update_process(edit self, node: NodeId) {
+  claim @cluster.nodes[node].process == @scenario.process(node, @now_ms)
+
   process = @scenario.process(node, @now_ms)
   if process == @cluster.nodes[node].process { return }
   @cluster.set_process(node, process)
@@ -146,6 +156,16 @@ fn Simulation.update_process(edit self, node: NodeId) {
 }
 
 fn Simulation.give(edit self, node: NodeId, take input: Input) {
+  // No other node's view changes, so nobody raises another's incarnation for it.
+  claim changes_only(node, old @cluster, @cluster)
+
+  // A node refutes in the same step in which it's told, and only if it's running.
+  claim if (old @cluster).nodes[node].process is :running {
+    if old input is :message(message) { has_refuted(@cluster, node, message.reports) }
+  } else {
+    identical(@cluster, old @cluster) and identical(@agenda, old @agenda)
+  }
+
   match @cluster.nodes[node].process {
     :crashed => {}
     :paused => {
@@ -161,9 +181,28 @@ fn Simulation.give(edit self, node: NodeId, take input: Input) {
   }
 }
 
+spec fn changes_only(node: NodeId, was: Cluster, now: Cluster) -> Bool {
+  now.comes_after(was)
+    and every id, other in was.nodes { id == node or now.nodes[id].view == other.view }
+}
+
+// The node's incarnation is above that of every report among these that it's suspect or dead.
+spec fn has_refuted(cluster: Cluster, node: NodeId, reports: [(NodeId, Report)]) -> Bool {
+  node < cluster.nodes.size and every (member, report) in reports {
+    if member == node and report.status is not :alive {
+      cluster.nodes[node].view[node].incarnation > report.incarnation
+    }
+  }
+}
+
 // Besides the sender's news, every message says that the sender is alive, and what it thinks of the
 // receiver. So a node can refute a report, and be believed, after the gossip has died down.
 fn Simulation.send(edit self, sender: NodeId, receiver: NodeId, body: Body) {
+  // Nothing is sent across a cut link, or during a total loss.
+  claim if old @cut_links.get((sender, receiver)) == true or old @delivery_rate <= 0.0 {
+    identical(@agenda, old @agenda)
+  }
+
   var members = @agents[sender].news.next_batch()
   if @cut_links.get((sender, receiver)) == true or @rng.float() >= @delivery_rate { return }
 
@@ -174,7 +213,13 @@ fn Simulation.send(edit self, sender: NodeId, receiver: NodeId, body: Body) {
 }
 
 fn Simulation.receive(edit self, node: NodeId, message: Message) {
-  for (member, report) in message.reports {
+  claim changes_only(node, old @cluster, @cluster)
+  claim if node < @cluster.nodes.size { has_refuted(@cluster, node, message.reports) }
+
+  for at, (member, report) in message.reports {
+    invariant changes_only(node, old @cluster, @cluster)
+    invariant if node < @cluster.nodes.size { has_refuted(@cluster, node, message.reports[..at]) }
+
     @learn(node, member, report, match report.status {
       :alive => :heard_alive
       :suspect => :heard_suspect
@@ -193,6 +238,8 @@ fn Simulation.receive(edit self, node: NodeId, message: Message) {
 
 // `kind` is what to log if the report changes the node's view of another member.
 fn Simulation.learn(edit self, node: NodeId, member: NodeId, report: Report, kind: Kind) {
+  claim changes_only(node, old @cluster, @cluster)
+
   effect = @cluster.learn(node, member, report)
   if effect is :ignored { return }
 
@@ -214,6 +261,8 @@ fn Simulation.wake_for_suspicion(edit self, node: NodeId, delay_ms: Int) {
 }
 
 fn Simulation.time_out_suspicions(edit self, node: NodeId) {
+  claim changes_only(node, old @cluster, @cluster)
+
   var waits_ms = List<Int>()
   for member in 0..@agents.size {
     report = @cluster.view(node, member)
@@ -234,6 +283,8 @@ fn Simulation.time_out_suspicions(edit self, node: NodeId) {
 fn Simulation.direct_wait_ms(self) -> Int { @scenario.parameters.probe_interval_ms / 3 }
 
 fn Simulation.begin_round(edit self, node: NodeId) {
+  claim changes_only(node, old @cluster, @cluster)
+
   if @agents[node].awaited.take() is some(failed) {
     @record(node, :probe_failed, failed.target)
     suspicion = Report { status: :suspect, incarnation: failed.incarnation }
