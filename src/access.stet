@@ -36,6 +36,17 @@ pub fn viewer_for(
         or api_keys.team_of(accounts, caller) == team)
   }
 
+  // A key may only submit and read, only an owner may manage, and nobody else in the team is
+  // refused.
+  spec is_rig = api_keys.team_of(accounts, caller) == team
+  spec role = state.teams.row(team)?.roles.get(caller.id)
+  claim succeeds
+    == if is_rig {
+      action is :see_runs | :submit
+    } else {
+      role == :owner or role == :member and action is not :manage
+    }
+
   standing: Standing = if api_keys.team_of(accounts, caller) == team {
     :rig
   } else {

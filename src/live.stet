@@ -12,10 +12,10 @@ pub fn add_routes(edit router: http.Router<Text>) {
   router.stream("GET /teams/:team/sweeps/:id/updates", watch_sweep)
 }
 
-type Subject = run | sweep
+pub type Subject = run | sweep
 
 // Returns a number that rises with each change to show.
-fn version(state: State, viewer: Viewer, subject: Subject, id: Str) -> Int {
+pub fn version(state: State, viewer: Viewer, subject: Subject, id: Str) -> Int {
   match subject {
     :run => stage(viewer.open(state.runs.get(viewer.key(id))).progress)
     :sweep => {

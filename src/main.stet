@@ -17,6 +17,7 @@ import ./comparison
 import ./downloads
 import ./keys
 import ./live
+import ./privacy
 import ./results
 import ./runner
 import ./runs

@@ -33,22 +33,24 @@ fn finished_run(state: State, viewer: Viewer, id: Str) -> Run {
   }
 }
 
-data ReportReply is Json {
+pub data ReportReply is Json {
   counts: Counts,
   false_deaths: List<FalseDeaths>,
   real_deaths: List<RealDeath>,
 }
 
+pub fn report(state: State, viewer: Viewer, id: Str) -> ReportReply {
+  _ = finished_run(state, viewer, id)
+  outcome = viewer.open(state.outcomes.get(viewer.key(id)))
+  ReportReply {
+    counts: outcome.counts(),
+    false_deaths: outcome.false_deaths,
+    real_deaths: outcome.real_deaths,
+  }
+}
+
 fn show_report(caller: SignedIn<Text>, request: Request, team: Str, id: Str) -> ReportReply {
-  access.read(caller, request, team, :see_runs, (state, viewer) => {
-    _ = finished_run(state, viewer, id)
-    outcome = viewer.open(state.outcomes.get(viewer.key(id)))
-    ReportReply {
-      counts: outcome.counts(),
-      false_deaths: outcome.false_deaths,
-      real_deaths: outcome.real_deaths,
-    }
-  })
+  access.read(caller, request, team, :see_runs, (state, viewer) => report(state, viewer, id))
 }
 
 // Passes `visit` each of a finished run's events and its number, from number `first` on, until it

@@ -3,12 +3,12 @@ import error
 import json { Json }
 import server/http { Accepted, Reply, Request, Response, SignedIn }
 import server/verbs { Verbs }
-import ./access
+import ./access { Viewer }
 import ./gossip/outcome { Counts }
 import ./gossip/scenario { LengthMs, Parameters, Script }
 import ./paging { Page, Wanted }
 import ./runner
-import ./state { database, Failure, Name, Order, Run, StoredScript }
+import ./state { State, database, Failure, Name, Order, Run, StoredScript }
 
 pub fn add_routes(edit router: http.Router<Text>) {
   router.write("POST /teams/:team/runs", submit)
@@ -120,12 +120,14 @@ fn list(caller: SignedIn<Text>, request: Request, team: Str, wanted: Wanted) -> 
   })
 }
 
+pub fn describe(state: State, viewer: Viewer, id: Str) -> RunReply {
+  run = viewer.open(state.runs.get(viewer.key(id)))
+  script = viewer.open(state.scripts.get(viewer.key(run.order.script_id(id))))
+  RunReply { ..RunReply.of(id, run), faults: script.faults }
+}
+
 fn show(caller: SignedIn<Text>, request: Request, team: Str, id: Str) -> RunReply {
-  access.read(caller, request, team, :see_runs, (state, viewer) => {
-    run = viewer.open(state.runs.get(viewer.key(id)))
-    script = viewer.open(state.scripts.get(viewer.key(run.order.script_id(id))))
-    RunReply { ..RunReply.of(id, run), faults: script.faults }
-  })
+  access.read(caller, request, team, :see_runs, (state, viewer) => describe(state, viewer, id))
 }
 
 fn delete(caller: SignedIn<Text>, request: Request, team: Str, id: Str) -> Response {
