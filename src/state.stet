@@ -1,6 +1,6 @@
 // The stored data, and the rules that every change to it has to pass.
 import server/api_keys
-import server/private_rows { Private }
+import server/private_rows { Private, Reader }
 import server/saved_state { Tx }
 import server/store { InMemory, OnDisk, Table }
 import ./gossip/outcome { Counts, Outcome }
@@ -123,6 +123,17 @@ fn State.is_by_team(self, tx: Tx, team: Str) -> Bool {
   @role(team, tx.user_id) is not none
 }
 
+fn State.progress(self, key: Key, reader: Reader) -> Progress? {
+  stored = try @runs.get(key)
+  stored.read(reader)?.progress
+}
+
+fn State.report_matches_run(self, key: Key, reader: Reader) -> Bool {
+  stored = @outcomes.get(key)
+  some(:finished(counts)) = @progress(key, reader) else return stored is none
+  stored?.read(reader) is some(report) and report.counts() == counts
+}
+
 pub const database = saved_state.Database<State>.new()
 
 pub State is saved_state.Stored {
@@ -131,7 +142,7 @@ pub State is saved_state.Stored {
 
   fn rules(before: State, after: State, edit tx: Tx) {
     // A new table won't compile until it's listed here. Give it a rule, or write `name: _`.
-    State { teams, runs, sweeps, scripts, outcomes, logs: _ } = after
+    State { teams, runs, sweeps, scripts, outcomes, logs } = after
 
     true_creator = teams.all_new_values(before.teams, team => team.creator, id => id == tx.user_id)
     tx.guard_rule("a team's creator is the member who made it", true_creator)
@@ -177,6 +188,36 @@ pub State is saved_state.Stored {
       and outcomes.all_changes(before.outcomes, (_, was, now) => was is none or now is none)
 
     tx.guard_rule("a fault script or a report never changes", are_fixed)
+
+    // Without these three, a result could be removed in one change and replaced in the next.
+    scripts_stay = scripts.all_changes(before.scripts, (key, _, now) => {
+      now is not none or not (runs.has(key) or sweeps.has(key))
+    })
+
+    tx.guard_rule("a fault script goes only with its run or its sweep", scripts_stay)
+
+    reports_match = runs.all_changes(before.runs, (key, _, _) => {
+      after.report_matches_run(key, private_rows.read_as(key.0))
+    })
+      and outcomes.all_changes(before.outcomes, (key, _, _) => {
+        after.report_matches_run(key, private_rows.read_as(key.0))
+      })
+
+    tx.guard_rule("a run has a report once it's finished, and shows its counts", reports_match)
+
+    logs_stay = logs.all_changes(before.logs, ((team, id, _), _, now) => {
+      progress = after.progress((team, id), private_rows.read_as(team))
+      if now is some(chunk) {
+        chunk.owner == team and progress == :running
+      } else {
+        progress is none | some(:failed(_))
+      }
+    })
+
+    tx.guard_rule(
+      "a log is written while its run is running, and stays unless that fails or goes",
+      logs_stay,
+    )
 
     // A rule with a message is one that a request may break, and gets 409 with that text.
     tx.guard_rule(

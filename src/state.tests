@@ -37,8 +37,23 @@ fn put_run(edit state: State, id: Str, run: Run = queued) {
   state.runs.put(("red", id), Private("red", run))
 }
 
+const one_false_death = Outcome {
+  false_deaths: [outcome.FalseDeaths { node: 0, count: 1, while_paused: 0 }],
+  real_deaths: [],
+}
+
+fn finish(edit state: State, id: Str, counts: Counts = Counts { false_deaths: 1 }) {
+  put_run(edit state, id, Run { ..queued, progress: :finished(counts) })
+  state.outcomes.put(("red", id), Private("red", one_false_death))
+}
+
+fn put_chunk(edit state: State, id: Str, position: Int, owner: Str = "red") {
+  state.logs.put(("red", id, position), Private(owner, Chunk { packed: [] }))
+}
+
 // Returns whether the rules let `user_id` make this edit, starting from a State in which Ann owns
-// the team "red", and Bo and Cy are members. It has the runs "queued", "running" and "finished".
+// the team "red", and Bo and Cy are members. It has a run named for each status, and a chunk
+// of each one's log.
 fn is_allowed(user_id: Str, make_edit: fn(edit State)) -> Bool {
   var before = State {}
   before.teams.put("red", team_of("ann"))
@@ -51,6 +66,8 @@ fn is_allowed(user_id: Str, make_edit: fn(edit State)) -> Bool {
     real_deaths: [],
   }))
 
+  put_run(edit before, "failed", Run { ..queued, progress: :failed(:over_quota) })
+  for id in ["queued", "running", "finished", "failed"] { put_chunk(edit before, id, 0) }
   before.scripts.put(("red", "queued"), Private("red", StoredScript { faults: [] }))
   var after = copy before, tx = saved_state.fake_tx(user_id, Moment.epoch())
   make_edit(edit after)
@@ -97,23 +114,63 @@ test "a fault script or a report never changes" {
   expect is_allowed("ann", state => state.scripts.put(("red", "new"), script))
   expect not is_allowed("ann", state => state.scripts.put(("red", "queued"), script))
 
-  real_deaths = [outcome.RealDeath { node: 0, aware: 1, unaware: 0, is_missed: false }]
-  report = Private("red", Outcome { false_deaths: [], real_deaths })
-  expect is_allowed("", state => state.outcomes.put(("red", "running"), report))
+  // This one has the same counts as the report that it would replace.
+  no_deaths = outcome.FalseDeaths { node: 0, count: 0, while_paused: 0 }
+  report = Private("red", Outcome { false_deaths: [no_deaths], real_deaths: [] })
+  expect is_allowed("", state => finish(edit state, "running"))
   expect not is_allowed("", state => state.outcomes.put(("red", "finished"), report))
+}
+
+test "a fault script goes only with its run or its sweep" {
+  expect not is_allowed("ann", state => state.scripts.remove(("red", "queued")))
+  expect is_allowed("ann", state => {
+    state.runs.remove(("red", "queued"))
+    state.scripts.remove(("red", "queued"))
+  })
+}
+
+test "a run has a report once it's finished, and shows its counts" {
+  finished = Run { ..queued, progress: :finished(Counts {}) }
+  report = Private("red", one_false_death)
+  miscounted = Counts { false_deaths: 1, false_deaths_while_paused: 1 }
+  expect not is_allowed("", state => finish(edit state, "running", miscounted))
+  expect not is_allowed("", state => put_run(edit state, "running", finished))
+  expect not is_allowed("", state => state.outcomes.put(("red", "running"), report))
+  expect not is_allowed("ann", state => state.outcomes.remove(("red", "finished")))
+  expect not is_allowed("ann", state => state.runs.remove(("red", "finished")))
+  expect is_allowed("ann", state => {
+    state.runs.remove(("red", "finished"))
+    state.outcomes.remove(("red", "finished"))
+  })
+}
+
+test "a log is written while its run is running, and stays unless that fails or goes" {
+  id = each("queued", "running", "finished", "failed")
+  expect is_allowed("", state => put_chunk(edit state, id, 1)) == (id == "running")
+  expect is_allowed("", state => state.logs.remove(("red", id, 0))) == (id == "failed")
+  expect not is_allowed("", state => put_chunk(edit state, id, 1, owner: "blue"))
+  expect not is_allowed("", state => put_chunk(edit state, "deleted", 0))
+  expect is_allowed("ann", state => {
+    state.runs.remove(("red", id))
+    state.outcomes.remove(("red", id))
+    state.logs.remove(("red", id, 0))
+  })
 }
 
 test "a team keeps at most 50,000 runs" {
   total = each(50_000, 50_001)
-  expect is_allowed("ann", state => for i in 3..total { put_run(edit state, "{i}") })
+  expect is_allowed("ann", state => for i in 4..total { put_run(edit state, "{i}") })
     == (total == 50_000)
 }
 
 test "a run only moves forward, and is fixed once it has ended" {
-  finished = Run { ..queued, progress: :finished(Counts { false_deaths: 1 }) }
+  failed = Run { ..queued, progress: :failed(:internal_error) }
   reseeded = Run { order: Order { ..queued.order, seed: 2 } }
-  expect is_allowed("", state => put_run(edit state, "running", finished))
-  expect not is_allowed("", state => put_run(edit state, "finished", finished))
+  longer = Run { ..queued, progress: :finished(Counts {}), event_count: 1 }
+  expect is_allowed("", state => finish(edit state, "running"))
+  expect not is_allowed("", state => finish(edit state, "finished"))
+  expect not is_allowed("", state => put_run(edit state, "finished", longer))
+  expect not is_allowed("", state => put_run(edit state, "failed", failed))
   expect not is_allowed("", state => put_run(edit state, "running", queued))
   expect not is_allowed("ann", state => put_run(edit state, "queued", reseeded))
 }
