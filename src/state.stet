@@ -145,7 +145,8 @@ pub State is saved_state.Stored {
     State { teams, runs, sweeps, scripts, outcomes, logs } = after
 
     true_creator = teams.all_new_values(before.teams, team => team.creator, id => id == tx.user_id)
-    tx.guard_rule("a team's creator is the member who made it", true_creator)
+    kept_true_creator = tx.keeps_rule("a team's creator is the member who made it", true_creator)
+    proved require kept_true_creator
 
     by_owner = teams.all_changes(before.teams, (_, was, now) => match (was, now) {
       (none, _) => true
@@ -187,7 +188,8 @@ pub State is saved_state.Stored {
     are_fixed = scripts.all_changes(before.scripts, (_, was, now) => was is none or now is none)
       and outcomes.all_changes(before.outcomes, (_, was, now) => was is none or now is none)
 
-    tx.guard_rule("a fault script or a report never changes", are_fixed)
+    kept_are_fixed = tx.keeps_rule("a fault script or a report never changes", are_fixed)
+    proved require kept_are_fixed
 
     // Without these three, a result could be removed in one change and replaced in the next.
     scripts_stay = scripts.all_changes(before.scripts, (key, _, now) => {
