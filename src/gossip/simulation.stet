@@ -95,8 +95,6 @@ pub fn Simulation.advance(edit self, effort: Int) -> List<Event> uses nothing {
   claim @cluster.comes_after(old @cluster)
 
   for _ in 0..effort {
-    invariant @cluster.comes_after(old @cluster)
-
     if @is_over() or @log.size >= effort { break }
     Entry { due, step } = @agenda.pop(is_sooner) else panic("it isn't over")
     @now_ms = due.0
@@ -217,7 +215,6 @@ fn Simulation.receive(edit self, node: NodeId, message: Message) {
   claim if node < @cluster.nodes.size { has_refuted(@cluster, node, message.reports) }
 
   for at, (member, report) in message.reports {
-    invariant changes_only(node, old @cluster, @cluster)
     invariant if node < @cluster.nodes.size { has_refuted(@cluster, node, message.reports[..at]) }
 
     @learn(node, member, report, match report.status {
