@@ -26,6 +26,13 @@ fn set_up_customer(name: Str) -> Customer {
     _ = member.get("{team}/{route}?sweep={id_of(sweep_path)}")
   }
 
+  // A link is only valid between two different nodes, which the test doesn't guess.
+  link = `"faults": [{"type":"link","sender":0,"receiver":3}]}`
+  for (kind, body) in [("runs", run), ("sweeps", sweep)] {
+    reply = member.post("{team}/{kind}", body.cut_text(`"faults"`).0 + link)
+    wait_for_status(member, "{team}/{kind}/{reply.text_at("id")}")
+  }
+
   Customer {
     people: [owner, member, rig],
     refused: [
@@ -40,6 +47,8 @@ fn set_up_customer(name: Str) -> Customer {
   }
 }
 
+// This can't judge a report, a timeline or a stream, which have no name in them. privacy.tests and
+// live.tests cover those.
 test "each route keeps teams apart" with scenarios {
   set_time_limit(5m)
 
