@@ -1,6 +1,7 @@
 # Notes
 
 ## Open questions
+- **Must a live node always refute before its timeout?** It can't if it isn't told, and those are the false deaths that the lab counts. Nobody writes to a suspect specially, so with a short timeout even a node that can be reached may hear too late. Rule 3 gives the time that's always enough.
 - **Is a paused process "running"?** Here it counts as alive, so declaring it dead is a false death. Those are also counted apart, so a team that reads it the other way can subtract them.
 - **What is a real death?** The spec counts missed real deaths, but none of its faults kills a node. So a script can also have a `crash`, which is final.
 - **When is a real death missed?** Here, unless every surviving node sees it as dead when the run ends. So a crash just before the end is missed.
@@ -10,18 +11,21 @@
 ## Rules that must always hold
 1. Only a node itself raises its incarnation number, and that number never decreases.
 2. Of two reports about a member, the higher incarnation wins. At equal incarnation, dead outranks suspect, and suspect outranks alive.
-3. A suspicion at incarnation k is cleared only by an alive report whose incarnation is greater than k. A running node that hears that it's suspected sends such a report.
+3. A suspicion at incarnation k is cleared only by an alive report whose incarnation is greater than k. A running node that hears that it's suspected sends such a report. No suspicion lasts through more than 2 × `cluster_size` − 3 probe intervals and 10 ms in which both nodes run and nothing between them is lost.
 4. The same seed, parameters and fault script always give me the same event log.
 5. Every node that's declared dead while its process was running is in my report as a false death.
 6. Another team's large sweep doesn't block my quick check, and a run that was accepted isn't lost.
 7. Nobody outside my team can see or change its runs.
+8. A node learns only what a running node sent it, and nothing that's sent on a cut link or during a total loss arrives.
+9. A finished run's script, report and log stay as they are until it's deleted, and every reply and sheet shows the counts of that report.
 
 ## Other rules
 - A false death is counted once for each incarnation of a node, however many others come to believe it. It's "while paused" if the node was paused at the first declaration.
 - A suspicion at a higher incarnation replaces an older one, and starts the timeout again.
 - A node that was declared dead can rejoin by refuting that. Each interval a node picks one member at random, and pings it if it thinks it dead, so a split cluster heals.
-- A paused node keeps up to 256 messages. When it resumes, it reads them before its overdue timers fire. A refutation that arrives in the same millisecond as the timeout is in time.
+- A paused node keeps up to 256 messages, less one for each timer that's overdue by then. When it resumes, it reads them before its overdue timers fire. A refutation that arrives in the same millisecond as the timeout is in time.
 - A paused node counts as a survivor. If no node survives, every real death is missed.
+- A loss or a cut link decides a message's fate as it's sent, so one that's already on its way still arrives.
 - Losses that overlap each take their own share. A fault that could never take effect is refused, and so is a sweep with a repeated value.
 - The false-death rate is for each hour that a node hadn't crashed. Rates count only finished runs, and are null or blank when there's nothing to divide by.
 - A comparison matches rows by parameters alone, even if the sweeps differ in faults, seeds or duration.

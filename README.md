@@ -87,21 +87,40 @@ An event has `at_ms`, the `node` where it happened, a `kind`, and the `member` a
 A run can have 2 to 512 nodes, a probe interval from 50 ms, 24 hours and 500 faults. A sweep can have 2,000 runs. An hour of 100 nodes with 10% loss takes about a second.
 
 ## What's proved, and what's tested
-Proved, in src/gossip/:
+### Proved
+The protocol:
 - Of two reports, the higher incarnation wins, and at equal incarnation dead outranks suspect, which outranks alive. The order that reports arrive in doesn't matter.
 - A suspicion turns back to alive only by an alive report with a higher incarnation.
-- No incarnation decreases, in any view. A node's own rises only when that node refutes a report. Once it's given a report that it's suspect or dead, its incarnation is higher than that report's.
+- No incarnation decreases, in any view, over a whole run. A message or a timer changes only its own node's view, and a node's own incarnation rises only when it refutes a report.
+- Once a running node has read a message that says it's suspect or dead, its incarnation is higher than that report's. That it's told in time, and that its answer gets back, is only tested.
 - Nobody holds an incarnation that its member hasn't reached. That rests on a check of each report, on every call.
-- A node that's dead in any view before it has crashed is recorded as a false death, stays on the record, and is listed in the report that's made from it.
+- A paused or crashed node learns nothing and sends nothing. No message is sent while the simulation has its link down as cut, or its loss as total. That it starts and ends each fault when the script says is only tested.
 
-The compiler checks that a simulation uses no clock, system randomness or other outside input. It's also proved that a request opens a team's runs and results only for one of its members or keys, trusting the library's sign-in and store.
+The counts:
+- A node that's dead in any view before it has crashed is recorded as a false death, and stays on the record. That's "while paused" just if the node was paused at the first declaration.
+- The report lists each such node once, with both of its counts, and no other node. It lists each crashed node once, as missed unless someone survives and every survivor sees it as dead. The report's four totals add those up.
+- A finished run's reply has its stored counts. Adding a run to a comparison's totals adds each count to the total of that name, and a sheet's row has each count under its own heading. Which runs go in which row, the rates, and writing out the JSON and the CSV are only tested.
 
-Checked on every change to the stored data: only a team adds or removes its runs, only an owner manages it, and a run's settings, its script and its finished report never change.
+Teams, trusting the library's sign-in and store:
+- A request opens a team's runs and results only for one of its members or keys.
+- An owner is allowed every action, a member all but managing the team, and a key only submitting and reading. That each route asks for the right action is only tested.
+- Another team's runs, scripts and reports make no difference to what an outsider gets for a run, its report or the number that its stream watches, even to a refusal. This covers the functions in src/privacy.stet's `answer`, and trusts the routes to call them with the real caller. It says nothing of timing. The other routes are only tested for this.
+- No route or job overwrites a stored script or report, or names someone else as a team's creator.
 
-Only tested:
-- The simulation's timers, messages and faults, the counts of missed deaths, and that the log and the timeline match the views. Generated scenarios are audited against the spec by separate code.
+The compiler also checks that a simulation uses no clock, system randomness or other outside input.
+
+### Checked on every change to the stored data
+- Only a team adds or removes its runs and sweeps, and only an owner manages it.
+- A run's settings never change, and nor does a run that has ended. A finished run's script, report and log stay as they are until it's deleted.
+- A run has a report just when it's finished, and its stored counts are that report's.
+
+### Only tested
+- **Generated runs' logs** are audited by separate code. Every report that a node hears was held by a running node that could reach it just then. A suspicion times out just when it's due, and is refuted within the time that NOTES.md gives. The log matches the views and the report.
+- **Generated runs' messages** are audited one at a time. None crosses a cut link or a total loss. Each says what its sender believes, and is read and answered on time. A probe fails just when no ack came. Partial loss rates are tested in fixed scenes.
+- **The numbers that users read** are worked out again from the event logs, and compared with the run, the report, the sweep's list, the comparison and both sheets.
+- **Outsiders** get the same replies whether or not another team has a sweep and its run, in a test that finds the routes by itself. Scenes check that another team's member or key is refused a stream just as for a missing id, and that a removed member or a revoked key loses an open one.
 - That a seed gives the same log however the run is divided into turns, after a restart, and from one release to the next.
-- Storing and serving results, rates and downloads, what each role may do, fair turns, and that an accepted run survives crashes and disk faults.
+- Storing and serving logs and timelines, fair turns, and that an accepted run survives crashes and disk faults.
 
 ## Where things are
-src/gossip/ is the simulation, which knows nothing of the server. src/workers.stet shares out the turns, and src/runner.stet takes each run through them. src/state.stet has the stored data, and src/access.stet says who may do what. The other files in src/ have the routes.
+src/gossip/ is the simulation, which knows nothing of the server. src/workers.stet shares out the turns, and src/runner.stet takes each run through them. src/state.stet has the stored data, src/access.stet says who may do what, and src/privacy.stet has the proof about outsiders. The other files in src/ have the routes.
