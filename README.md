@@ -94,7 +94,7 @@ The protocol:
 - No incarnation decreases, in any view, over a whole run. A message or a timer changes only its own node's view, and a node's own incarnation rises only when it refutes a report.
 - Once a running node has read a message that says it's suspect or dead, its incarnation is higher than that report's. That it's told in time, and that its answer gets back, is only tested.
 - Nobody holds an incarnation that its member hasn't reached. That rests on a check of each report, on every call.
-- A paused or crashed node learns nothing and sends nothing. No message is sent while the simulation has its link down as cut, or its loss as total. That it starts and ends each fault when the script says is only tested.
+- A paused or crashed node learns nothing and sends nothing. `Simulation.send` drops a message if its link is marked as cut, or the loss as total. That every message goes through it, and that each fault starts and ends when the script says, is only tested.
 
 The counts:
 - A node that's dead in any view before it has crashed is recorded as a false death, and stays on the record. That's "while paused" just if the node was paused at the first declaration.
