@@ -12,16 +12,22 @@ data Joined is Json { token: Text }
 data Created is Json { id: Text }
 data Counts { false_deaths: Int, real_deaths: Int, missed_deaths: Int }
 data Run is Json { status: Text, counts: Counts? }
-data RunCounts { queued: Int, running: Int }
+data RunCounts { queued: Int, running: Int, finished: Int, failed: Int }
 data Sweep is Json { runs: RunCounts }
 
 data Pause { kind: Text, node: Int, from_ms: Int, until_ms: Int }
 Pause is Json { kind as "type" }
 
 // Starts the server, and waits until it says that it's ready.
-fn start() -> exec.Child {
+fn start(take variables: List<exec.EnvVar> = []) -> exec.Child {
   program = settings.program("PROGRAM") else panic("PROGRAM isn't set")
-  options = exec.Start { output: :pipe, error: :inherit, overrides: exec.any_environment() }
+  options = exec.Start {
+    output: :pipe,
+    error: :inherit,
+    settings: variables,
+    overrides: exec.any_environment(),
+  }
+
   :started(server) = exec.start(program, options) else panic("the server didn't start")
   if Exec.stream(server, :output)?.next() is none { panic("the server didn't start") }
   server
@@ -82,6 +88,41 @@ const two_hours = """
    "faults": [\{"type": "crash", "node": 7, "at_ms": 3600000}]}
   """
 
+// Four runs in which 300 paused nodes fill their buffers. Each fits in 320 MB, but not all at once.
+fn hungry_sweep() -> Text {
+  parameters = json.object()
+    .put("cluster_size", [512])
+    .put("probe_interval_ms", [200])
+    .put("fanout", [10])
+    .put("suspicion_timeout_ms", [60_000])
+    .put("indirect_probes", [3])
+    .put("loss_rate", [0.3])
+
+  pauses = List.filled_by(300, node => Pause { kind: "pause", node, from_ms: 0, until_ms: 20_000 })
+  json
+    .object()
+    .object("parameters", parameters)
+    .put("seeds", [1, 2, 3, 4])
+    .put("duration_ms", 20_000)
+    .put("faults", pauses)
+    .finish()
+}
+
+fn check_short_memory(api: web.Client, team: Str) {
+  server = start([exec.EnvVar { name: "STET_MEMORY", value: "320M" }])
+  sweep = api.post_json<Created>("/teams/{team}/sweeps", hungry_sweep()).id
+  deadline = Clock.monotonic() + 3m
+  loop {
+    runs = api.get_json<Sweep>("/teams/{team}/sweeps/{sweep}").runs
+    check(runs.failed == 0, "no run is lost because others took the memory")
+    if runs.finished == 4 { break }
+    check(Clock.monotonic() < deadline, "runs that don't fit together finish one after another")
+    _ = tasks.sleep(200ms)
+  }
+
+  _ = exec.stop(server, :kill, 0s)
+}
+
 fn main() {
   var server = start()
   ((ann, red), (bo, blue)) = (join("ann"), join("bo"))
@@ -96,7 +137,10 @@ fn main() {
     "deaths are counted",
   )
   runs = ann.get_json<Sweep>("/teams/{red}/sweeps/{sweep}").runs
-  check(runs == RunCounts { queued: 1996, running: 4 }, "the sweep is still on its first runs")
+  check(
+    runs == RunCounts { queued: 1996, running: 4, finished: 0, failed: 0 },
+    "the sweep is still on its first runs",
+  )
   _ = ann.request("/teams/{red}/sweeps/{sweep}", web.Request { method: "DELETE" })
 
   // A run that's cut off by a kill begins again, and ends just as it would have.
@@ -114,4 +158,6 @@ fn main() {
   // On Windows, :term is a kill.
   stopped = exec.stop(server, :term, 30s)
   check(stopped is :exited(0) or Process.system() is :windows, "the server stops cleanly")
+
+  check_short_memory(bo, blue)
 }
