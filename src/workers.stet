@@ -60,6 +60,9 @@ const max_tries = 3
 // Waits for one of `team`'s turns, and returns the work as it is after that, or none if it can't be
 // done. Fails if this task is canceled, as by a shutdown, which says nothing against the work.
 pub fn take_turn(team: Str, work: Frozen<Work>) -> Frozen<Work>? {
+  // Only a worker's own answer ends a run. A failure to get one, whatever its cause, never does.
+  claim if succeeds { work_queue.call returned _ }
+
   // The queue tells tenants apart by a number other than 0.
   runtime.set_tenant(1 + Int(sha256.sha256(team).load_le64(0) >> 2))
   for _ in 0..max_tries {
