@@ -14,6 +14,8 @@ An HTTP service that runs seeded simulations of a gossip membership protocol (SW
 | `MAX_RUN_EVENTS` | 100000000 | The longest log of one run, at about 7 bytes an event |
 | `MAX_TEAM_LOG_BYTES` | 20000000000 | The size of all of one team's logs |
 
+A run of 512 nodes takes about 10 MB while it's in progress, or up to about 100 MB if most of them are paused, and three times that during its turn. `STET_MEMORY`, as in `STET_MEMORY=4G`, limits the whole server. Runs that don't fit wait for room.
+
 ## A first session
 
 ```sh
@@ -120,7 +122,7 @@ The compiler also checks that a simulation uses no clock, system randomness or o
 - **The numbers that users read** are worked out again from the event logs, and compared with the run, the report, the sweep's list, the comparison and both sheets.
 - **Outsiders** get the same replies whether or not another team has a sweep and its run, in a test that finds the routes by itself. Scenes check that another team's member or key is refused a stream just as for a missing id, and that a removed member or a revoked key loses an open one.
 - That a seed gives the same log however the run is divided into turns, after a restart, and from one release to the next.
-- Storing and serving logs and timelines, fair turns, and that an accepted run survives crashes and disk faults.
+- Storing and serving logs and timelines, fair turns, and that an accepted run survives crashes, disk faults and short memory.
 
 ## Where things are
 src/gossip/ is the simulation, which knows nothing of the server. src/workers.stet shares out the turns, and src/runner.stet takes each run through them. src/state.stet has the stored data, src/access.stet says who may do what, and src/privacy.stet has the proof about outsiders. The other files in src/ have the routes.

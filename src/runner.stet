@@ -1,7 +1,7 @@
 // Takes each submitted run through the workers' turns, and saves its log and its report.
 //
-// The workers' queue is in memory, so a run also has a saved job. After a restart the job begins
-// again from the seed, and writes the same log over the part that it had saved.
+// The workers' queue is in memory, so a run also has a saved job. After a restart or a failure the
+// job begins again from the seed, and writes the same log over the part that it had saved.
 import error
 import json { Json }
 import tasks
@@ -17,9 +17,13 @@ import ./workers { events_per_chunk, Work }
 
 pub data Capacity { workers: Int, events_per_run: Int, log_bytes_per_team: Int }
 
-// Each run in progress keeps its simulation in memory, which is about 10 MB for the largest
-// cluster.
+// Each run in progress keeps its simulation in memory. That's about 10 MB for the largest cluster,
+// and up to about 100 MB if most of its nodes are paused with full buffers.
 const max_runs_in_progress = 256
+
+// When memory is short, a run waits for as long as it has been going, up to this. Then its job
+// fails, which frees its memory. So the runs with the least to lose make room for the others.
+const max_patience = 1m
 
 data RunId { team: Text, run: Text }
 RunId is Json { is_saved = true }
@@ -100,9 +104,11 @@ fn simulate_run(id: RunId, capacity: Capacity) -> Ending {
   scenario =
     database.change(rules.no_caller(), (state, _) => begin(edit state, id)) else return :deleted
 
+  began = Clock.monotonic()
   var work = Frozen.of(Work(scenario)), saved = Saved {}
   while not work.simulation.is_over() {
-    work = workers.take_turn(id.team, work) else return :failed(:internal_error)
+    patience = min(Clock.monotonic() - began, max_patience)
+    work = workers.take_turn(id.team, work, patience) else return :failed(:internal_error)
     if not database.state().runs.has((id.team, id.run)) { return :deleted }
     if work.event_count > capacity.events_per_run { return :failed(:too_many_events) }
     if work.chunks.is_empty() { continue }

@@ -44,34 +44,41 @@ fn Work.advanced(take self) -> Work {
   self
 }
 
-pub locked port Workers = work_queue.Queue<Frozen<Work>, Frozen<Work>>
+// A turn's result is none if the simulation has met a bug.
+pub locked port Workers = work_queue.Queue<Frozen<Work>, Frozen<Work>?>
 
 // Runs `count` workers until it's canceled.
 pub fn serve(count: Int) {
-  tasks.each_index(count, _ => work_queue.worker(Workers, work => {
-    cores.compute(() => Frozen.of(work.value.advanced()))
-      else fail error.unavailable("the turn was canceled")
-  }))
+  tasks.each_index(count, _ => work_queue.worker(Workers, run_turn))
 }
 
-// A turn that fails this many times in a row has met a bug, and not a passing shortage.
-const max_tries = 3
+// A panic would happen again from the same seed. Any other stop, as for memory, may not.
+fn run_turn(work: Frozen<Work>) -> Frozen<Work>? {
+  tasks.isolated(() => {
+    some(
+      cores.compute(() => Frozen.of(work.value.advanced()))
+        else fail error.unavailable("the turn was canceled")
+    )
+  }) catch tasks.StopReport(stop) {
+    if stop.reason is not :panic { fail error.unavailable("the turn was stopped") }
+    none
+  }
+}
 
-// Waits for one of `team`'s turns, and returns the work as it is after that, or none if it can't be
-// done. Fails if this task is canceled, as by a shutdown, which says nothing against the work.
-pub fn take_turn(team: Str, work: Frozen<Work>) -> Frozen<Work>? {
+// Waits for one of `team`'s turns, and returns the work as it is after that, or none if it has met
+// a bug. Fails if the turn keeps failing for `patience`, or if this task is canceled, as by a
+// shutdown. Neither says anything against the work.
+pub fn take_turn(team: Str, work: Frozen<Work>, patience: Duration) -> Frozen<Work>? {
   // Only a worker's own answer ends a run. A failure to get one, whatever its cause, never does.
   claim if succeeds { work_queue.call returned _ }
 
   // The queue tells tenants apart by a number other than 0.
   runtime.set_tenant(1 + Int(sha256.sha256(team).load_le64(0) >> 2))
-  for _ in 0..max_tries {
+  deadline = Clock.monotonic() + patience
+  loop {
     return work_queue.call(Workers, work) catch e {
-      if tasks.sleep(10s) is not :woke { fail e }
-      Log.line("a turn of team {team}'s simulation failed: {e}")
+      if Clock.monotonic() >= deadline or tasks.sleep(1s) is not :woke { fail e }
       continue
     }
   }
-
-  none
 }
