@@ -83,6 +83,26 @@ test "probes fail as often as the loss rate predicts" {
   expect 0.9 < failures / (chance * 8.0 * 1200.0) < 1.1
 }
 
+// Takes one turn, and returns how many random numbers it drew. It draws one for each member that it
+// considers as a peer, and two for each message, so this measures its work apart from its own
+// count.
+fn draws_in_turn(edit simulation: Simulation, effort: Int) -> Int {
+  var rng = copy simulation.rng, draws = 0
+  _ = simulation.advance(effort)
+  while rng.stand_in() != simulation.rng.stand_in() {
+    _ = rng.next()
+    draws += 1
+  }
+
+  draws
+}
+
+test "a turn stays short though every probe asks the whole cluster for help" {
+  parameters = Parameters { ..usual, cluster_size: 512, indirect_probes: 511, loss_rate: 1.0 }
+  var simulation = Simulation(Scenario { parameters, seed: 1, duration_ms: 120_000 })
+  expect draws_in_turn(edit simulation, 2000) <= 30 * 2000
+}
+
 // The rest of this file audits a run's messages, which its log doesn't show, one step at a time.
 
 data Letter { arrival_ms: Int, receiver: NodeId, message: Message }
