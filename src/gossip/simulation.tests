@@ -103,6 +103,14 @@ test "a turn stays short though every probe asks the whole cluster for help" {
   expect draws_in_turn(edit simulation, 2000) <= 30 * 2000
 }
 
+test "whatever the parameters, a turn's work is in proportion to its effort" (
+  parameters: Parameters,
+  seed: Int,
+) {
+  var simulation = Simulation(Scenario { parameters, seed, duration_ms: 86_400_000 })
+  for _ in 0..10 { expect draws_in_turn(edit simulation, 1000) <= 40 * 1000 }
+}
+
 // The rest of this file audits a run's messages, which its log doesn't show, one step at a time.
 
 data Letter { arrival_ms: Int, receiver: NodeId, message: Message }
