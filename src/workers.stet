@@ -10,7 +10,7 @@ import ./gossip/events { Event }
 import ./gossip/scenario { Scenario }
 import ./gossip/simulation { Simulation }
 
-// A turn is this many steps or events, which takes some tens of milliseconds.
+// A turn has this much of `Simulation.advance`'s effort, which takes some tens of milliseconds.
 const effort_per_turn = 200_000
 
 // Every chunk of a log but the last has this many events, so an event's number gives its chunk.

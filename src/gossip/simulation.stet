@@ -12,6 +12,9 @@ const max_latency_ms = 5
 // A paused node's socket buffer holds this many messages, and drops any more.
 const max_held_messages = 256
 
+// One step may draw every member as a peer, and write to each. This many draws count as a step.
+const draws_per_step = 8
+
 // `incarnation` is the target's, as the prober knew it then. That's what a failure will suspect.
 data Probe { prober: NodeId, target: NodeId, incarnation: u32, sent_ms: Int }
 
@@ -55,6 +58,7 @@ pub type Simulation {
   cut_links: Map<(NodeId, NodeId), Bool> = Map(),
   agenda: Heap<Entry> = Heap(),
   steps_scheduled: Int = 0,
+  members_drawn: Int = 0,  // in this call of `advance`
   now_ms: Int = 0,
   log: List<Event> = [],
 }
@@ -88,14 +92,15 @@ pub fn Simulation.is_over(self) -> Bool {
   next.due.0 >= @scenario.duration_ms
 }
 
-// Runs until the simulation is over, or has taken `effort` steps or logged that many events.
-// Returns the events. How a run is divided among calls makes no difference to it.
+// Runs until the simulation is over, or has spent `effort` in steps, in events or in drawing
+// peers. Returns the events. How a run is divided among calls makes no difference to it.
 pub fn Simulation.advance(edit self, effort: Int) -> List<Event> uses nothing {
   // Over a whole run, no incarnation decreases and no false death leaves the record.
   claim @cluster.comes_after(old @cluster)
 
+  @members_drawn = 0
   for _ in 0..effort {
-    if @is_over() or @log.size >= effort { break }
+    if @is_over() or max(@log.size, @members_drawn / draws_per_step) >= effort { break }
     Entry { due, step } = @agenda.pop(is_sooner) else panic("it isn't over")
     @now_ms = due.0
     match take step {
@@ -339,6 +344,7 @@ fn Simulation.draw_peers(edit self, node: NodeId, count: Int, except: NodeId) ->
   var peers = List<NodeId>()
   for at in 0..@deck.size {
     if peers.size == count { break }
+    @members_drawn += 1
     @deck.swap(at, at + @rng.below(@deck.size - at))
     if @deck[at] != except and @is_peer(node, @deck[at]) { peers.push(@deck[at]) }
   }
