@@ -32,7 +32,7 @@
 - A run whose log would pass a limit fails, with `too_many_events` or `over_quota`, and keeps no results. A sweep is `finished` once all of its runs have ended, even if some failed.
 - A team has as many single runs in progress as there are workers, and as many again from its sweeps. Past 256 in all, runs wait for one to end.
 - After a restart, a run that was in progress begins again from its seed.
-- Short memory never fails a run. The run waits, and may begin again from its seed up to ten minutes later, showing `running` meanwhile. A run fails with `internal_error` only if the simulation itself has a bug.
+- Short memory never fails a run. The run waits, and may begin again from its seed, showing `running` meanwhile. A run fails with `internal_error` only if the simulation itself has a bug.
 - A sweep's runs are listed and deleted only with the sweep.
 - A key belongs to the team, and works until it's revoked, even if the owner who made it leaves.
 - A member can create 20 teams. A team always has an owner, and can have 1,000 members, 100 keys and 50,000 runs. Accounts and teams can't be deleted.

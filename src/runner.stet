@@ -74,7 +74,9 @@ pub fn remove(edit state: State, edit tx: Tx, viewer: Viewer, id: Str) {
 }
 
 pub fn start(edit router: http.Router<Text>, capacity: Capacity) {
+  // Runs that made room together come back together, so longer waits would leave the workers idle.
   options = jobs.Options {
+    waits: [1s, 5s, 15s],
     give_up: :not_ever,
     max_concurrent: max_runs_in_progress,
     max_concurrent_per_owner: capacity.workers,
