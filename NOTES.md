@@ -2,10 +2,14 @@
 
 ## Open questions
 - **Must a live node always refute before its timeout?** It can't if it isn't told, and those are the false deaths that the lab counts. Nobody writes to a suspect specially, so with a short timeout even a node that can be reached may hear too late. Rule 3 gives the time that's always enough.
-- **Is a paused process "running"?** Here it counts as alive, so declaring it dead is a false death. Those are also counted apart, so a team that reads it the other way can subtract them.
+- **Is a paused process "running"?** Here it counts as alive, so declaring it dead is a false death. Those are also counted apart, by the first declaration. So subtracting them can drop a node that others went on to declare dead after it resumed, which only the log shows.
 - **What is a real death?** The spec counts missed real deaths, but none of its faults kills a node. So a script can also have a `crash`, which is final.
-- **When is a real death missed?** Here, unless every surviving node sees it as dead when the run ends. So a crash just before the end is missed.
-- **Who may use the lab?** Anyone who can reach it may sign up and create teams, and each team gets its own turns. So someone with many teams gets many turns.
+- **When is a real death missed?** Here, unless every surviving node sees it as dead when the run ends. So a crash just before the end is missed, and so is every crash during a pause that lasts to the end.
+- **Who may use the lab?** Anyone who can reach it may sign up and create teams, and each team gets its own turns. So someone with many teams gets many turns. With three accounts they can take all 256 places, and others' checks then wait for a run to end. Nor is memory shared out, so one team's large runs can make another's begin again. Closing sign-up, or a limit for each account, would bound both.
+- **Should a removed owner's keys stop working?** Here a key belongs to the team, so that rigs outlive their makers. So whoever kept a copy can still read and submit runs until it's revoked. The list of keys shows who made each.
+- **Should joining a team need consent?** Here an owner who knows my id can add me. Removing me then turns a retry of any of my earlier writes, even in another team, into 409 `already_done`. Nothing is done twice, but I have to look the run up.
+- **Should a wide fanout reach more peers?** Each copy of a report counts toward its limit, so with 100 nodes a fanout of 99 spreads it about as far as one of 20. Counting a round as one send would change what every seed means.
+- **Should the comparison sheet flag failed runs?** It has only `finished_runs`, while the JSON has every status. A cell with no finished run shows 0 deaths and blank rates. Runs that fail with `too_many_events` tend to be the noisiest, so the rest can understate a rate.
 - **Who draws the run pages?** This is a JSON service with no pages of its own. It has the event streams that a page needs.
 
 ## Rules that must always hold
@@ -23,16 +27,17 @@
 - A false death is counted once for each incarnation of a node, however many others come to believe it. It's "while paused" if the node was paused at the first declaration.
 - A suspicion at a higher incarnation replaces an older one, and starts the timeout again.
 - A node that was declared dead can rejoin by refuting that. Each interval a node picks one member at random, and pings it if it thinks it dead, so a split cluster heals.
+- A message carries up to 32 changed reports. A node sends each one 3 times for each binary digit of `cluster_size`, counting messages that are lost.
 - A paused node keeps up to 256 messages, less one for each timer that's overdue by then. When it resumes, it reads them before its overdue timers fire. A refutation that arrives in the same millisecond as the timeout is in time.
 - A paused node counts as a survivor. If no node survives, every real death is missed.
 - A loss or a cut link decides a message's fate as it's sent, so one that's already on its way still arrives.
-- Losses that overlap each take their own share. A fault that could never take effect is refused, and so is a sweep with a repeated value.
+- Losses that overlap each take their own share. A fault is refused if it names an unknown node, links a node to itself, doesn't end after it begins, or doesn't begin before the run ends. One that merely changes nothing, such as a pause after a crash, is accepted. A sweep with a repeated value is refused.
 - The false-death rate is for each hour that a node hadn't crashed. Rates count only finished runs, and are null or blank when there's nothing to divide by.
 - A comparison matches rows by parameters alone, even if the sweeps differ in faults, seeds or duration.
 - A run whose log would pass a limit fails, with `too_many_events` or `over_quota`, and keeps no results. A sweep is `finished` once all of its runs have ended, even if some failed.
-- A team has as many single runs in progress as there are workers, and as many again from its sweeps. Past 256 in all, runs wait for one to end.
+- A team has as many single runs in progress as there are workers, and as many again from its sweeps. Past 192 in all, a team that has none of a kind in progress gets one, and past 256 runs wait for one to end.
 - After a restart, a run that was in progress begins again from its seed.
 - Short memory never fails a run. The run waits, and may begin again from its seed, showing `running` meanwhile. A run fails with `internal_error` only if the simulation itself has a bug.
 - A sweep's runs are listed and deleted only with the sweep.
-- A key belongs to the team, and works until it's revoked, even if the owner who made it leaves.
+- A team can have 50,000 single runs waiting, and as many from sweeps. A deleted run counts toward that until those ahead of it have started.
 - A member can create 20 teams. A team always has an owner, and can have 1,000 members, 100 keys and 50,000 runs. Accounts and teams can't be deleted.

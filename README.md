@@ -14,7 +14,7 @@ An HTTP service that runs seeded simulations of a gossip membership protocol (SW
 | `MAX_RUN_EVENTS` | 100000000 | The longest log of one run, at about 7 bytes an event |
 | `MAX_TEAM_LOG_BYTES` | 20000000000 | The size of all of one team's logs |
 
-A run of 512 nodes takes about 10 MB while it's in progress, or up to about 100 MB if most of them are paused, and three times that during its turn. `STET_MEMORY`, as in `STET_MEMORY=4G`, limits the whole server. Runs that don't fit wait for room.
+A run of 512 nodes takes about 10 MB while it's in progress, or up to about 100 MB if most of them are paused, and three times that during its turn. `STET_MEMORY`, as in `STET_MEMORY=4G`, limits the whole server. Runs that don't fit wait for room, and requests may be refused while it's full.
 
 ## A first session
 
@@ -75,7 +75,7 @@ Lists of teams, runs, sweeps, events and view changes come in pages of up to `li
 ## What's simulated
 Nodes are numbered from 0, and all start out alive at incarnation 0 in every view. A message takes 1 to 5 ms.
 
-In each probe interval, a node pings the next member in its own shuffled order. If there's no ack after a third of the interval, it asks `indirect_probes` others to try, and if there's none by the end, it suspects the member. Each node that holds a suspicion for `suspicion_timeout_ms` declares the member dead. A node that hears that it's suspect or dead refutes that at once, with a higher incarnation. Changed reports ride on every message, and go to `fanout` random peers in each interval.
+In each probe interval, a node pings the next member in its own shuffled order. If there's no ack after a third of the interval, it asks `indirect_probes` others to try, and if there's none by the end, it suspects the member. Each node that holds a suspicion for `suspicion_timeout_ms` declares the member dead. A node that hears that it's suspect or dead refutes that at once, with a higher incarnation. While a node has changed reports to spread, it writes to `fanout` random peers in each interval. Each report rides on a limited number of its messages, such as 15 with 20 nodes and 21 with 100, so a fanout above that spreads it no further.
 
 | Fault's `type` | Fields | Effect |
 |-|-|-|
@@ -100,8 +100,8 @@ The protocol:
 
 The counts:
 - A node that's dead in any view before it has crashed is recorded as a false death, and stays on the record. That's "while paused" just if the node was paused at the first declaration.
-- The report lists each such node once, with both of its counts, and no other node. It lists each crashed node once, as missed unless someone survives and every survivor sees it as dead. The report's four totals add those up.
-- A finished run's reply has its stored counts. Adding a run to a comparison's totals adds each count to the total of that name, and a sheet's row has each count under its own heading. Which runs go in which row, the rates, and writing out the JSON and the CSV are only tested.
+- The report lists each such node once, with both of its counts, and no other node. It lists each crashed node once, as missed unless someone survives and every survivor sees it as dead. The report's four totals add those up. Saving that report, and copying it into the reply, are only tested.
+- A finished run's reply has its stored counts. Adding a run to a comparison's totals adds each count to the total of that name, and a sheet's counts are in the order of their headings. Which runs go in which row, the rates, lining those cells up with the sheet's other columns, and writing out the JSON and the CSV are only tested.
 
 Teams, trusting the library's sign-in and store:
 - A request opens a team's runs and results only for one of its members or keys.
@@ -109,10 +109,13 @@ Teams, trusting the library's sign-in and store:
 - Another team's runs, scripts and reports make no difference to what an outsider gets for a run, its report or the number that its stream watches, even to a refusal. This covers the functions in src/privacy.stet's `answer`, and trusts the routes to call them with the real caller. It says nothing of timing. The other routes are only tested for this.
 - No route or job overwrites a stored script or report, or names someone else as a team's creator.
 
+The workers:
+- Failing to get a turn is never taken as a worker's answer that the run is broken. That a worker says so only after a panic, and that the run is tried again, are only tested.
+
 The compiler also checks that a simulation uses no clock, system randomness or other outside input.
 
 ### Checked on every change to the stored data
-- Only a team adds or removes its runs and sweeps, and only an owner manages it.
+- Only a team adds or removes its runs and sweeps, and only an owner changes its members, though anyone may leave. That only an owner creates or revokes its keys is only tested.
 - A run's settings never change, and nor does a run that has ended. A finished run's script, report and log stay as they are until it's deleted.
 - A run has a report just when it's finished, and its stored counts are that report's.
 
@@ -122,7 +125,7 @@ The compiler also checks that a simulation uses no clock, system randomness or o
 - **The numbers that users read** are worked out again from the event logs, and compared with the run, the report, the sweep's list, the comparison and both sheets.
 - **Outsiders** get the same replies whether or not another team has a sweep and its run, in a test that finds the routes by itself. Scenes check that another team's member or key is refused a stream just as for a missing id, and that a removed member or a revoked key loses an open one.
 - That a seed gives the same log however the run is divided into turns, after a restart, and from one release to the next.
-- Storing and serving logs and timelines, fair turns, and that an accepted run survives crashes, disk faults and short memory.
+- Storing and serving logs and timelines, that turns are fair and short, and that an accepted run survives crashes, disk faults and short memory.
 
 ## Where things are
 src/gossip/ is the simulation, which knows nothing of the server. src/workers.stet shares out the turns, and src/runner.stet takes each run through them. src/state.stet has the stored data, src/access.stet says who may do what, and src/privacy.stet has the proof about outsiders. The other files in src/ have the routes.

@@ -65,7 +65,7 @@ pub fn RunReply.of(id: Str, run: Run) -> RunReply {
   }
 }
 
-// Fails with 400 if one of the faults could never take effect.
+// Fails with 400 if one of the faults has a `Flaw`.
 pub fn check_script(faults: Script, parameters: Parameters, duration_ms: LengthMs) {
   (at, flaw) = scenario.first_flaw(faults, parameters.cluster_size, duration_ms) else return
   fail error.bad_request(

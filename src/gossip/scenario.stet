@@ -74,7 +74,7 @@ fn Fault.flaw(self, cluster_size: ClusterSize, duration_ms: LengthMs) -> Flaw? {
   if from_ms >= duration_ms { :begins_after_the_run } else { none }
 }
 
-// Returns the position of the first fault that could never take effect, and why.
+// Returns the position of the first fault that doesn't fit the cluster or the run, and why.
 pub fn first_flaw(
   faults: [Fault],
   cluster_size: ClusterSize,
