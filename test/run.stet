@@ -14,6 +14,9 @@ data Counts { false_deaths: Int, real_deaths: Int, missed_deaths: Int }
 data Run is Json { status: Text, counts: Counts? }
 data RunCounts { queued: Int, running: Int, finished: Int, failed: Int }
 data Sweep is Json { runs: RunCounts }
+data Page<T> { items: List<T> }
+
+Page<T: Json> is Json
 
 data Pause { kind: Text, node: Int, from_ms: Int, until_ms: Int }
 Pause is Json { kind as "type" }
@@ -44,9 +47,11 @@ fn join(name: Str) -> (web.Client, Text) {
   token =
     api.post_json<Joined>("/join", json.encode(Login { name, password: "a long password" })).token
   api.auth = web.bearer_from_secret(copy token, url)
-  team = api.post_json<Created>("/teams", `{"name":"lab"}`).id
+  team = create_team(api)
   (api, team)
 }
+
+fn create_team(api: web.Client) -> Text { api.post_json<Created>("/teams", `{"name":"lab"}`).id }
 
 fn wait_for_counts(api: web.Client, team: Str, id: Str, patience: Duration) -> Counts {
   deadline = Clock.monotonic() + patience
@@ -123,6 +128,66 @@ fn check_short_memory(api: web.Client, team: Str) {
   _ = exec.stop(server, :kill, 0s)
 }
 
+const long_run = """
+  \{"seed": 1, "duration_ms": 86400000,
+   "parameters": \{"cluster_size": 100, "probe_interval_ms": 1000, "fanout": 3,
+                  "suspicion_timeout_ms": 5000, "indirect_probes": 3, "loss_rate": 0.01}}
+  """
+
+const long_sweep = """
+  \{"seeds": [1, 2, 3, 4, 5, 6, 7, 8], "duration_ms": 86400000,
+   "parameters": \{"cluster_size": [100], "probe_interval_ms": [1000], "fanout": [3],
+                  "suspicion_timeout_ms": [5000], "indirect_probes": [3], "loss_rate": [0.01]}}
+  """
+
+// Runs 20 nodes, one of which crashes so that there's something to log, and returns the log.
+fn log_of_check(api: web.Client, team: Str, duration_ms: Int, patience: Duration) -> List<u8> {
+  body: Text = """
+    \{"seed": 1, "duration_ms": {duration_ms},
+     "parameters": \{"cluster_size": 20, "probe_interval_ms": 1000, "fanout": 3,
+                    "suspicion_timeout_ms": 5000, "indirect_probes": 3},
+     "faults": [\{"type": "crash", "node": 9, "at_ms": {duration_ms - 30_000}}]}
+    """
+
+  id = api.post_json<Created>("/teams/{team}/runs", body).id
+  check(wait_for_counts(api, team, id, patience).real_deaths == 1, "the check sees the crash")
+  api.get("/teams/{team}/runs/{id}/events?limit=10000").body
+}
+
+// Sixty teams ask for 720 long runs, which is far more than can be in progress at once.
+fn check_crowded_server() {
+  server = start([exec.EnvVar { name: "DATA", value: "crowded" }])
+  (dee, own) = join("dee")
+  idle_log = log_of_check(dee, own, 5_000_000, 1m)
+
+  crowd = ["ann", "bo", "cy"].map(name => {
+    (api, first) = join(name)
+    teams = [first] + List.filled_by(19, _ => create_team(api))
+    for team in teams {
+      for _ in 0..4 { _ = api.post_json<Created>("/teams/{team}/runs", long_run) }
+      _ = api.post_json<Created>("/teams/{team}/sweeps", long_sweep)
+    }
+
+    (api, teams)
+  })
+
+  _ = log_of_check(dee, own, 60_000, 10s)
+  check(log_of_check(dee, own, 5_000_000, 1m) == idle_log, "a crowd doesn't change a log")
+  for (api, teams) in crowd {
+    for team in teams {
+      singles = api.get_json<Page<Run>>("/teams/{team}/runs").items
+      swept = api.get_json<Page<Sweep>>("/teams/{team}/sweeps").items[0].runs
+      check(
+        singles.count(run => run.status is "queued" | "running") + swept.queued + swept.running
+          == 12,
+        "the quick checks finish before any long run ends",
+      )
+    }
+  }
+
+  _ = exec.stop(server, :kill, 0s)
+}
+
 fn main() {
   var server = start()
   ((ann, red), (bo, blue)) = (join("ann"), join("bo"))
@@ -160,4 +225,5 @@ fn main() {
   check(stopped is :exited(0) or Process.system() is :windows, "the server stops cleanly")
 
   check_short_memory(bo, blue)
+  check_crowded_server()
 }
