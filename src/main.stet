@@ -34,7 +34,7 @@ claim never uses private_rows.read_as except [
   state.State.rules,
 ]
 
-fn add_routes(edit router: http.Router<Text>, capacity: runner.Capacity) {
+pub fn add_routes(edit router: http.Router<Text>, capacity: runner.Capacity) {
   accounts.add_routes(edit router)
   teams.add_routes(edit router)
   keys.add_routes(edit router)
@@ -53,7 +53,7 @@ fn add_routes(edit router: http.Router<Text>, capacity: runner.Capacity) {
   router.health("/healthz", () => true)
 }
 
-fn sign_in(request: http.SignInRequest) -> auth.SignIn<Text> {
+pub fn sign_in(request: http.SignInRequest) -> auth.SignIn<Text> {
   members.identify_caller(request, database.members())
 }
 
@@ -79,7 +79,10 @@ fn main() {
         http_config,
         sign_in,
         http.coded_errors,
-        router => add_routes(edit router, capacity),
+        router => {
+          add_routes(edit router, capacity)
+          router.background(() => workers.serve(capacity.workers))
+        },
         store: database.upkeep(),
       )
     })

@@ -15,11 +15,10 @@ import ./gossip/scenario { Scenario }
 import ./state { Chunk, database, Failure, Order, Run, State }
 import ./workers { events_per_chunk, Work }
 
-pub data Capacity { workers: Int, events_per_run: Int, log_bytes_per_team: Int }
-
-// Each run in progress keeps its simulation in memory. That's about 10 MB for the largest cluster,
-// and up to about 100 MB if most of its nodes are paused with full buffers.
-const max_runs_in_progress = 256
+// `places` is how many runs may be in progress. Each keeps its simulation in memory. That's about
+// 10 MB for the largest cluster, and up to about 100 MB if most of its nodes are paused with full
+// buffers.
+pub data Capacity { workers: Int, places: Int = 256, events_per_run: Int, log_bytes_per_team: Int }
 
 // When memory is short, a run waits for as long as it has been going, up to this. Then its job
 // fails, which frees its memory. So the runs with the least to lose make room for the others.
@@ -78,13 +77,12 @@ pub fn start(edit router: http.Router<Text>, capacity: Capacity) {
   options = jobs.Options {
     waits: [1s, 5s, 15s],
     give_up: :not_ever,
-    max_concurrent: max_runs_in_progress,
+    max_concurrent: capacity.places,
     max_concurrent_per_owner: capacity.workers,
     try_timeout: forever,
     limits: tasks.Limits { cpu: :per_slice(10s) },
   }
 
-  router.background(() => workers.serve(capacity.workers))
   router.background(() => {
     Simulations {}.run(
       database,

@@ -1,0 +1,139 @@
+// Who waits for whom when the server is full. These scenes have few places, and workers that never
+// get to the end of the crowd's runs, so whatever waits for one of those waits for good.
+import error
+import tasks
+import server/http
+import server/saved_state
+import server/saved_state_disk
+import server/scenarios { TestClient, becomes_true }
+import server/work_queue
+import ./clients { create_team, sign_up, submit_run, submit_sweep }
+import ./gossip/scenario { ProbeIntervalMs }
+import ./main
+import ./runner { Capacity }
+import ./state { database }
+import ./workers { Work, Workers }
+
+// A run with this many nodes is one of the crowd's.
+const endless_size = 3
+
+fn slow_turn(work: Frozen<Work>) -> Frozen<Work>? {
+  if tasks.sleep(1s) is not :woke { fail error.unavailable("the turn was canceled") }
+  if work.simulation.cluster.nodes.size == endless_size { return work }
+  var next = copy work.value
+  _ = next.simulation.advance(200_000)
+  Frozen.of(next)
+}
+
+fn serve(places: Int) {
+  capacity = Capacity {
+    workers: 2,
+    places,
+    events_per_run: 1_000_000,
+    log_bytes_per_team: 1_000_000,
+  }
+
+  with saved_state.Store = saved_state_disk.open(database), Workers = work_queue.new(1024) {
+    http.serve("127.0.0.1", 8090, http.Config {}, main.sign_in, http.coded_errors, router => {
+      main.add_routes(edit router, capacity)
+      router.background(() => work_queue.worker(Workers, slow_turn))
+    }, store: database.upkeep())
+  }
+}
+
+fn with_places(places: Int, scene: fn()) {
+  scenarios.run(() => {
+    serve(places) catch e { panic("the server failed: {e}") }
+    0
+  }, scene)
+}
+
+data Shape { cluster_size: Int, probe_interval_ms: Int, duration_ms: Int }
+
+fn Shape.run(self) -> Text {
+  """
+    \{"seed": 1, "duration_ms": {@duration_ms},
+     "parameters": \{"cluster_size": {@cluster_size}, "probe_interval_ms": {@probe_interval_ms},
+                    "fanout": 3, "suspicion_timeout_ms": 5000, "indirect_probes": 3}}
+    """
+}
+
+fn Shape.sweep(self) -> Text {
+  """
+    \{"seeds": [1, 2, 3], "duration_ms": {@duration_ms},
+     "parameters": \{"cluster_size": [{@cluster_size}], "probe_interval_ms": [{@probe_interval_ms}],
+                    "fanout": [3], "suspicion_timeout_ms": [5000], "indirect_probes": [3]}}
+    """
+}
+
+// These two are on either side of the limit on a quick run.
+const endless_quick = Shape {
+  cluster_size: endless_size,
+  probe_interval_ms: 1000,
+  duration_ms: 33_333_333,
+}
+
+const endless_long = Shape { ..endless_quick, duration_ms: 33_333_334 }
+
+type Places = Int where 1 <= it <= 5
+type TeamNumber = Int where 0 <= it < 4
+type Load = long_run | long_sweep | sweep_of_quick_runs
+type Crowd = List<(TeamNumber, Load)> where it.size <= 8
+type CheckSize = Int where endless_size < it <= 100
+
+// How much of the most that a quick run may do.
+table Length | percent: Int {
+  brief      | 1
+  longest    | 100
+}
+
+fn add_load(client: TestClient, team: Str, load: Load) -> Text {
+  match load {
+    :long_run => submit_run(client, team, endless_long.run())
+    :long_sweep => submit_sweep(client, team, endless_long.sweep())
+    :sweep_of_quick_runs => submit_sweep(client, team, endless_quick.sweep())
+  }
+}
+
+fn finishes(client: TestClient, path: Str) -> Bool {
+  becomes_true(2m, () => client.get(path).text_at("status") == "finished")
+}
+
+test "a quick run finishes, though no longer run or sweep ever does" (
+  places: Places,
+  crowd: Crowd,
+  checker: TeamNumber,
+  cluster_size: CheckSize,
+  probe_interval_ms: ProbeIntervalMs,
+  length: Length,
+) with scenarios {
+  set_time_limit(5m)
+  duration_ms = min(length.percent * 1000 * probe_interval_ms / cluster_size, 86_400_000)
+  with_places(places, () => {
+    ann = sign_up("ann")
+    teams = List.filled_by(4, number => create_team(ann, "team {number}"))
+    for (team, load) in crowd { _ = add_load(ann, teams[team], load) }
+
+    check = Shape { cluster_size, probe_interval_ms, duration_ms }
+    expect finishes(ann, submit_run(ann, teams[checker], check.run()))
+  })
+}
+
+type QuickCrowd = List<TeamNumber> where it.size <= 8
+
+test "a longer run and a sweep finish, though no quick run ever does" (
+  places: Places,
+  crowd: QuickCrowd,
+  sender: TeamNumber,
+) with scenarios {
+  set_time_limit(5m)
+  with_places(places, () => {
+    ann = sign_up("ann")
+    teams = List.filled_by(4, number => create_team(ann, "team {number}"))
+    for team in crowd { _ = submit_run(ann, teams[team], endless_quick.run()) }
+
+    barely_long = Shape { cluster_size: 20, probe_interval_ms: 1000, duration_ms: 5_000_001 }
+    expect finishes(ann, submit_run(ann, teams[sender], barely_long.run()))
+    expect finishes(ann, submit_sweep(ann, teams[sender]))
+  })
+}
