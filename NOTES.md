@@ -5,7 +5,7 @@
 - **Is a paused process "running"?** Here it counts as alive, so declaring it dead is a false death. Those are also counted apart, by the first declaration. So subtracting them can drop a node that others went on to declare dead after it resumed, which only the log shows.
 - **What is a real death?** The spec counts missed real deaths, but none of its faults kills a node. So a script can also have a `crash`, which is final.
 - **When is a real death missed?** Here, unless every surviving node sees it as dead when the run ends. So a crash just before the end is missed, and so is every crash during a pause that lasts to the end.
-- **Who may use the lab?** Anyone who can reach it may sign up and create teams, and each team gets its own turns. So someone with many teams gets many turns. With three accounts they can take all 256 places, and others' checks then wait for a run to end. Nor is memory shared out, so one team's large runs can make another's begin again. Closing sign-up, or a limit for each account, would bound both.
+- **Who may use the lab?** Anyone who can reach it may sign up and create teams, and each team gets its own turns. So someone with many teams gets many turns. Memory isn't shared out, so one team's large runs can make another's begin again. Closing sign-up, or a limit for each account, would bound both.
 - **Should a removed owner's keys stop working?** Here a key belongs to the team, so that rigs outlive their makers. So whoever kept a copy can still read and submit runs until it's revoked. The list of keys shows who made each.
 - **Should joining a team need consent?** Here an owner who knows my id can add me. Removing me then turns a retry of any of my earlier writes, even in another team, into 409 `already_done`. Nothing is done twice, but I have to look the run up.
 - **Should a wide fanout reach more peers?** Each copy of a report counts toward its limit, so with 100 nodes a fanout of 99 spreads it about as far as one of 20. Counting a round as one send would change what every seed means.
@@ -18,7 +18,7 @@
 3. A suspicion at incarnation k is cleared only by an alive report whose incarnation is greater than k. A running node that hears that it's suspected sends such a report. No suspicion lasts through more than 2 × `cluster_size` − 3 probe intervals and 10 ms in which both nodes run and nothing between them is lost.
 4. The same seed, parameters and fault script always give me the same event log.
 5. Every node that's declared dead while its process was running is in my report as a false death.
-6. Another team's large sweep doesn't block my quick check, and a run that was accepted isn't lost.
+6. However many other teams have longer runs or sweeps going, my quick run doesn't wait for one of those to end, and quick runs don't starve longer ones. A run that was accepted isn't lost. README.md says which runs are quick.
 7. Nobody outside my team can see or change its runs.
 8. A node learns only what a running node sent it, and nothing that's sent on a cut link or during a total loss arrives.
 9. A finished run's script, report and log stay as they are until it's deleted, and every reply and sheet shows the counts of that report.
@@ -35,9 +35,8 @@
 - The false-death rate is for each hour that a node hadn't crashed. Rates count only finished runs, and are null or blank when there's nothing to divide by.
 - A comparison matches rows by parameters alone, even if the sweeps differ in faults, seeds or duration.
 - A run whose log would pass a limit fails, with `too_many_events` or `over_quota`, and keeps no results. A sweep is `finished` once all of its runs have ended, even if some failed.
-- A team has as many single runs in progress as there are workers, and as many again from its sweeps. Past 192 in all, a team that has none of a kind in progress gets one, and past 256 runs wait for one to end.
 - After a restart, a run that was in progress begins again from its seed.
 - Short memory never fails a run. The run waits, and may begin again from its seed, showing `running` meanwhile. A run fails with `internal_error` only if the simulation itself has a bug.
 - A sweep's runs are listed and deleted only with the sweep.
-- A team can have 50,000 single runs waiting, and as many from sweeps. A deleted run counts toward that until those ahead of it have started.
+- A team can have 50,000 single runs waiting, quick or not, and as many from sweeps. A deleted run counts toward that until those ahead of it have started.
 - A member can create 20 teams. A team always has an owner, and can have 1,000 members, 100 keys and 50,000 runs. Accounts and teams can't be deleted.

@@ -72,6 +72,15 @@ Accounts use `POST /join`, `POST /login`, `POST /logout` and `GET /me`. `POST /t
 
 Lists of teams, runs, sweeps, events and view changes come in pages of up to `limit` items. Pass a page's `next` as `cursor`, until it's null.
 
+## When a run waits
+A single run is *quick* if `cluster_size` × `duration_ms` ÷ `probe_interval_ms` is at most 100,000, as with 20 nodes that probe each second for 83 minutes. A sweep's runs are never quick, however small.
+
+A run holds a place from when it starts until it ends. There are 256 places for quick runs and 256 for all others, so neither kind waits for the other to end, and at most 512 runs are in memory. These can still make a run wait:
+- **Turns.** All runs in progress share the workers, in turns of some tens of milliseconds that go by team. A team's own runs share its turns.
+- **Its team's runs of the same kind.** A team has as many quick runs in progress as there are workers, as many longer single runs, and as many from its sweeps.
+- **Other teams' runs in the same 256 places.** Once 192 are taken, a team that has none of a kind in progress gets one, and once all are, runs wait for one to end. So a quick run can wait for other quick runs, which may take a while if they have a wide fanout or many indirect probes.
+- **Short memory, or a full or failing disk.** Memory isn't set aside for quick runs, so give the server enough for its places. If longer runs fill it, a quick run waits or is refused with 507.
+
 ## What's simulated
 Nodes are numbered from 0, and all start out alive at incarnation 0 in every view. A message takes 1 to 5 ms.
 
@@ -125,6 +134,7 @@ The compiler also checks that a simulation uses no clock, system randomness or o
 - **The numbers that users read** are worked out again from the event logs, and compared with the run, the report, the sweep's list, the comparison and both sheets.
 - **Outsiders** get the same replies whether or not another team has a sweep and its run, in a test that finds the routes by itself. Scenes check that another team's member or key is refused a stream just as for a missing id, and that a removed member or a revoked key loses an open one.
 - That a seed gives the same log however the run is divided into turns, after a restart, and from one release to the next.
+- That quick and longer runs don't wait for each other's places, beside generated crowds whose runs never end, and on the built server beside 60 busy teams.
 - Storing and serving logs and timelines, that turns are fair and short, and that an accepted run survives crashes, disk faults and short memory.
 
 ## Where things are

@@ -137,3 +137,18 @@ test "a longer run and a sweep finish, though no quick run ever does" (
     expect finishes(ann, submit_sweep(ann, teams[sender]))
   })
 }
+
+test "runs of each kind that come at once fill their own places, and no more" with scenarios {
+  with_places(3, () => {
+    ann = sign_up("ann")
+    teams = List.filled_by(4, number => create_team(ann, "team {number}"))
+    runs = tasks.map_index(16, i => {
+      submit_run(ann, teams[i % 4], if i < 8 { endless_quick.run() } else { endless_long.run() })
+    })
+
+    scenarios.wait(1m)
+    for kind in runs.chunks(8) {
+      expect kind.count(run => ann.get(run).text_at("status") == "running") == 3
+    }
+  })
+}

@@ -73,18 +73,10 @@ fn main() {
   http_config.validate(host)
   with saved_state.Store = saved_state_disk.open(database), Workers = work_queue.new(1024) {
     cores.each(config.core_count(port), _ => {
-      http.serve(
-        host,
-        port,
-        http_config,
-        sign_in,
-        http.coded_errors,
-        router => {
-          add_routes(edit router, capacity)
-          router.background(() => workers.serve(capacity.workers))
-        },
-        store: database.upkeep(),
-      )
+      http.serve(host, port, http_config, sign_in, http.coded_errors, router => {
+        add_routes(edit router, capacity)
+        router.background(() => workers.serve(capacity.workers))
+      }, store: database.upkeep())
     })
   }
 }

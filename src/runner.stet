@@ -11,13 +11,13 @@ import server/rules
 import server/saved_state { Tx }
 import ./access { Viewer }
 import ./gossip/outcome { Outcome }
-import ./gossip/scenario { Scenario }
+import ./gossip/scenario { Parameters, Scenario }
 import ./state { Chunk, database, Failure, Order, Run, State }
 import ./workers { events_per_chunk, Work }
 
-// `places` is how many runs may be in progress. Each keeps its simulation in memory. That's about
-// 10 MB for the largest cluster, and up to about 100 MB if most of its nodes are paused with full
-// buffers.
+// `places` is how many quick runs may be in progress, and as many others may. Each keeps its
+// simulation in memory. That's about 10 MB for the largest cluster, and up to about 100 MB if most
+// of its nodes are paused with full buffers.
 pub data Capacity { workers: Int, places: Int = 256, events_per_run: Int, log_bytes_per_team: Int }
 
 // When memory is short, a run waits for as long as it has been going, up to this. Then its job
@@ -27,11 +27,29 @@ const max_patience = 1m
 data RunId { team: Text, run: Text }
 RunId is Json { is_saved = true }
 
-data Simulations {}
+// A run keeps its place until it ends. So quick runs have a queue with places of its own, and meet
+// the others only in taking turns on the workers.
+data QuickRuns {}
 
-Simulations is jobs.Queue {
+QuickRuns is jobs.Queue {
+  name = "quick_runs"
+  Value = RunId
+}
+
+// Longer single runs, and all of a sweep's.
+data LongRuns {}
+
+LongRuns is jobs.Queue {
   name = "simulations"
   Value = RunId
+}
+
+// A quick run has at most this many probe intervals, added up over its nodes.
+const max_quick_probes = 100_000
+
+fn is_quick(order: Order) -> Bool {
+  Parameters { cluster_size, probe_interval_ms, .. } = order.parameters
+  order.sweep is none and cluster_size * order.duration_ms <= max_quick_probes * probe_interval_ms
 }
 
 // A log can be too large to remove in one change, so these jobs remove it a part at a time.
@@ -49,13 +67,19 @@ const max_jobs_per_line = 50_000
 
 // Saves a new run, and returns it. Its script has to be saved in the same change.
 pub fn add(edit state: State, edit tx: Tx, viewer: Viewer, id: Str, order: Order) -> ignorable Run {
-  // Sweeps wait in a line of their own, so they don't hold up their own team's quick checks either.
+  // Sweeps wait in a line of their own, so they don't hold up their own team's single runs.
   line = if order.sweep is none { copy viewer.team() } else { "{viewer.team()}/sweeps" }
-  if Simulations {}.count_for(tx, line) >= max_jobs_per_line {
+  if QuickRuns {}.count_for(tx, line) + LongRuns {}.count_for(tx, line) >= max_jobs_per_line {
     fail error.conflict("the team has too many runs waiting", "queue_full")
   }
 
-  Simulations {}.add(edit tx, line, RunId { team: viewer.team(), run: id })
+  job = RunId { team: viewer.team(), run: id }
+  if is_quick(order) {
+    QuickRuns {}.add(edit tx, line, job)
+  } else {
+    LongRuns {}.add(edit tx, line, job)
+  }
+
   run = Run { order }
   state.runs.insert(viewer.key(id), viewer.seal(run))
   run
@@ -84,7 +108,17 @@ pub fn start(edit router: http.Router<Text>, capacity: Capacity) {
   }
 
   router.background(() => {
-    Simulations {}.run(
+    QuickRuns {}.run(
+      database,
+      :exact,
+      job => simulate_run(job.value, capacity),
+      save_ending,
+      options,
+    )
+  })
+
+  router.background(() => {
+    LongRuns {}.run(
       database,
       :exact,
       job => simulate_run(job.value, capacity),
