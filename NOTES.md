@@ -35,6 +35,7 @@
 - The false-death rate is for each hour that a node hadn't crashed. Rates count only finished runs, and are null or blank when there's nothing to divide by.
 - A comparison matches rows by parameters alone, even if the sweeps differ in faults, seeds or duration.
 - A run whose log would pass a limit fails, with `too_many_events` or `over_quota`, and keeps no results. A sweep is `finished` once all of its runs have ended, even if some failed.
+- Runs that an earlier release left waiting go on, as quick runs if they are. Going back to that release leaves unfinished runs waiting until this one returns.
 - After a restart, a run that was in progress begins again from its seed.
 - Short memory never fails a run. The run waits, and may begin again from its seed, showing `running` meanwhile. A run fails with `internal_error` only if the simulation itself has a bug.
 - A sweep's runs are listed and deleted only with the sweep.

@@ -41,16 +41,17 @@ fn serve(places: Int) {
   }
 }
 
-fn with_places(places: Int, scene: fn()) {
-  scenarios.run(() => {
-    serve(places) catch e { panic("the server failed: {e}") }
-    0
-  }, scene)
+// Stands in for `main`.
+pub fn serve_places(places: Int) -> u8 {
+  serve(places) catch e { panic("the server failed: {e}") }
+  0
 }
 
-data Shape { cluster_size: Int, probe_interval_ms: Int, duration_ms: Int }
+fn with_places(places: Int, scene: fn()) { scenarios.run(() => serve_places(places), scene) }
 
-fn Shape.run(self) -> Text {
+pub data Shape { cluster_size: Int, probe_interval_ms: Int, duration_ms: Int }
+
+pub fn Shape.run(self) -> Text {
   """
     \{"seed": 1, "duration_ms": {@duration_ms},
      "parameters": \{"cluster_size": {@cluster_size}, "probe_interval_ms": {@probe_interval_ms},
@@ -73,7 +74,7 @@ const endless_quick = Shape {
   duration_ms: 33_333_333,
 }
 
-const endless_long = Shape { ..endless_quick, duration_ms: 33_333_334 }
+pub const endless_long = Shape { ..endless_quick, duration_ms: 33_333_334 }
 
 type Places = Int where 1 <= it <= 5
 type TeamNumber = Int where 0 <= it < 4

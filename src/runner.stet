@@ -40,6 +40,15 @@ QuickRuns is jobs.Queue {
 data LongRuns {}
 
 LongRuns is jobs.Queue {
+  name = "long_runs"
+  Value = RunId
+}
+
+// Earlier releases kept every run here. Nothing is added now, and a job only moves its run to one
+// of the queues above.
+data UnsortedRuns {}
+
+UnsortedRuns is jobs.Queue {
   name = "simulations"
   Value = RunId
 }
@@ -65,21 +74,34 @@ const chunks_per_purge = 100
 // A deleted run's job stays until its turn comes, so the limit on runs doesn't bound the jobs.
 const max_jobs_per_line = 50_000
 
+// Sweeps wait in a line of their own, so they don't hold up their own team's single runs.
+fn line_for(team: Str, order: Order) -> Text {
+  if order.sweep is none { team } else { "{team}/sweeps" }
+}
+
+fn add_job(edit tx: Tx, id: RunId, order: Order) {
+  line = line_for(id.team, order)
+  if is_quick(order) {
+    QuickRuns {}.add(edit tx, line, id)
+  } else {
+    LongRuns {}.add(edit tx, line, id)
+  }
+}
+
+fn sort_run(edit state: State, edit tx: Tx, id: RunId, _answer: ()) {
+  viewer = access.viewer_for_job(id.team)
+  stored = state.runs.get(viewer.key(id.run)) else return
+  add_job(edit tx, id, viewer.open(stored).order)
+}
+
 // Saves a new run, and returns it. Its script has to be saved in the same change.
 pub fn add(edit state: State, edit tx: Tx, viewer: Viewer, id: Str, order: Order) -> ignorable Run {
-  // Sweeps wait in a line of their own, so they don't hold up their own team's single runs.
-  line = if order.sweep is none { copy viewer.team() } else { "{viewer.team()}/sweeps" }
+  line = line_for(viewer.team(), order)
   if QuickRuns {}.count_for(tx, line) + LongRuns {}.count_for(tx, line) >= max_jobs_per_line {
     fail error.conflict("the team has too many runs waiting", "queue_full")
   }
 
-  job = RunId { team: viewer.team(), run: id }
-  if is_quick(order) {
-    QuickRuns {}.add(edit tx, line, job)
-  } else {
-    LongRuns {}.add(edit tx, line, job)
-  }
-
+  add_job(edit tx, RunId { team: viewer.team(), run: id }, order)
   run = Run { order }
   state.runs.insert(viewer.key(id), viewer.seal(run))
   run
@@ -125,6 +147,12 @@ pub fn start(edit router: http.Router<Text>, capacity: Capacity) {
       save_ending,
       options,
     )
+  })
+
+  // Moving one at a time keeps each line in its order.
+  router.background(() => {
+    in_order = jobs.Options { ..options, max_concurrent_per_owner: 1 }
+    UnsortedRuns {}.run(database, :exact, _ => (), sort_run, in_order)
   })
 
   router.background(() => {
