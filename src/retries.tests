@@ -1,0 +1,76 @@
+// What a repeated write gets, as its sender joins and leaves teams.
+import server/scenarios { Reply }
+import ./clients { add_member, create_team, sign_up, small_run, small_sweep, with_server }
+
+const submissions = [("runs", small_run), ("sweeps", small_sweep)]
+
+fn is_same(reply: Reply, other: Reply) -> Bool {
+  reply.status() == other.status() and reply.body == other.body
+}
+
+test "a retry gets its first reply after I leave another team, or am removed" with scenarios {
+  with_server(() => {
+    (ann, bo) = (sign_up("ann"), sign_up("bo"))
+    (red, blue) = (create_team(ann, "red"), create_team(bo, "blue"))
+    for (kind, body) in submissions {
+      retrier = ann.with_header("idempotency-key", kind)
+      first = retrier.post("{red}/{kind}", body)
+      expect first.status() == 202
+      for remover in [bo, ann] {
+        expect remover.delete(add_member(bo, blue, ann)).status() == 204
+        expect is_same(retrier.post("{red}/{kind}", body), first)
+      }
+
+      expect ann.get("{red}/{kind}").int_at("items.size") == 1
+    }
+  })
+}
+
+test "a retry in a team that has removed me shows nothing, and does nothing" with scenarios {
+  with_server(() => {
+    (ann, bo) = (sign_up("ann"), sign_up("bo"))
+    blue = create_team(bo, "blue")
+    for (kind, body) in submissions {
+      seat = add_member(bo, blue, ann)
+      retrier = ann.with_header("idempotency-key", kind)
+      id = retrier.post("{blue}/{kind}", body).text_at("id")
+      expect bo.delete(seat).status() == 204
+
+      retry = retrier.post("{blue}/{kind}", body)
+      expect 400 <= retry.status() < 500 and not retry.contains(id)
+      expect bo.get("{blue}/{kind}").int_at("items.size") == 1
+    }
+  })
+}
+
+test "a retry of creating a team shows it only while I'm in it" with scenarios {
+  with_server(() => {
+    (ann, bo) = (sign_up("ann"), sign_up("bo"))
+    retrier = ann.with_header("idempotency-key", "k")
+    first = retrier.post("/teams", `{"name":"red"}`)
+    expect bo.delete(add_member(bo, create_team(bo, "blue"), ann)).status() == 204
+    expect is_same(retrier.post("/teams", `{"name":"red"}`), first)
+
+    red = "/teams/{first.text_at("id")}"
+    _ = add_member(ann, red, bo, "owner")
+    expect bo.delete("{red}/members/{ann.get("/me").text_at("id")}").status() == 204
+    retry = retrier.post("/teams", `{"name":"red"}`)
+    expect retry.text_at("error") == "already_done" and not retry.contains(first.text_at("id"))
+    expect ann.get("/teams").int_at("items.size") == 0
+  })
+}
+
+test "stepping down as an owner and leaving can each be retried" with scenarios {
+  with_server(() => {
+    (ann, bo) = (sign_up("ann"), sign_up("bo"))
+    seat = add_member(bo, create_team(bo, "blue"), ann, "owner")
+    for _ in 0..2 {
+      expect ann.with_header("idempotency-key", "down").put(seat, `{"role":"member"}`).status()
+        == 200
+    }
+
+    for _ in 0..2 {
+      expect ann.with_header("idempotency-key", "out").delete(seat).status() == 204
+    }
+  })
+}
