@@ -34,6 +34,10 @@ claim never uses private_rows.read_as except [
   state.State.rules,
 ]
 
+// That would hide a member's replies in every team, so one team could spoil their retries in
+// another.
+claim never uses saved_state.Tx.withhold_stored_responses
+
 pub fn add_routes(edit router: http.Router<Text>, capacity: runner.Capacity) {
   accounts.add_routes(edit router)
   teams.add_routes(edit router)

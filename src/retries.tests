@@ -1,5 +1,5 @@
 // What a repeated write gets, as its sender joins and leaves teams.
-import server/scenarios { Reply }
+import server/scenarios { Reply, TestClient }
 import ./clients { add_member, create_team, sign_up, small_run, small_sweep, with_server }
 
 const submissions = [("runs", small_run), ("sweeps", small_sweep)]
@@ -71,6 +71,69 @@ test "stepping down as an owner and leaving can each be retried" with scenarios 
 
     for _ in 0..2 {
       expect ann.with_header("idempotency-key", "out").delete(seat).status() == 204
+    }
+  })
+}
+
+type TeamNumber = Int where 0 <= it < 2
+type Write = run | sweep | seat
+type Step = write(Write) | be_added | be_removed | leave
+type Steps = List<(TeamNumber, Step)> where it.size <= 10
+
+// A write that worked, with the client that sends its key.
+data Done { team: TeamNumber, write: Write, retrier: TestClient, reply: Reply }
+
+fn send(client: TestClient, team: Str, write: Write, guest: Str) -> Reply {
+  match write {
+    :run => client.post("{team}/runs", small_run)
+    :sweep => client.post("{team}/sweeps", small_sweep)
+    :seat => client.put("{team}/members/{guest}", `{"role":"member"}`)
+  }
+}
+
+test "a retry's answer depends only on whether I'm in its team now" (steps: Steps) with scenarios {
+  set_time_limit(5m)
+  with_server(() => {
+    (ann, bo) = (sign_up("ann"), sign_up("bo"))
+    guest = sign_up("cy").get("/me").text_at("id")
+    teams = [create_team(bo, "red"), create_team(bo, "blue")]
+    seats = teams.map(team => add_member(bo, team, ann, "owner"))
+
+    var is_in = [true, true], history = List<Done>()
+    for at, (team, step) in steps {
+      match step {
+        :write(write) => {
+          retrier = ann.with_header("idempotency-key", "k{at}")
+          reply = send(retrier, teams[team], write, guest)
+          expect (reply.status() < 300) == is_in[team]
+          if is_in[team] { history.push(Done { team, write, retrier, reply }) }
+        }
+        :be_added => {
+          _ = add_member(bo, teams[team], ann, "owner")
+          is_in[team] = true
+        }
+        :be_removed | :leave => {
+          remover = if step is :leave { ann } else { bo }
+          expect remover.delete(seats[team]).status() == if is_in[team] { 204 } else { 404 }
+          is_in[team] = false
+        }
+      }
+
+      for done in history {
+        retry = send(done.retrier, teams[done.team], done.write, guest)
+        if is_in[done.team] {
+          expect is_same(retry, done.reply)
+        } else {
+          expect 400 <= retry.status() < 500 and not retry.contains(done.reply.text_at("id"))
+        }
+      }
+    }
+
+    for number, team in teams {
+      for (write, kind) in [(Write.run, "runs"), (Write.sweep, "sweeps")] {
+        expect bo.get("{team}/{kind}").int_at("items.size")
+          == history.count(done => done.team == number and done.write == write)
+      }
     }
   })
 }
