@@ -7,7 +7,6 @@
 - **When is a real death missed?** Here, unless every surviving node sees it as dead when the run ends. So a crash just before the end is missed, and so is every crash during a pause that lasts to the end.
 - **Who may use the lab?** Anyone who can reach it may sign up and create teams, and each team gets its own turns. So someone with many teams gets many turns. Memory isn't shared out, so one team's large runs can make another's begin again. Closing sign-up, or a limit for each account, would bound both.
 - **Should a removed owner's keys stop working?** Here a key belongs to the team, so that rigs outlive their makers. So whoever kept a copy can still read and submit runs until it's revoked. The list of keys shows who made each.
-- **Should joining a team need consent?** Here an owner who knows my id can add me. Removing me then turns a retry of any of my earlier writes, even in another team, into 409 `already_done`. Nothing is done twice, but I have to look the run up.
 - **Should a wide fanout reach more peers?** Each copy of a report counts toward its limit, so with 100 nodes a fanout of 99 spreads it about as far as one of 20. Counting a round as one send would change what every seed means.
 - **Should the comparison sheet flag failed runs?** It has only `finished_runs`, while the JSON has every status. A cell with no finished run shows 0 deaths and blank rates. Runs that fail with `too_many_events` tend to be the noisiest, so the rest can understate a rate.
 - **Who draws the run pages?** This is a JSON service with no pages of its own. It has the event streams that a page needs.
@@ -22,6 +21,7 @@
 7. Nobody outside my team can see or change its runs.
 8. A node learns only what a running node sent it, and nothing that's sent on a cut link or during a total loss arrives.
 9. A finished run's script, report and log stay as they are until it's deleted, and every reply and sheet shows the counts of that report.
+10. What happens in a team that isn't the run's never changes the answer to my retry, and no retry makes a second run. A retry sent to a team that I'm no longer in shows me nothing of that team, and does nothing.
 
 ## Other rules
 - A false death is counted once for each incarnation of a node, however many others come to believe it. It's "while paused" if the node was paused at the first declaration.
@@ -41,3 +41,6 @@
 - A sweep's runs are listed and deleted only with the sweep.
 - A team can have 50,000 single runs waiting, quick or not, and as many from sweeps. A deleted run counts toward that until those ahead of it have started.
 - A member can create 20 teams. A team always has an owner, and can have 1,000 members, 100 keys and 50,000 runs. Accounts and teams can't be deleted.
+- Joining a team needs no consent. An owner who knows my id can add me.
+- A retry gets its first reply for as long as I'm in that team, even if my role has changed or I've been out in between. Otherwise it gets 404, except that a retry of leaving gets its 204 again, and one of creating the team gets 409 `already_done`.
+- An `Idempotency-Key` is remembered for a day, after which the same request is a new one. A retry gets 409 `already_done` if the first reply wasn't kept: one with a new API key never is, and nor is one of over 2,000 bytes, as for a sweep with hundreds of seeds, while memory is half full or the disk is nearly so.

@@ -3,8 +3,10 @@
 import error
 import server/api_keys
 import server/http { Request, Response, SignedIn }
+import server/marks
 import server/members { Members }
 import server/private_rows { Private, Reader }
+import server/saved_state { Tx }
 import ./state { database, Key, Role, State }
 
 pub type Action = see_runs | submit | delete | see_people | leave | manage
@@ -92,4 +94,28 @@ pub fn read<T: Copy + Owned>(
 ) -> T {
   accounts = database.members()
   database.read(request, state => f(state, viewer_for(state, accounts, caller, team, action)))
+}
+
+// Like `database.write`, for a caller who may take this action in the team.
+pub fn write(
+  caller: SignedIn<Text>,
+  request: Request,
+  team: Str,
+  action: Action,
+  f: pure fn(edit State, edit Tx, Viewer) -> Response fails error.Error allowing marks.InTx,
+) -> Response {
+  // A retry gets its stored reply without running the change, so it's let in only if the caller is
+  // still in the team. Leaving has an empty reply, which it's safe to repeat.
+  claim before saved_state.Database.write(_, _, _, _) {
+    action is :leave or viewer_for(caller: caller, team: team) returned _
+  }
+
+  if action is not :leave {
+    _ = viewer_for(database.state(), database.members(), caller, team, :see_runs)
+  }
+
+  database.write(request, caller, (state, tx) => {
+    viewer = viewer_for(state, tx.members, caller, team, action)
+    f(edit state, edit tx, viewer)
+  })
 }

@@ -43,8 +43,7 @@ fn list(caller: SignedIn<Text>, request: Request, team: Str) -> KeysReply {
 }
 
 fn revoke(caller: SignedIn<Text>, request: Request, team: Str, id: Str) -> Response {
-  database.write(request, caller, (state, tx) => {
-    viewer = access.viewer_for(state, tx.members, caller, team, :manage)
+  access.write(caller, request, team, :manage, (_, tx, viewer) => {
     api_keys.revoke(edit tx, :team(viewer.team()), id)
     http.empty(204)
   })

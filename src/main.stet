@@ -34,6 +34,9 @@ claim never uses private_rows.read_as except [
   state.State.rules,
 ]
 
+// A write in a team goes through `access.write`, which checks the caller of a retry too.
+claim never uses saved_state.Database.write except [access.write, teams.create]
+
 // That would hide a member's replies in every team, so one team could spoil their retries in
 // another.
 claim never uses saved_state.Tx.withhold_stored_responses

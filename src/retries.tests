@@ -1,4 +1,5 @@
 // What a repeated write gets, as its sender joins and leaves teams.
+import tasks
 import server/scenarios { Reply, TestClient }
 import ./clients { add_member, create_team, sign_up, small_run, small_sweep, with_server }
 
@@ -72,6 +73,23 @@ test "stepping down as an owner and leaving can each be retried" with scenarios 
     for _ in 0..2 {
       expect ann.with_header("idempotency-key", "out").delete(seat).status() == 204
     }
+  })
+}
+
+test "retries that race with each other and with my removal make at most one run" with scenarios {
+  with_server(() => {
+    (ann, bo) = (sign_up("ann"), sign_up("bo"))
+    blue = create_team(bo, "blue")
+    seat = add_member(bo, blue, ann)
+    retrier = ann.with_header("idempotency-key", "k")
+    replies = simulate(only: [], () => tasks.map_index(3, i => {
+      if i == 2 { bo.delete(seat) } else { retrier.post("{blue}/runs", small_run) }
+    }))
+
+    accepted = replies[..2].filter(reply => reply.status() != 404)
+    expect accepted.all(reply => reply.status() == 202 and is_same(reply, accepted[0]))
+    expect bo.get("{blue}/runs").int_at("items.size") == min(accepted.size, 1)
+    expect retrier.post("{blue}/runs", small_run).status() == 404
   })
 }
 

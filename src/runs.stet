@@ -88,8 +88,7 @@ data NewRun is Json {
 }
 
 fn submit(caller: SignedIn<Text>, request: Request, team: Str, new: NewRun) -> Response {
-  database.write(request, caller, (state, tx) => {
-    viewer = access.viewer_for(state, tx.members, caller, team, :submit)
+  access.write(caller, request, team, :submit, (state, tx, viewer) => {
     NewRun { name, parameters, seed, duration_ms, faults } = new
     check_script(faults, parameters, duration_ms)
 
@@ -131,8 +130,7 @@ fn show(caller: SignedIn<Text>, request: Request, team: Str, id: Str) -> RunRepl
 }
 
 fn delete(caller: SignedIn<Text>, request: Request, team: Str, id: Str) -> Response {
-  database.write(request, caller, (state, tx) => {
-    viewer = access.viewer_for(state, tx.members, caller, team, :delete)
+  access.write(caller, request, team, :delete, (state, tx, viewer) => {
     if viewer.open(state.runs.get(viewer.key(id))).order.sweep is not none {
       fail error.conflict("a sweep's runs are deleted with the sweep", "in_sweep")
     }

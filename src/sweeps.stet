@@ -83,8 +83,7 @@ data NewSweep is Json {
 }
 
 fn submit(caller: SignedIn<Text>, request: Request, team: Str, new: NewSweep) -> Response {
-  database.write(request, caller, (state, tx) => {
-    viewer = access.viewer_for(state, tx.members, caller, team, :submit)
+  access.write(caller, request, team, :submit, (state, tx, viewer) => {
     NewSweep { name, parameters: grid, seeds, duration_ms, faults } = new
     (id, submitted_at, submitted_by) = (tx.new_id(), tx.now, copy tx.user_id)
     for (parameters, seed) in grid.runs(seeds) {
@@ -132,8 +131,7 @@ fn list_runs(
 }
 
 fn delete(caller: SignedIn<Text>, request: Request, team: Str, id: Str) -> Response {
-  database.write(request, caller, (state, tx) => {
-    viewer = access.viewer_for(state, tx.members, caller, team, :delete)
+  access.write(caller, request, team, :delete, (state, tx, viewer) => {
     _ = viewer.open(state.sweeps.get(viewer.key(id)))
     for (run_id, _) in runs_of(state, viewer, id) {
       runner.remove(edit state, edit tx, viewer, run_id)

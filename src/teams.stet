@@ -3,7 +3,7 @@ import error
 import json { Json }
 import server/http { Created, Reply, Request, Response, SignedIn }
 import server/verbs { Verbs }
-import ./access
+import ./access { Action }
 import ./paging { Page, Wanted }
 import ./state { database, Name, Role, Team }
 
@@ -21,12 +21,26 @@ data NewTeam is Json { name: Name }
 data TeamReply is Json { id: Text, name: Text, role: Role }
 
 fn create(caller: SignedIn<Text>, request: Request, new: NewTeam) -> Response {
-  database.write(request, caller, (state, tx) => {
+  response = database.write(request, caller, (state, tx) => {
     id = tx.new_id()
     roles = Map.of_pairs([(tx.user_id, Role.owner)])
     state.teams.insert(id, Team { name: new.name, creator: tx.user_id, roles })
     Created(TeamReply { id, name: new.name, role: :owner }).respond()
   })
+
+  // A retry mustn't show the team to a creator who is no longer in it.
+  if response.is_repeat {
+    body = response.bytes() else panic("a stored reply has its body")
+    first = json.decode<TeamReply>(body) catch _ { panic("the stored reply is a team") }
+    if database.state().role(first.id, caller.id) is none {
+      fail error.conflict(
+        "this write was already done, and its response isn't sent again",
+        "already_done",
+      )
+    }
+  }
+
+  response
 }
 
 fn list(caller: SignedIn<Text>, request: Request, wanted: Wanted) -> Page<TeamReply> {
@@ -57,8 +71,8 @@ fn list_members(caller: SignedIn<Text>, request: Request, team: Str) -> MembersR
 
 data Seat is Json { role: Role }
 
-// Adds an account, or changes its role. It goes by id, which can't be guessed as a name can, so
-// that nobody is pulled into a stranger's team.
+// Adds an account, with no need for its consent, or changes its role. It goes by id, which can't be
+// guessed as a name can.
 fn set_member(
   caller: SignedIn<Text>,
   request: Request,
@@ -66,8 +80,7 @@ fn set_member(
   id: Str,
   seat: Seat,
 ) -> Response {
-  database.write(request, caller, (state, tx) => {
-    viewer = access.viewer_for(state, tx.members, caller, team, :manage)
+  access.write(caller, request, team, :manage, (state, tx, viewer) => {
     account = error.found(tx.members.get(id))
     _ = state.teams.update(viewer.team(), row => { row.roles[account.id] = seat.role })
     http.json_of(200, MemberReply { id: account.id, name: account.name, role: seat.role })
@@ -76,17 +89,10 @@ fn set_member(
 
 // Anyone may leave, but only an owner removes others.
 fn remove_member(caller: SignedIn<Text>, request: Request, team: Str, id: Str) -> Response {
-  database.write(request, caller, (state, tx) => {
-    viewer = access.viewer_for(
-      state,
-      tx.members,
-      caller,
-      team,
-      if id == caller.id { :leave } else { :manage },
-    )
+  action: Action = if id == caller.id { :leave } else { :manage }
+  access.write(caller, request, team, action, (state, _, viewer) => {
     _ = error.found(state.role(viewer.team(), id))
     _ = state.teams.update(viewer.team(), row => row.roles.retain((member, _) => member != id))
-    tx.withhold_stored_responses(id)
     http.empty(204)
   })
 }
