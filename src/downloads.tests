@@ -1,6 +1,7 @@
 import server/scenarios { Reply }
 import ./clients {
   create_team, id_of, sign_up, small_sweep, submit_sweep, wait_for_status, with_server,
+  with_setting,
 }
 
 fn lines_of(reply: Reply) -> List<Text> {
@@ -37,6 +38,48 @@ test "a comparison downloads side by side, blank where a sweep has no runs" with
     expect lines[1..] == [
       "5,1000,2,4000,2,0,2,2,2,{7200.0 / 790.0},2,0,0,,,,,,,",
       "5,1000,2,60000,2,0,2,0,0,0,2,2,1,2,0,0,0,2,2,1",
+    ]
+  })
+}
+
+const loss_sweep = """
+  \{"name": "loss", "seeds": [1, 2, 3], "duration_ms": 600000,
+   "parameters": \{"cluster_size": [20], "probe_interval_ms": [1000], "fanout": [3],
+                  "suspicion_timeout_ms": [5000], "indirect_probes": [3], "loss_rate": [0, 0.4]},
+   "faults": [\{"type": "crash", "node": 9, "at_ms": 300000}]}
+  """
+
+test "a row whose runs all failed says so, and has no counts of deaths" with scenarios {
+  with_setting("MAX_RUN_EVENTS=1000", () => {
+    ann = sign_up("ann")
+    team = create_team(ann, "red")
+    sweep = submit_sweep(ann, team, loss_sweep)
+    wait_for_status(ann, sweep)
+
+    lines = lines_of(ann.get("{team}/comparison.csv?sweep={id_of(sweep)}"))
+    expect lines[1..]
+      == ["20,1000,3,5000,3,0,3,0,0,0,0,0,3,0,0", "20,1000,3,5000,3,0.4,0,3,0,,,,,,"]
+    expect lines[0].contains(
+      "loss_rate,1. loss: finished_runs,1. loss: failed_runs,1. loss: pending_runs,1. loss: false_deaths,"
+    )
+  })
+}
+
+test "a row whose runs haven't ended says so, and has no counts of deaths" with scenarios {
+  with_server(() => {
+    ann = sign_up("ann")
+    team = create_team(ann, "red")
+    other = submit_sweep(ann, team, small_sweep.replace(", 60000]", "]"))
+    wait_for_status(ann, other)
+
+    // A slow disk keeps the runs from ending before the download.
+    scenarios.set_disk_fault(:slow(1s))
+    sweep = submit_sweep(ann, team, loss_sweep.replace("[0, 0.4]", "[0]"))
+    alone = "{team}/comparison.csv?sweep={id_of(sweep)}"
+    expect lines_of(ann.get(alone))[1..] == ["20,1000,3,5000,3,0,0,0,3,,,,,,"]
+    expect lines_of(ann.get("{alone}&sweep={id_of(other)}"))[1..] == [
+      "5,1000,2,4000,2,0,,,,,,,,,,2,0,0,2,2,{7200.0 / 790.0},2,0,0",
+      "20,1000,3,5000,3,0,0,0,3,,,,,,,,,,,,,,,",
     ]
   })
 }
