@@ -45,6 +45,13 @@ spec fn shows(headings: [Text], row: [Text], heading: Str, text: Text) -> Bool {
     and any at in 0..row.size { headings[at] == heading and row[at] == text }
 }
 
+// Whether `row` is blank in every column that's about deaths.
+spec fn shows_no_deaths(headings: [Text], row: [Text]) -> Bool {
+  row.size == headings.size and every at in 0..row.size {
+    if headings[at].contains("death") { row[at] == "" }
+  }
+}
+
 const run_headings: List<Text> = [
   "seed",
   "duration_ms",
@@ -66,6 +73,8 @@ fn run_cells(run: RunReply) -> List<Text> {
       )
       and shows(run_headings, result, "real_deaths", "{counts.real_deaths}")
       and shows(run_headings, result, "missed_deaths", "{counts.missed_deaths}")
+  } else {
+    shows_no_deaths(run_headings, result)
   }
 
   [
@@ -112,6 +121,10 @@ const total_headings: List<Text> = [
 
 fn total_cells(totals: Totals?) -> List<Text> {
   claim result.size == total_headings.size
+
+  // A figure with no finished run behind it would be read as a measurement.
+  claim if (totals?.runs.finished else 0) == 0 { shows_no_deaths(total_headings, result) }
+
   claim if totals is some(known) {
     shows(total_headings, result, "false_deaths", "{known.false_deaths}")
       and shows(
