@@ -8,7 +8,6 @@
 - **Who may use the lab?** Anyone who can reach it may sign up and create teams, and each team gets its own turns. So someone with many teams gets many turns. Memory isn't shared out, so one team's large runs can make another's begin again. Closing sign-up, or a limit for each account, would bound both.
 - **Should a removed owner's keys stop working?** Here a key belongs to the team, so that rigs outlive their makers. So whoever kept a copy can still read and submit runs until it's revoked. The list of keys shows who made each.
 - **Should a wide fanout reach more peers?** Each copy of a report counts toward its limit, so with 100 nodes a fanout of 99 spreads it about as far as one of 20. Counting a round as one send would change what every seed means.
-- **Should the comparison sheet flag failed runs?** It has only `finished_runs`, while the JSON has every status. A cell with no finished run shows 0 deaths and blank rates. Runs that fail with `too_many_events` tend to be the noisiest, so the rest can understate a rate.
 - **Who draws the run pages?** This is a JSON service with no pages of its own. It has the event streams that a page needs.
 
 ## Rules that must always hold
@@ -22,6 +21,7 @@
 8. A node learns only what a running node sent it, and nothing that's sent on a cut link or during a total loss arrives.
 9. A finished run's script, report and log stay as they are until it's deleted, and every reply and sheet shows the counts of that report.
 10. What happens in a team that isn't the run's never changes the answer to my retry, and no retry makes a second run. A retry sent to a team that I'm no longer in shows me nothing of that team, and does nothing.
+11. A sheet shows a count of deaths only if some finished run stands behind it.
 
 ## Other rules
 - A false death is counted once for each incarnation of a node, however many others come to believe it. It's "while paused" if the node was paused at the first declaration.
@@ -33,6 +33,7 @@
 - A loss or a cut link decides a message's fate as it's sent, so one that's already on its way still arrives.
 - Losses that overlap each take their own share. A fault is refused if it names an unknown node, links a node to itself, doesn't end after it begins, or doesn't begin before the run ends. One that merely changes nothing, such as a pause after a crash, is accepted. A sweep with a repeated value is refused.
 - The false-death rate is for each hour that a node hadn't crashed. Rates count only finished runs, and are null or blank when there's nothing to divide by.
+- In comparison.csv, each sweep has `finished_runs`, `failed_runs` and `pending_runs`, which counts those queued or running. They're numbers wherever it has runs in the row, and its deaths are blank until one has finished. Where it has no runs, all of its cells are blank. The JSON comparison has counts of 0 until a run finishes, beside its runs of each status.
 - A comparison matches rows by parameters alone, even if the sweeps differ in faults, seeds or duration.
 - A run whose log would pass a limit fails, with `too_many_events` or `over_quota`, and keeps no results. A sweep is `finished` once all of its runs have ended, even if some failed.
 - Runs that an earlier release left waiting go on, as quick runs if they are. Going back to that release leaves unfinished runs waiting until this one returns.

@@ -110,7 +110,7 @@ The protocol:
 The counts:
 - A node that's dead in any view before it has crashed is recorded as a false death, and stays on the record. That's "while paused" just if the node was paused at the first declaration.
 - The report lists each such node once, with both of its counts, and no other node. It lists each crashed node once, as missed unless someone survives and every survivor sees it as dead. The report's four totals add those up. Saving that report, and copying it into the reply, are only tested.
-- A finished run's reply has its stored counts. Adding a run to a comparison's totals adds each count to the total of that name, and a sheet's counts are in the order of their headings. Which runs go in which row, the rates, lining those cells up with the sheet's other columns, and writing out the JSON and the CSV are only tested.
+- A finished run's reply has its stored counts. Adding a run to a comparison's totals adds each count to the total of that name, and a sheet's counts are in the order of their headings. A sheet's deaths are blank for a run that hasn't finished, or for totals with no finished run. Its finished, failed and pending runs are the totals' own. Counting those that failed or are pending, which runs go in which row, the rates, lining those cells up with the sheet's other columns, and writing out the JSON and the CSV are only tested.
 
 Teams, trusting the library's sign-in and store:
 - A request opens a team's runs and results only for one of its members or keys.

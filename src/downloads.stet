@@ -111,6 +111,8 @@ fn download_runs(caller: SignedIn<Text>, request: Request, team: Str, id: Str) -
 
 const total_headings: List<Text> = [
   "finished_runs",
+  "failed_runs",
+  "pending_runs",
   "false_deaths",
   "false_deaths_while_paused",
   "false_deaths_per_node_hour",
@@ -125,7 +127,13 @@ fn total_cells(totals: Totals?) -> List<Text> {
   // A figure with no finished run behind it would be read as a measurement.
   claim if (totals?.runs.finished else 0) == 0 { shows_no_deaths(total_headings, result) }
 
-  claim if totals is some(known) {
+  claim if totals is some(Totals { runs, .. }) {
+    shows(total_headings, result, "finished_runs", "{runs.finished}")
+      and shows(total_headings, result, "failed_runs", "{runs.failed}")
+      and shows(total_headings, result, "pending_runs", "{runs.queued + runs.running}")
+  }
+
+  claim if totals is some(known) and known.runs.finished > 0 {
     shows(total_headings, result, "false_deaths", "{known.false_deaths}")
       and shows(
         total_headings,
@@ -137,14 +145,17 @@ fn total_cells(totals: Totals?) -> List<Text> {
       and shows(total_headings, result, "missed_deaths", "{known.missed_deaths}")
   }
 
+  measured = if totals?.runs.finished == 0 { none } else { totals }
   [
     cell(totals?.runs.finished),
-    cell(totals?.false_deaths),
-    cell(totals?.false_deaths_while_paused),
-    cell(totals?.false_deaths_per_node_hour),
-    cell(totals?.real_deaths),
-    cell(totals?.missed_deaths),
-    cell(totals?.missed_death_rate),
+    cell(totals?.runs.failed),
+    cell(totals.map(known => known.runs.queued + known.runs.running)),
+    cell(measured?.false_deaths),
+    cell(measured?.false_deaths_while_paused),
+    cell(measured?.false_deaths_per_node_hour),
+    cell(measured?.real_deaths),
+    cell(measured?.missed_deaths),
+    cell(measured?.missed_death_rate),
   ]
 }
 

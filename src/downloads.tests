@@ -36,8 +36,8 @@ test "a comparison downloads side by side, blank where a sweep has no runs" with
     lines = lines_of(ann.get("{team}/comparison.csv?sweep={id_of(first)}&sweep={id_of(second)}"))
     expect lines[0].contains("1. timeouts: missed_death_rate,2. slow: finished_runs")
     expect lines[1..] == [
-      "5,1000,2,4000,2,0,2,2,2,{7200.0 / 790.0},2,0,0,,,,,,,",
-      "5,1000,2,60000,2,0,2,0,0,0,2,2,1,2,0,0,0,2,2,1",
+      "5,1000,2,4000,2,0,2,0,0,2,2,{7200.0 / 790.0},2,0,0,,,,,,,,,",
+      "5,1000,2,60000,2,0,2,0,0,0,0,0,2,2,1,2,0,0,0,0,0,2,2,1",
     ]
   })
 }
