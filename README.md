@@ -70,6 +70,8 @@ Accounts use `POST /join`, `POST /login`, `POST /logout` and `GET /me`. `POST /t
 | `PUT /members/:id`, `DELETE /members/:id` | Gives the account with that id (from its `GET /me`) the `role` of `owner` or `member`, or removes it. Anyone may remove themselves | Owners |
 | `POST /keys`, `GET /keys`, `DELETE /keys/:id` | Creates, lists and revokes API keys | Owners |
 
+A key belongs to its team, and keeps working after its maker has left. So when an owner goes, review `GET /keys`, which shows who made each, and revoke any that they may have a copy of.
+
 Lists of teams, runs, sweeps, events and view changes come in pages of up to `limit` items. Pass a page's `next` as `cursor`, until it's null.
 
 ## When a run waits
