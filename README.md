@@ -118,7 +118,7 @@ Teams, trusting the library's sign-in and store:
 - A request opens a team's runs and results only for one of its members or keys.
 - An owner is allowed every action, a member all but managing the team, and a key only submitting and reading. That each route asks for the right action is only tested.
 - Another team's runs, scripts and reports make no difference to what an outsider gets for a run, its report or the number that its stream watches, even to a refusal. This covers the functions in src/privacy.stet's `answer`, and trusts the routes to call them with the real caller. It says nothing of timing. The other routes are only tested for this.
-- Before a retry of a submission, a deletion or a change of members gets its stored reply, the caller is checked for being in that team, unless it's their own departure. No route hides a member's stored replies. That a retry gets its first reply, and makes no second run, is only tested, with generated joins and departures in two teams.
+- Before a retry of a submission, a deletion or a change of members gets its stored reply, the caller is checked for being in that team, unless it's their own departure. No route uses the store's call that withholds all of a member's earlier replies. That a retry gets its first reply, and makes no second run, is only tested, with generated joins and departures in two teams.
 - No route or job overwrites a stored script or report, or names someone else as a team's creator.
 
 The workers:
