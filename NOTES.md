@@ -1,8 +1,7 @@
 # Notes
 
 ## Open questions
-- **Should memory be set aside for quick runs?** They have their own places, but share `STET_MEMORY` with all others. With 1 GB and 60 teams running 512 nodes, a quick run was refused with 507. One team's large runs can also make another's begin again, or keep a long reply from being stored for a retry. Preventing that would take a limit on the memory of longer runs.
-- **Is a day long enough to retry?** An `Idempotency-Key` is forgotten after that, so a later repeat makes a second run. Here rule 10 counts it as a new request.
+None.
 
 ## Rules that must always hold
 1. Only a node itself raises its incarnation number, and that number never decreases.
@@ -16,11 +15,14 @@
 9. A finished run's script, report and log stay as they are until it's deleted, and every reply and sheet shows the counts of that report.
 10. What happens in a team that isn't the run's never changes the answer to my retry, and no retry makes a second run. A retry sent to a team that I'm no longer in shows me nothing of that team, and does nothing.
 11. A sheet shows a count of deaths only if some finished run stands behind it.
+12. A setting is never `best` unless all of its runs finished, and every real death in them was detected within my deadline.
+13. Every detection time agrees with the run's own views, and no total leaves out an undetected death.
 
 ## Other rules
 - A live node refutes once it's told, and nobody writes to a suspect specially. Hearing too late is a false death.
 - A paused node is alive, so declaring it dead is a false death.
 - A crash is the real death. It's missed unless every survivor, paused or not, sees it as dead at the end. If no node survives, every real death is missed.
+- "Undetected" isn't "missed". Detection asks only the nodes that are running, and stands once it has happened. So a death can be either without being the other.
 - A false death is counted once for each incarnation of a node, however many others come to believe it. It's "while paused" if the node was paused at the first declaration.
 - A suspicion at a higher incarnation replaces an older one, and starts the timeout again.
 - A node that was declared dead can rejoin by refuting that. Each interval a node picks one member at random, and pings it if it thinks it dead, so a split cluster heals.
@@ -31,9 +33,12 @@
 - The false-death rate is for each hour that a node hadn't crashed. Rates count only finished runs, and are null or blank when there's nothing to divide by.
 - In comparison.csv, each sweep has `finished_runs`, `failed_runs` and `pending_runs`, which counts those queued or running. They're numbers wherever it has runs in the row, and its deaths are blank until one has finished. Where it has no runs, all of its cells are blank. The JSON comparison has counts of 0 until a run finishes, beside its runs of each status.
 - A comparison matches rows by parameters alone, even if the sweeps differ in faults, seeds or duration.
+- A ranking's limit of 20 sweeps is on the names that I send, repeats included. An unknown sweep gets 404 even if another isn't measured yet.
+- Runs that finished before detection was measured are measured from their logs after the upgrade, each team's newest first, with teams taking turns. One with no real death counts as measured at once. No stream says `changed` when a run is measured.
 - A run whose log would pass a limit fails, with `too_many_events` or `over_quota`, and keeps no results. A sweep is `finished` once all of its runs have ended, even if some failed.
 - Runs that an earlier release left waiting go on, as quick runs if they are. Going back to that release leaves unfinished runs waiting until this one returns.
 - After a restart, a run that was in progress begins again from its seed.
+- Memory isn't set aside for quick runs.
 - Short memory never fails a run. The run waits, and may begin again from its seed, showing `running` meanwhile. A run fails with `internal_error` only if the simulation itself has a bug.
 - A sweep's runs are listed and deleted only with the sweep.
 - A team can have 50,000 single runs waiting, quick or not, and as many from sweeps. A deleted run counts toward that until those ahead of it have started.
@@ -43,4 +48,4 @@
 - A member can create 20 teams. A team always has an owner, and can have 1,000 members, 100 keys and 50,000 runs. Accounts and teams can't be deleted.
 - Joining a team needs no consent. An owner who knows my id can add me.
 - A retry gets its first reply for as long as I'm in that team, even if my role has changed or I've been out in between. Otherwise it gets 404, except that a retry of leaving gets its 204 again, and one of creating the team gets 409 `already_done`.
-- An `Idempotency-Key` is remembered for a day, after which the same request is a new one. A retry gets 409 `already_done` if the first reply wasn't kept: one with a new API key never is, and nor is one of over 2,000 bytes, as for a sweep with a long list of seeds, while memory is half full or the disk is nearly so.
+- An `Idempotency-Key` is remembered for a day, after which the same request is a new one, and no retry under rule 10. A retry gets 409 `already_done` if the first reply wasn't kept: one with a new API key never is, and nor is one of over 2,000 bytes, as for a sweep with a long list of seeds, while memory is half full or the disk is nearly so.
