@@ -34,6 +34,7 @@ fn print_row_counts() {
         ("runs", state.runs.size()),
         ("scripts", state.scripts.size()),
         ("outcomes", state.outcomes.size()),
+        ("detections", state.detections.size()),
         ("logs", state.logs.size()),
       ]
       sizes.filter(((_, size)) => size > 0).map(((name, size)) => "{name}={size}").join(" ")

@@ -48,6 +48,17 @@ pub const long_run = """
                   "suspicion_timeout_ms": 500, "indirect_probes": 1, "loss_rate": 0.2}}
   """
 
+// Two minutes of 20 nodes, with no loss and one crash.
+pub const plain_run = """
+  \{"seed": 1, "duration_ms": 120000,
+   "parameters": \{"cluster_size": 20, "probe_interval_ms": 1000, "fanout": 3,
+                  "suspicion_timeout_ms": 5000, "indirect_probes": 3},
+   "faults": [\{"type": "crash", "node": 9, "at_ms": 60000}]}
+  """
+
+pub const plain_detection =
+  `{"deaths":[{"node":9,"crashed_at_ms":60000,"first_detection_ms":6932,"detection_ms":7670}]}`
+
 // Returns the new run's path.
 pub fn submit_run(client: TestClient, team: Str, body: Str = small_run) -> Text {
   "{team}/runs/{client.post("{team}/runs", body).text_at("id")}"

@@ -21,7 +21,7 @@ fn slow_turn(work: Frozen<Work>) -> Frozen<Work>? {
   if tasks.sleep(1s) is not :woke { fail error.unavailable("the turn was canceled") }
   if work.simulation.cluster.nodes.size == endless_size { return work }
   var next = copy work.value
-  _ = next.simulation.advance(200_000)
+  next.detector.follow(next.simulation.advance(200_000))
   Frozen.of(next)
 }
 

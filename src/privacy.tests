@@ -46,7 +46,9 @@ test "another team's member or key gets the same refusal as for an id that doesn
     (run, sweep) = (submit_run(ann, red), submit_sweep(ann, red))
     for path in [run, sweep] { wait_for_status(ann, path) }
 
-    paths = ["", "/report", "/events", "/timeline", "/views"].map(part => "{run}{part}")
+    paths = ["", "/report", "/detection", "/events", "/timeline", "/views"].map(
+      part => "{run}{part}"
+    )
       + ["", "/runs", "/runs.csv"].map(part => "{sweep}{part}")
       + ["", ".csv"].map(format => "{red}/comparison{format}?sweep={id_of(sweep)}")
 

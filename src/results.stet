@@ -1,10 +1,12 @@
-// What a finished run gives: its report, its event log and the timeline of every node's view.
+// What a finished run gives: its report, its detection times, its event log and the timeline of
+// every node's view.
 import error
 import json { Json }
 import server/http { Request, SignedIn }
 import server/verbs { Verbs }
 import ./access { Viewer }
 import ./gossip/cluster { NodeId }
+import ./gossip/detection { Detection }
 import ./gossip/events { Event, Kind }
 import ./gossip/outcome { Counts, FalseDeaths, RealDeath }
 import ./gossip/reports { Report, Status }
@@ -15,6 +17,7 @@ import ./workers { events_per_chunk }
 
 pub fn add_routes(edit router: http.Router<Text>) {
   router.read("GET /teams/:team/runs/:id/report", show_report)
+  router.read("GET /teams/:team/runs/:id/detection", show_detection)
 
   // These may have to read a whole log.
   router.with(http.Options { cpu: 30s }, group => {
@@ -51,6 +54,17 @@ pub fn report(state: State, viewer: Viewer, id: Str) -> ReportReply {
 
 fn show_report(caller: SignedIn<Text>, request: Request, team: Str, id: Str) -> ReportReply {
   access.read(caller, request, team, :see_runs, (state, viewer) => report(state, viewer, id))
+}
+
+pub data DetectionReply is Json { deaths: List<Detection> }
+
+pub fn detection_of(state: State, viewer: Viewer, id: Str) -> DetectionReply {
+  _ = finished_run(state, viewer, id)
+  DetectionReply { deaths: viewer.open(state.detections.get(viewer.key(id))).deaths }
+}
+
+fn show_detection(caller: SignedIn<Text>, request: Request, team: Str, id: Str) -> DetectionReply {
+  access.read(caller, request, team, :see_runs, (state, viewer) => detection_of(state, viewer, id))
 }
 
 // Passes `visit` each of a finished run's events and its number, from number `first` on, until it

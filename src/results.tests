@@ -22,6 +22,40 @@ test "the report names the false death and the real one" with scenarios {
   })
 }
 
+test "a run's detection has the times of each real death" with scenarios {
+  with_finished(clients.plain_run, (ann, run) => {
+    expect ann.get("{run}/detection").body == clients.plain_detection
+
+    team = run.cut_text("/runs").0
+    [paused, late, calm] = [
+      clients.plain_run.replace("}]", `}, {"type": "pause", "node": 16, "from_ms": 67600}]`),
+      clients.plain_run.replace("60000", "119000"),
+      clients.plain_run.cut_text(`"faults"`).0 + `"faults": []}`,
+    ].map(body => submit_run(ann, team, body)) else panic("there are three runs")
+
+    for path in [paused, late, calm] { wait_for_status(ann, path) }
+    expect ann.get("{paused}/detection").int_at("deaths.0.detection_ms") == 7600
+    expect ann.get("{paused}/report").json_at("real_deaths.0.is_missed") == "true"
+    expect ann.get("{late}/detection").json_at("deaths")
+      == `[{"node":9,"crashed_at_ms":119000,"first_detection_ms":null,"detection_ms":null}]`
+    expect ann.get("{calm}/detection").body == `{"deaths":[]}`
+  })
+}
+
+test "the views show a death just when its detection says" with scenarios {
+  with_finished(clients.plain_run, (ann, run) => {
+    death = json.decode<DetectionReply>(ann.get("{run}/detection").body).deaths[0]
+    (some(first_ms), some(last_ms)) =
+      (death.first_detection_ms, death.detection_ms) else panic("it's detected")
+    aware = [first_ms - 1, first_ms, last_ms - 1, last_ms].map(elapsed_ms => {
+      reply = ann.get("{run}/views?at_ms={death.crashed_at_ms + elapsed_ms}")
+      json.decode<ViewsReply>(reply.body).views.count(view => view[death.node].status is :dead)
+    })
+
+    expect aware == [0, 1, 18, 19]
+  })
+}
+
 test "the log can be narrowed by kind, node and time" with scenarios {
   with_finished(clients.small_run, (ann, run) => {
     expect ann.get("{run}/events?kind=false_death").int_at("items.0.member") == 1
@@ -74,6 +108,7 @@ test "a log of several turns pages back whole, though the server was killed as i
     expect scenarios.becomes_true(1m, () => ann.get(run).int_at("event_count") > 0)
     expect ann.get(run).text_at("status") == "running"
     expect ann.get("{run}/events").status() == 409 and ann.get("{run}/report").status() == 409
+    expect ann.get("{run}/detection").body == ann.get("{run}/report").body
     kill()
     scenarios.set_disk_fault(:ok)
     start([])
@@ -94,7 +129,7 @@ test "another team gets none of a run's results, by either team's path" with sce
   with_finished(clients.small_run, (_, run) => {
     bo = sign_up("bo")
     by_own_team = "{create_team(bo, "blue")}/runs/{clients.id_of(run)}"
-    for result in ["report", "events", "timeline", "views"] {
+    for result in ["report", "detection", "events", "timeline", "views"] {
       expect bo.get("{run}/{result}").status() == 404
       expect bo.get("{by_own_team}/{result}").status() == 404
     }

@@ -1,4 +1,4 @@
-// Takes each submitted run through the workers' turns, and saves its log and its report.
+// Takes each submitted run through the workers' turns, and saves its log and its results.
 //
 // The workers' queue is in memory, so a run also has a saved job. After a restart or a failure the
 // job begins again from the seed, and writes the same log over the part that it had saved.
@@ -12,7 +12,7 @@ import server/saved_state { Tx }
 import ./access { Viewer }
 import ./gossip/outcome { Outcome }
 import ./gossip/scenario { Parameters, Scenario }
-import ./state { Chunk, database, Failure, Order, Run, State }
+import ./state { Chunk, database, Detections, Failure, Order, Run, State }
 import ./workers { events_per_chunk, Work }
 
 // `places` is how many quick runs may be in progress, and as many others may. Each keeps its
@@ -113,6 +113,7 @@ pub fn remove(edit state: State, edit tx: Tx, viewer: Viewer, id: Str) {
   tx.allow_when_full()
   state.runs.remove(viewer.key(id))
   state.outcomes.remove(viewer.key(id))
+  state.detections.remove(viewer.key(id))
   if run.event_count > 0 {
     Purges {}.add(edit tx, viewer.team(), RunId { team: viewer.team(), run: id })
   }
@@ -160,7 +161,7 @@ pub fn start(edit router: http.Router<Text>, capacity: Capacity) {
   })
 }
 
-type Ending = finished(Outcome) | failed(Failure) | deleted
+type Ending = finished(Outcome, Detections) | failed(Failure) | deleted
 
 fn simulate_run(id: RunId, capacity: Capacity) -> Ending {
   scenario =
@@ -182,7 +183,8 @@ fn simulate_run(id: RunId, capacity: Capacity) -> Ending {
     }
   }
 
-  :finished(Outcome.of(work.simulation.cluster))
+  deaths = (copy work.detector).finish()
+  :finished(Outcome.of(work.simulation.cluster), Detections { deaths })
 }
 
 // Returns none if the run has been deleted.
@@ -243,9 +245,10 @@ fn save_ending(edit state: State, edit tx: Tx, id: RunId, ending: Ending) {
 
       Purges {}.add(edit tx, id.team, id)
     }
-    :finished(outcome) => {
+    :finished(outcome, detections) => {
       _ = update_run(edit state, id, run => run.progress = :finished(outcome.counts())) else return
       state.outcomes.insert(viewer.key(id.run), viewer.seal(outcome))
+      state.detections.insert(viewer.key(id.run), viewer.seal(detections))
     }
   }
 }

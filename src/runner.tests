@@ -51,7 +51,7 @@ test "deleting a run removes all of it, even while it's being simulated" with sc
     team = create_team(ann, "red")
     finished = submit_run(ann, team)
     wait_for_status(ann, finished)
-    expect row_counts() == "runs=1 scripts=1 outcomes=1 logs=1"
+    expect row_counts() == "runs=1 scripts=1 outcomes=1 detections=1 logs=1"
     expect ann.delete(finished).status() == 204
     expect ann.get(finished).status() == 404 and ann.delete(finished).status() == 404
 
@@ -73,6 +73,8 @@ test "a run with too many events fails, and keeps no part of its log" with scena
     wait_for_status(ann, run, "failed")
     expect ann.get(run).text_at("failure") == "too_many_events"
     expect ann.get("{run}/events").status() == 409
+    refusal = ann.get("{run}/detection")
+    expect refusal.status() == 409 and refusal.contains("run_failed")
     scenarios.wait(1m)
     expect row_counts() == "runs=1 scripts=1"
   })

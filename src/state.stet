@@ -3,6 +3,7 @@ import server/api_keys
 import server/private_rows { Private, Reader }
 import server/saved_state { Tx }
 import server/store { InMemory, OnDisk, Table }
+import ./gossip/detection { Detection }
 import ./gossip/outcome { Counts, Outcome }
 import ./gossip/scenario { LengthMs, Parameters, Scenario, Script }
 import ./grid { Grid }
@@ -98,12 +99,16 @@ pub data Sweep {
 // A part of a run's event log, from `events.pack`.
 pub data Chunk { packed: List<u8> }
 
+// A finished run's real deaths, in node order.
+pub data Detections { deaths: List<Detection> }
+
 pub type State {
   pub teams: Table<Text, Team, InMemory, TeamIndexes> = Table(),
   pub runs: Table<Key, Private<Run>, InMemory, RunIndexes> = Table(),
   pub sweeps: Table<Key, Private<Sweep>> = Table(),
   pub scripts: Table<Key, Private<StoredScript>, OnDisk> = Table(),
   pub outcomes: Table<Key, Private<Outcome>, OnDisk> = Table(),
+  pub detections: Table<Key, Private<Detections>, OnDisk> = Table(),
   // by team, run and position
   pub logs: Table<(Text, Text, Int), Private<Chunk>, OnDisk> = Table(),
 }
@@ -134,6 +139,14 @@ fn State.report_matches_run(self, key: Key, reader: Reader) -> Bool {
   stored?.read(reader) is some(report) and report.counts() == counts
 }
 
+fn State.detections_match_report(self, key: Key, reader: Reader) -> Bool {
+  stored = @detections.get(key) else return true
+  found = stored.read(reader) else return false
+  report = @outcomes.get(key)
+  report?.read(reader) is some(Outcome { real_deaths, .. })
+    and found.deaths.map(death => death.node) == real_deaths.map(death => death.node)
+}
+
 pub const database = saved_state.Database<State>.new()
 
 pub State is saved_state.Stored {
@@ -142,7 +155,7 @@ pub State is saved_state.Stored {
 
   fn rules(before: State, after: State, edit tx: Tx) {
     // A new table won't compile until it's listed here. Give it a rule, or write `name: _`.
-    State { teams, runs, sweeps, scripts, outcomes, logs } = after
+    State { teams, runs, sweeps, scripts, outcomes, detections, logs } = after
 
     true_creator = teams.all_new_values(before.teams, team => team.creator, id => id == tx.user_id)
     kept_true_creator = tx.keeps_rule("a team's creator is the member who made it", true_creator)
@@ -206,6 +219,19 @@ pub State is saved_state.Stored {
       })
 
     tx.guard_rule("a run has a report once it's finished, and shows its counts", reports_match)
+
+    detections_match = detections.all_changes(before.detections, (key, was, now) => {
+      after.detections_match_report(key, private_rows.read_as(key.0))
+        and (was is none or now is none and not runs.has(key))
+    })
+      and outcomes.all_changes(before.outcomes, (key, _, now) => {
+        now is not none or not detections.has(key)
+      })
+
+    tx.guard_rule(
+      "detection times are for every real death in a report, and are fixed until it goes",
+      detections_match,
+    )
 
     logs_stay = logs.all_changes(before.logs, ((team, id, _), _, now) => {
       progress = after.progress((team, id), private_rows.read_as(team))

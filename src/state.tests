@@ -1,5 +1,7 @@
 // These tests break each rule in `State.rules` on purpose. The routes never do, so nothing else
 // would notice if a rule were weakened or removed.
+import ./gossip/cluster { NodeId }
+import ./gossip/scenario { TimeMs }
 
 fn team_of(creator: Str) -> Team {
   Team { name: "red", creator, roles: Map.of_pairs([(creator, :owner)]) }
@@ -47,13 +49,25 @@ fn finish(edit state: State, id: Str, counts: Counts = Counts { false_deaths: 1 
   state.outcomes.put(("red", id), Private("red", one_false_death))
 }
 
+// Node 1 has crashed, and `timed` are the nodes that get detection times.
+fn finish_with_death(edit state: State, id: Str, timed: [NodeId]) {
+  death = outcome.RealDeath { node: 1, aware: 1, unaware: 0, is_missed: false }
+  put_run(edit state, id, Run { ..queued, progress: :finished(Counts { real_deaths: 1 }) })
+  state.outcomes.put(("red", id), Private("red", Outcome {
+    false_deaths: [],
+    real_deaths: [death],
+  }))
+
+  put_detections(edit state, id, timed)
+}
+
 fn put_chunk(edit state: State, id: Str, position: Int, owner: Str = "red") {
   state.logs.put(("red", id, position), Private(owner, Chunk { packed: [] }))
 }
 
 // Returns whether the rules let `user_id` make this edit, starting from a State in which Ann owns
 // the team "red", and Bo and Cy are members. It has a run named for each status, and a chunk
-// of each one's log.
+// of each one's log. The run "measured" has detection times.
 fn is_allowed(user_id: Str, make_edit: fn(edit State)) -> Bool {
   var before = State {}
   before.teams.put("red", team_of("ann"))
@@ -66,6 +80,7 @@ fn is_allowed(user_id: Str, make_edit: fn(edit State)) -> Bool {
     real_deaths: [],
   }))
 
+  finish_with_death(edit before, "measured", [1])
   put_run(edit before, "failed", Run { ..queued, progress: :failed(:over_quota) })
   for id in ["queued", "running", "finished", "failed"] { put_chunk(edit before, id, 0) }
   before.scripts.put(("red", "queued"), Private("red", StoredScript { faults: [] }))
@@ -144,6 +159,37 @@ test "a run has a report once it's finished, and shows its counts" {
   })
 }
 
+fn put_detections(
+  edit state: State,
+  id: Str,
+  nodes: [NodeId],
+  crashed_at_ms: TimeMs = 0,
+  owner: Str = "red",
+) {
+  deaths = nodes.map(node => Detection { node, crashed_at_ms })
+  state.detections.put(("red", id), Private(owner, Detections { deaths }))
+}
+
+test "detection times are for every real death in a report, and are fixed until it goes" {
+  id = each("queued", "running", "finished", "failed", "deleted")
+  expect is_allowed("", state => put_detections(edit state, id, [])) == (id == "finished")
+  expect not is_allowed("", state => put_detections(edit state, id, [1]))
+  expect not is_allowed("", state => put_detections(edit state, id, [], owner: "blue"))
+  expect not is_allowed("", state => put_detections(edit state, "measured", [1], crashed_at_ms: 5))
+  expect not is_allowed("", state => state.detections.remove(("red", "measured")))
+
+  removes_times = each(true, false)
+  expect removes_times == is_allowed("ann", state => {
+    state.runs.remove(("red", "measured"))
+    state.outcomes.remove(("red", "measured"))
+    if removes_times { state.detections.remove(("red", "measured")) }
+  })
+
+  expect is_allowed("", state => finish_with_death(edit state, "running", [1]))
+  expect not is_allowed("", state => finish_with_death(edit state, "running", [0]))
+  expect not is_allowed("", state => finish_with_death(edit state, "running", []))
+}
+
 test "a log is written while its run is running, and stays unless that fails or goes" {
   id = each("queued", "running", "finished", "failed")
   expect is_allowed("", state => put_chunk(edit state, id, 1)) == (id == "running")
@@ -159,7 +205,7 @@ test "a log is written while its run is running, and stays unless that fails or 
 
 test "a team keeps at most 50,000 runs" {
   total = each(50_000, 50_001)
-  expect is_allowed("ann", state => for i in 4..total { put_run(edit state, "{i}") })
+  expect is_allowed("ann", state => for i in 5..total { put_run(edit state, "{i}") })
     == (total == 50_000)
 }
 

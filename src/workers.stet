@@ -6,6 +6,7 @@ import runtime
 import sha256
 import tasks
 import server/work_queue
+import ./gossip/detection { Detector }
 import ./gossip/events { Event }
 import ./gossip/scenario { Scenario }
 import ./gossip/simulation { Simulation }
@@ -21,15 +22,19 @@ pub const events_per_chunk = 8192
 // completed, and `unpacked` is the start of the next.
 pub data Work {
   simulation: Simulation,
+  detector: Detector,
   chunks: List<List<u8>> = [],
   unpacked: List<Event> = [],
   event_count: Size = 0,
 }
 
-pub fn Work.new(scenario: Scenario) -> Work { Work { simulation: Simulation(scenario) } }
+pub fn Work.new(scenario: Scenario) -> Work {
+  Work { simulation: Simulation(scenario), detector: Detector(scenario.parameters.cluster_size) }
+}
 
 fn Work.advanced(take self) -> Work {
   fresh = @simulation.advance(effort_per_turn)
+  @detector.follow(fresh)
   @event_count += fresh.size
   pending = replace(edit @unpacked, []) + fresh
   @chunks.clear()
