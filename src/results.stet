@@ -56,15 +56,30 @@ fn show_report(caller: SignedIn<Text>, request: Request, team: Str, id: Str) -> 
   access.read(caller, request, team, :see_runs, (state, viewer) => report(state, viewer, id))
 }
 
+// Returns the real deaths in a run's report, or none if they haven't been measured yet.
+pub fn measured_deaths(state: State, viewer: Viewer, id: Str, run: Run) -> List<Detection>? {
+  if not run.has_real_deaths() { return [] }
+  viewer.open(try state.detections.get(viewer.key(id))).deaths
+}
+
+pub fn not_measured() -> error.Error {
+  error.conflict("a run from before the upgrade hasn't been measured yet", "not_measured")
+}
+
 pub data DetectionReply is Json { deaths: List<Detection> }
 
 pub fn detection_of(state: State, viewer: Viewer, id: Str) -> DetectionReply {
-  _ = finished_run(state, viewer, id)
-  DetectionReply { deaths: viewer.open(state.detections.get(viewer.key(id))).deaths }
+  run = finished_run(state, viewer, id)
+  DetectionReply { deaths: measured_deaths(state, viewer, id, run) else fail not_measured() }
 }
 
 fn show_detection(caller: SignedIn<Text>, request: Request, team: Str, id: Str) -> DetectionReply {
   access.read(caller, request, team, :see_runs, (state, viewer) => detection_of(state, viewer, id))
+}
+
+pub fn log_chunk(state: State, viewer: Viewer, id: Str, position: Int) -> List<Event> {
+  stored = state.logs.get((viewer.team(), id, position)) else panic("a finished log is whole")
+  events.unpack(viewer.open(stored).packed)
 }
 
 // Passes `visit` each of a finished run's events and its number, from number `first` on, until it
@@ -72,8 +87,7 @@ fn show_detection(caller: SignedIn<Text>, request: Request, team: Str, id: Str) 
 fn scan(state: State, viewer: Viewer, id: Str, first: Size, visit: fn(Int, Event) -> Bool) {
   chunk_count = finished_run(state, viewer, id).event_count.ceil_div(events_per_chunk)
   for position in first / events_per_chunk..chunk_count {
-    stored = state.logs.get((viewer.team(), id, position)) else panic("a finished log is whole")
-    for at, event in events.unpack(viewer.open(stored).packed) {
+    for at, event in log_chunk(state, viewer, id, position) {
       number = position * events_per_chunk + at
       if number >= first and not visit(number, event) { return }
     }

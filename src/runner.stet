@@ -2,6 +2,8 @@
 //
 // The workers' queue is in memory, so a run also has a saved job. After a restart or a failure the
 // job begins again from the seed, and writes the same log over the part that it had saved.
+part backfill
+
 import error
 import json { Json }
 import tasks
@@ -9,9 +11,12 @@ import server/http
 import server/jobs
 import server/rules
 import server/saved_state { Tx }
+import server/store
 import ./access { Viewer }
+import ./gossip/detection { Detector }
 import ./gossip/outcome { Outcome }
 import ./gossip/scenario { Parameters, Scenario }
+import ./results
 import ./state { Chunk, database, Detections, Failure, Order, Run, State }
 import ./workers { events_per_chunk, Work }
 
@@ -159,6 +164,8 @@ pub fn start(edit router: http.Router<Text>, capacity: Capacity) {
   router.background(() => {
     Purges {}.run(database, :one_peer, _ => (), purge, jobs.Options { give_up: :not_ever })
   })
+
+  start_backfill(edit router)
 }
 
 type Ending = finished(Outcome, Detections) | failed(Failure) | deleted
@@ -248,9 +255,14 @@ fn save_ending(edit state: State, edit tx: Tx, id: RunId, ending: Ending) {
     :finished(outcome, detections) => {
       _ = update_run(edit state, id, run => run.progress = :finished(outcome.counts())) else return
       state.outcomes.insert(viewer.key(id.run), viewer.seal(outcome))
-      state.detections.insert(viewer.key(id.run), viewer.seal(detections))
+      save_detections(edit state, viewer, id.run, detections)
     }
   }
+}
+
+fn save_detections(edit state: State, viewer: Viewer, id: Str, detections: Detections) {
+  if detections.deaths.is_empty() { return }
+  state.detections.insert(viewer.key(id), viewer.seal(detections))
 }
 
 fn purge(edit state: State, edit tx: Tx, id: RunId, _answer: ()) {

@@ -1,11 +1,18 @@
 import server/saved_state_disk
-import server/scenarios { becomes_true }
+import server/scenarios { Reply, TestClient, becomes_true }
+import server/work_queue
 import ./census { row_counts, with_census }
 import ./clients {
-  create_team, long_run, sign_up, small_run, submit_run, submit_sweep, wait_for_status, with_server,
-  with_setting,
+  create_team, long_run, plain_detection, plain_run, sign_up, small_run, submit_run, submit_sweep,
+  wait_for_status, with_server, with_setting,
 }
 import ./crowds { endless_long }
+import ./main
+import ./workers { Workers }
+import ./accounts
+import ./teams
+import ./runs
+import ./sweeps
 
 const small_counts =
   `{"false_deaths":1,"false_deaths_while_paused":1,"real_deaths":1,"missed_deaths":0}`
@@ -173,5 +180,128 @@ test "runs that an earlier release left waiting finish, and a quick one doesn't 
     wait_for_status(ann, quick)
     expect ann.delete(endless).status() == 204
     wait_for_status(ann, sweep)
+  })
+}
+
+fn save_unmeasured(edit state: State, edit tx: Tx, id: RunId, ending: Ending) {
+  save_ending(edit state, edit tx, id, ending)
+  state.detections.remove((id.team, id.run))
+}
+
+// Finishes runs as the release before detection times did, and never measures them. It has today's
+// routes, so it also shows what they answer until a run is measured.
+fn serve_unmeasured() {
+  capacity = Capacity { workers: 2, events_per_run: 1_000_000, log_bytes_per_team: 10_000_000 }
+  with saved_state.Store = saved_state_disk.open(database), Workers = work_queue.new(1024) {
+    http.serve("127.0.0.1", 8090, http.Config {}, main.sign_in, http.coded_errors, router => {
+      accounts.add_routes(edit router)
+      teams.add_routes(edit router)
+      runs.add_routes(edit router)
+      results.add_routes(edit router)
+      sweeps.add_routes(edit router)
+      router.background(() => workers.serve(capacity.workers))
+      router.background(() => {
+        QuickRuns {}.run(
+          database,
+          :exact,
+          job => simulate_run(job.value, capacity),
+          save_unmeasured,
+        )
+      })
+
+      router.background(() => {
+        LongRuns {}.run(database, :exact, job => simulate_run(job.value, capacity), save_unmeasured)
+      })
+    }, store: database.upkeep())
+  }
+}
+
+fn either_release() -> u8 {
+  if Env.get("RELEASE") == "new" { return main.main() }
+  serve_unmeasured() catch e { panic("the server failed: {e}") }
+  0
+}
+
+fn upgrade() {
+  scenarios.kill()
+  scenarios.start(["RELEASE=new"])
+}
+
+// Nothing is measured until the scene sets another state for the disk.
+fn upgrade_with_full_disk() {
+  scenarios.set_disk_fault(:full)
+  upgrade()
+}
+
+fn is_not_measured(reply: Reply) -> Bool {
+  reply.status() == 409 and reply.contains("not_measured")
+}
+
+fn wait_until_measured(client: TestClient, path: Str) -> ignorable Text {
+  expect becomes_true(5m, () => not is_not_measured(client.get(path)))
+  expect client.get(path).status() == 200
+  client.get(path).body
+}
+
+test "old runs get the times of new ones, in every team, and keep their reports and logs"
+    with scenarios {
+  set_time_limit(5m)
+  crashes = `"faults": [{"type":"crash","node":1,"at_ms":0},{"type":"crash","node":2,"at_ms":290000}], "seed"`
+  bodies: List<Text> = [plain_run, long_run.replace(`"seed"`, crashes), small_run]
+  scenarios.run(either_release, () => {
+    ann = sign_up("ann")
+    (red, blue) = (create_team(ann, "red"), create_team(ann, "blue"))
+    olds = bodies.map(body => submit_run(ann, red, body)) + [submit_run(ann, blue, plain_run)]
+    calm = submit_run(ann, red, plain_run.cut_text(`"faults"`).0 + `"faults": []}`)
+    for run in olds + [calm] { wait_for_status(ann, run) }
+    expect olds.all(run => is_not_measured(ann.get("{run}/detection")))
+    expect ann.get("{calm}/detection").body == `{"deaths":[]}`
+    expect ann.get(olds[1]).int_at("event_count") > 2 * events_per_chunk
+
+    kept = olds.flat_map(run => [copy run, "{run}/report", "{run}/events"])
+    before = kept.map(path => ann.get(path).body)
+    upgrade()
+    for at, body in bodies {
+      new = submit_run(ann, red, body)
+      wait_for_status(ann, new)
+      expect wait_until_measured(ann, "{olds[at]}/detection") == ann.get("{new}/detection").body
+    }
+
+    expect wait_until_measured(ann, "{olds[3]}/detection") == plain_detection
+    expect kept.map(path => ann.get(path).body) == before
+  })
+}
+
+test "whatever fails after the upgrade, every old run is measured" with scenarios {
+  set_time_limit(5m)
+  scenarios.run(either_release, () => {
+    ann = sign_up("ann")
+    team = create_team(ann, "red")
+    olds = List.filled_by(2, _ => submit_run(ann, team, plain_run))
+    for run in olds { wait_for_status(ann, run) }
+
+    upgrade_with_full_disk()
+    expect is_not_measured(ann.get("{olds[0]}/detection"))
+    scenarios.set_disk_fault(:ok)
+    simulate(() => scenarios.wait(10s))
+    for run in olds {
+      expect wait_until_measured(ann, "{run}/detection") == plain_detection
+    }
+  })
+}
+
+test "deleting an old run at any step of measuring it holds up no other" with scenarios {
+  delay = each(0s, 1500ms, 2500ms, 3500ms)
+  scenarios.run(either_release, () => {
+    ann = sign_up("ann")
+    team = create_team(ann, "red")
+    olds = List.filled_by(3, _ => submit_run(ann, team, plain_run))
+    for run in olds { wait_for_status(ann, run) }
+
+    upgrade_with_full_disk()
+    scenarios.set_disk_fault(:slow(1s))
+    scenarios.wait(delay)
+    expect tasks.map(olds[1..], run => ann.delete(run).status()) == [204, 204]
+    expect wait_until_measured(ann, "{olds[0]}/detection") == plain_detection
   })
 }

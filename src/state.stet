@@ -75,15 +75,25 @@ pub data Run {
   log_bytes: Size = 0,
 }
 
+pub fn Run.has_real_deaths(self) -> Bool {
+  @progress is :finished(counts) and counts.real_deaths > 0
+}
+
 // `log_bytes` is summed for each team. `sweep` has "" for a run that was submitted by itself, and
 // sums the runs' stages, which gives a number that rises whenever one of them moves on.
-pub data RunIndexes { log_bytes: store.Index<Text>, sweep: store.Index<Key> }
+// `with_real_deaths` has each team's finished runs that should have Detections.
+pub data RunIndexes {
+  log_bytes: store.Index<Text>,
+  sweep: store.Index<Key>,
+  with_real_deaths: store.Index<Text>,
+}
 
 pub RunIndexes is store.Indexes<Key, Private<Run>> {
   fn add_keys(edit self, key: Key, stored: Private<Run>) {
     @log_bytes.add_amount(key.0, stored.read_for_index(@log_bytes).log_bytes)
     run = stored.read_for_index(@sweep)
     @sweep.add_amount((key.0, run.order.sweep else ""), stage(run.progress))
+    if stored.read_for_index(@with_real_deaths).has_real_deaths() { @with_real_deaths.add(key.0) }
   }
 }
 
@@ -99,7 +109,8 @@ pub data Sweep {
 // A part of a run's event log, from `events.pack`.
 pub data Chunk { packed: List<u8> }
 
-// A finished run's real deaths, in node order.
+// A finished run's real deaths, in node order. A run has no such row if it has no real death, or if
+// an earlier release finished it and it hasn't been measured yet.
 pub data Detections { deaths: List<Detection> }
 
 pub type State {
@@ -144,6 +155,7 @@ fn State.detections_match_report(self, key: Key, reader: Reader) -> Bool {
   found = stored.read(reader) else return false
   report = @outcomes.get(key)
   report?.read(reader) is some(Outcome { real_deaths, .. })
+    and not real_deaths.is_empty()
     and found.deaths.map(death => death.node) == real_deaths.map(death => death.node)
 }
 

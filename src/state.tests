@@ -67,7 +67,7 @@ fn put_chunk(edit state: State, id: Str, position: Int, owner: Str = "red") {
 
 // Returns whether the rules let `user_id` make this edit, starting from a State in which Ann owns
 // the team "red", and Bo and Cy are members. It has a run named for each status, and a chunk
-// of each one's log. The run "measured" has detection times.
+// of each one's log. The runs "measured" and "unmeasured" have a real death.
 fn is_allowed(user_id: Str, make_edit: fn(edit State)) -> Bool {
   var before = State {}
   before.teams.put("red", team_of("ann"))
@@ -81,6 +81,8 @@ fn is_allowed(user_id: Str, make_edit: fn(edit State)) -> Bool {
   }))
 
   finish_with_death(edit before, "measured", [1])
+  finish_with_death(edit before, "unmeasured", [1])
+  before.detections.remove(("red", "unmeasured"))
   put_run(edit before, "failed", Run { ..queued, progress: :failed(:over_quota) })
   for id in ["queued", "running", "finished", "failed"] { put_chunk(edit before, id, 0) }
   before.scripts.put(("red", "queued"), Private("red", StoredScript { faults: [] }))
@@ -171,10 +173,10 @@ fn put_detections(
 }
 
 test "detection times are for every real death in a report, and are fixed until it goes" {
-  id = each("queued", "running", "finished", "failed", "deleted")
-  expect is_allowed("", state => put_detections(edit state, id, [])) == (id == "finished")
-  expect not is_allowed("", state => put_detections(edit state, id, [1]))
-  expect not is_allowed("", state => put_detections(edit state, id, [], owner: "blue"))
+  id = each("queued", "running", "finished", "unmeasured", "failed", "deleted")
+  expect is_allowed("", state => put_detections(edit state, id, [1])) == (id == "unmeasured")
+  expect not is_allowed("", state => put_detections(edit state, id, []))
+  expect not is_allowed("", state => put_detections(edit state, id, [1], owner: "blue"))
   expect not is_allowed("", state => put_detections(edit state, "measured", [1], crashed_at_ms: 5))
   expect not is_allowed("", state => state.detections.remove(("red", "measured")))
 
@@ -205,7 +207,7 @@ test "a log is written while its run is running, and stays unless that fails or 
 
 test "a team keeps at most 50,000 runs" {
   total = each(50_000, 50_001)
-  expect is_allowed("ann", state => for i in 5..total { put_run(edit state, "{i}") })
+  expect is_allowed("ann", state => for i in 6..total { put_run(edit state, "{i}") })
     == (total == 50_000)
 }
 
