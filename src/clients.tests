@@ -73,6 +73,15 @@ pub const small_sweep = """
               \{"type": "crash", "node": 2, "at_ms": 35000}]}
   """
 
+// 24 runs like `plain_run`, with four timeouts, two loss rates and three seeds.
+pub const timeout_sweep = """
+  \{"seeds": [1, 2, 3], "duration_ms": 120000,
+   "parameters": \{"cluster_size": [20], "probe_interval_ms": [1000], "fanout": [3],
+                  "suspicion_timeout_ms": [1000, 5000, 20000, 90000], "indirect_probes": [3],
+                  "loss_rate": [0, 0.2]},
+   "faults": [\{"type": "crash", "node": 9, "at_ms": 60000}]}
+  """
+
 // Returns the new sweep's path.
 pub fn submit_sweep(client: TestClient, team: Str, body: Str = small_sweep) -> Text {
   "{team}/sweeps/{client.post("{team}/sweeps", body).text_at("id")}"

@@ -1,21 +1,25 @@
-// Sweeps side by side: their rates of false and missed deaths, for each set of parameters.
+// Sweeps side by side: their rates of false and missed deaths and their detection times, for each
+// set of parameters.
 import json { Json }
+import sorted
 import server/http { Request, SignedIn }
 import server/verbs { Verbs }
 import ./access { Viewer }
 import ./gossip/scenario { Parameters }
+import ./samples { Sample, known_ms, undetected }
 import ./state { Run, State }
 import ./sweeps { RunCounts }
 
 pub fn add_routes(edit router: http.Router<Text>) {
-  router.read("GET /teams/:team/comparison", show)
+  router.with(samples.route_options, group => group.read("GET /teams/:team/comparison", show))
 }
 
 const ms_per_hour = 3_600_000.0
 
 // The totals of some runs, of which only those that finished count. `live_node_ms` is how long
 // their nodes were alive, which is when they could be falsely declared dead. A rate is none if it
-// has nothing to divide by.
+// has nothing to divide by. A time is none if there's no real death, or if it falls on an
+// undetected one. The last three figures are none until every finished run has been measured.
 pub data Totals {
   runs: RunCounts = RunCounts {},
   live_node_ms: Int = 0,
@@ -25,9 +29,26 @@ pub data Totals {
   real_deaths: Int = 0,
   missed_deaths: Int = 0,
   missed_death_rate: F64? = none,
+  undetected_deaths: Int? = none,
+  median_detection_ms: Int? = none,
+  max_detection_ms: Int? = none,
 }
 
 Totals is Json { writes_null = true }
+
+pub fn Totals.of(runs: [Sample]) -> Totals {
+  var totals = Totals {}
+  for sample in runs { totals.add(sample.run, sample.crashed_node_ms) }
+
+  var delays = samples.pooled(runs) else return totals
+  totals.undetected_deaths = delays.count(delay => delay == undetected)
+  totals.max_detection_ms = known_ms(delays.max() else return totals)
+
+  middle = (delays.size - 1) / 2
+  sorted.select_nth(edit delays, middle, (a, b) => a < b)
+  totals.median_detection_ms = known_ms(delays[middle])
+  totals
+}
 
 fn Totals.add(edit self, run: Run, crashed_node_ms: Int) {
   // A finished run adds each of its counts to the total of the same name, and any other adds
@@ -96,23 +117,19 @@ pub fn compare(state: State, viewer: Viewer, chosen: Chosen) -> Comparison {
   var columns = List<Column>(), rows = Map<RowKey, Row>()
   for position, id in chosen.sweep {
     sweep = viewer.open(state.sweeps.get(viewer.key(id)))
-    script = viewer.open(state.scripts.get(viewer.key(id)))
-    crashed_node_ms = scenario.crashed_node_ms(script.faults, sweep.duration_ms)
-
-    var totals = Totals {}
-    for (_, run) in sweeps.runs_of(state, viewer, id) {
-      parameters = run.order.parameters
-      edit row = rows.get_or_insert_by(row_key(parameters), () => {
-        Row { parameters, cells: List.filled(chosen.sweep.size, none) }
+    runs = samples.of_sweep(state, viewer, id)
+    for key, alike in runs.group_by(sample => row_key(sample.run.order.parameters)) {
+      edit row = rows.get_or_insert_by(key, () => {
+        Row {
+          parameters: alike[0].run.order.parameters,
+          cells: List.filled(chosen.sweep.size, none),
+        }
       })
 
-      var cell = row.cells[position] else Totals {}
-      cell.add(run, crashed_node_ms)
-      row.cells[position] = cell
-      totals.add(run, crashed_node_ms)
+      row.cells[position] = Totals.of(alike)
     }
 
-    columns.push(Column { id, name: sweep.name, totals })
+    columns.push(Column { id, name: sweep.name, totals: Totals.of(runs) })
   }
 
   Comparison { sweeps: columns, rows: rows.values().sorted_by(row => row_key(row.parameters)) }

@@ -1,7 +1,7 @@
 import server/scenarios
 import ./clients {
-  create_team, id_of, sign_up, small_sweep, submit_sweep, wait_for_status, with_server,
-  with_setting,
+  create_team, id_of, sign_up, small_sweep, submit_sweep, timeout_sweep, wait_for_status,
+  with_server, with_setting,
 }
 
 test "two sweeps line up by their parameters, with rates over all their seeds" with scenarios {
@@ -32,6 +32,9 @@ test "two sweeps line up by their parameters, with rates over all their seeds" w
       real_deaths: 2,
       missed_deaths: 0,
       missed_death_rate: 0.0,
+      undetected_deaths: 0,
+      median_detection_ms: 5106,
+      max_detection_ms: 6699,
     }
 
     // The long timeout avoids the false death, but outlasts the run.
@@ -49,9 +52,29 @@ test "runs that didn't finish give no rate, and not a rate of 0" with scenarios 
 
     reply = ann.get("{team}/comparison?sweep={id_of(sweep)}")
     expect json.decode<Comparison>(reply.body).sweeps[0].totals
-      == Totals { runs: RunCounts { failed: 4 } }
+      == Totals { runs: RunCounts { failed: 4 }, undetected_deaths: 0 }
     expect reply.json_at("rows.0.cells.0.false_deaths_per_node_hour") == "null"
     expect ann.get("{team}/comparison").status() == 400
     expect ann.get("{team}/comparison?sweep={id_of(sweep)}&sweep=other").status() == 404
+  })
+}
+
+test "an undetected death is slower than any other, and the median is the faster middle one"
+    with scenarios {
+  with_server(() => {
+    ann = sign_up("ann")
+    team = create_team(ann, "red")
+    body = timeout_sweep
+      .replace("[1000, 5000, 20000, 90000]", "[5000]")
+      .replace("[0, 0.2]", "[0]")
+      .replace("60000}", `60000}, {"type": "crash", "node": 3, "at_ms": 119000}`)
+
+    sweep = submit_sweep(ann, team, body)
+    wait_for_status(ann, sweep)
+    reply = ann.get("{team}/comparison?sweep={id_of(sweep)}")
+    for totals in ["sweeps.0.totals", "rows.0.cells.0"] {
+      figures = ["real_deaths", "undetected_deaths", "median_detection_ms", "max_detection_ms"]
+      expect figures.map(name => reply.json_at("{totals}.{name}")) == ["6", "3", "7690", "null"]
+    }
   })
 }

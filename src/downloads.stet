@@ -7,11 +7,14 @@ import ./access
 import ./comparison { Chosen, Comparison, Totals }
 import ./gossip/scenario { Parameters }
 import ./runs { RunReply }
+import ./samples
 import ./sweeps
 
 pub fn add_routes(edit router: http.Router<Text>) {
   router.read("GET /teams/:team/sweeps/:id/runs.csv", download_runs)
-  router.read("GET /teams/:team/comparison.csv", download_comparison)
+  router.with(samples.route_options, group => {
+    group.read("GET /teams/:team/comparison.csv", download_comparison)
+  })
 }
 
 const parameter_headings: List<Text> = [
@@ -119,6 +122,9 @@ const total_headings: List<Text> = [
   "real_deaths",
   "missed_deaths",
   "missed_death_rate",
+  "undetected_deaths",
+  "median_detection_ms",
+  "max_detection_ms",
 ]
 
 fn total_cells(totals: Totals?) -> List<Text> {
@@ -156,6 +162,9 @@ fn total_cells(totals: Totals?) -> List<Text> {
     cell(measured?.real_deaths),
     cell(measured?.missed_deaths),
     cell(measured?.missed_death_rate),
+    cell(measured?.undetected_deaths),
+    cell(measured?.median_detection_ms),
+    cell(measured?.max_detection_ms),
   ]
 }
 

@@ -1,7 +1,7 @@
 import server/scenarios { Reply }
 import ./clients {
-  create_team, id_of, sign_up, small_sweep, submit_sweep, wait_for_status, with_server,
-  with_setting,
+  create_team, id_of, sign_up, small_sweep, submit_sweep, timeout_sweep, wait_for_status,
+  with_server, with_setting,
 }
 
 fn lines_of(reply: Reply) -> List<Text> {
@@ -34,10 +34,12 @@ test "a comparison downloads side by side, blank where a sweep has no runs" with
     for sweep in [first, second] { wait_for_status(ann, sweep) }
 
     lines = lines_of(ann.get("{team}/comparison.csv?sweep={id_of(first)}&sweep={id_of(second)}"))
-    expect lines[0].contains("1. timeouts: missed_death_rate,2. slow: finished_runs")
+    expect lines[0].contains(
+      "1. timeouts: missed_death_rate,1. timeouts: undetected_deaths,1. timeouts: median_detection_ms,1. timeouts: max_detection_ms,2. slow: finished_runs"
+    )
     expect lines[1..] == [
-      "5,1000,2,4000,2,0,2,0,0,2,2,{7200.0 / 790.0},2,0,0,,,,,,,,,",
-      "5,1000,2,60000,2,0,2,0,0,0,0,0,2,2,1,2,0,0,0,0,0,2,2,1",
+      "5,1000,2,4000,2,0,2,0,0,2,2,{7200.0 / 790.0},2,0,0,0,5106,6699,,,,,,,,,,,,",
+      "5,1000,2,60000,2,0,2,0,0,0,0,0,2,2,1,2,,,2,0,0,0,0,0,2,2,1,2,,",
     ]
   })
 }
@@ -58,7 +60,7 @@ test "a row whose runs all failed says so, and has no counts of deaths" with sce
 
     lines = lines_of(ann.get("{team}/comparison.csv?sweep={id_of(sweep)}"))
     expect lines[1..]
-      == ["20,1000,3,5000,3,0,3,0,0,0,0,0,3,0,0", "20,1000,3,5000,3,0.4,0,3,0,,,,,,"]
+      == ["20,1000,3,5000,3,0,3,0,0,0,0,0,3,0,0,0,7684,8689", "20,1000,3,5000,3,0.4,0,3,0,,,,,,,,,"]
     expect lines[0].contains(
       "loss_rate,1. loss: finished_runs,1. loss: failed_runs,1. loss: pending_runs,1. loss: false_deaths,"
     )
@@ -76,10 +78,24 @@ test "a row whose runs haven't ended says so, and has no counts of deaths" with 
     scenarios.set_disk_fault(:slow(1s))
     sweep = submit_sweep(ann, team, loss_sweep.replace("[0, 0.4]", "[0]"))
     alone = "{team}/comparison.csv?sweep={id_of(sweep)}"
-    expect lines_of(ann.get(alone))[1..] == ["20,1000,3,5000,3,0,0,0,3,,,,,,"]
+    expect lines_of(ann.get(alone))[1..] == ["20,1000,3,5000,3,0,0,0,3,,,,,,,,,"]
     expect lines_of(ann.get("{alone}&sweep={id_of(other)}"))[1..] == [
-      "5,1000,2,4000,2,0,,,,,,,,,,2,0,0,2,2,{7200.0 / 790.0},2,0,0",
-      "20,1000,3,5000,3,0,0,0,3,,,,,,,,,,,,,,,",
+      "5,1000,2,4000,2,0,,,,,,,,,,,,,2,0,0,2,2,{7200.0 / 790.0},2,0,0,0,5106,6699",
+      "20,1000,3,5000,3,0,0,0,3,,,,,,,,,,,,,,,,,,,,,",
     ]
+  })
+}
+
+test "a row ends with its undetected deaths and its median and longest detection" with scenarios {
+  with_server(() => {
+    ann = sign_up("ann")
+    team = create_team(ann, "red")
+    sweep = submit_sweep(ann, team, timeout_sweep)
+    wait_for_status(ann, sweep)
+
+    lines = lines_of(ann.get("{team}/comparison.csv?sweep={id_of(sweep)}"))
+    expect lines[3].starts_with("20,1000,3,5000,3,0,") and lines[3].ends_with(",0,7670,7690")
+    expect lines[4].starts_with("20,1000,3,5000,3,0.2,") and lines[4].ends_with(",0,6706,7672")
+    expect lines[7].starts_with("20,1000,3,90000,3,0,") and lines[7].ends_with(",3,,")
   })
 }

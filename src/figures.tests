@@ -8,6 +8,7 @@ import ./clients { create_team, id_of, sign_up, submit_sweep, wait_for_status, w
 import ./gossip/events { Event }
 import ./gossip/outcome { Counts, FalseDeaths, Outcome }
 import ./paging { Page }
+import ./results { DetectionReply }
 
 // The loss gets running nodes declared dead, and the pauses get paused ones. Three of the crashes
 // come too late to be noticed.
@@ -97,6 +98,19 @@ fn total_figures(runs: [Counts]) -> Figures {
   figures
 }
 
+// Sorts the times that these runs' own routes give. A figure that's unknown is "null".
+fn detection_figures(client: TestClient, runs: [Text]) -> Figures {
+  deaths =
+    runs.flat_map(run => json.decode<DetectionReply>(client.get("{run}/detection").body).deaths)
+  known = deaths.filter_map(death => death.detection_ms).sorted().map(ms => "{ms}")
+  in_order = known + List.filled(deaths.size - known.size, "null")
+  Map.of_pairs([
+    ("undetected_deaths", "{deaths.size - known.size}"),
+    ("median_detection_ms", in_order[(deaths.size + 1) / 2 - 1]),
+    ("max_detection_ms", in_order[deaths.size - 1]),
+  ])
+}
+
 fn expect_in_json(reply: Reply, path: Str, figures: Figures) {
   for name, figure in figures { expect reply.json_at("{path}.{name}") == figure }
 }
@@ -106,7 +120,7 @@ fn expect_in_sheet(reply: Reply, row: Int, prefix: Str, figures: Figures) {
   rows = csv.rows(reply.body.trim_prefix("\u{feff}"), ',')
   for name, figure in figures {
     column = rows[0].find("{prefix}{name}") else panic("the sheet has no column {prefix}{name}")
-    expect rows[row + 1][column] == figure
+    expect rows[row + 1][column] == figure.replace("null", "")
   }
 }
 
@@ -148,6 +162,33 @@ test "a comparison and its sheet add up the logs, for each sweep and each set of
         expect_in_json(compared, "rows.{row}.cells.{column}", figures)
         expect_in_sheet(sheet, row, "{column + 1}. rough: ", figures)
       }
+    }
+  })
+}
+
+test "a comparison and its sheet pool the runs' own detection times" with scenarios {
+  // None, a quarter or three quarters of the deaths come too late to be detected.
+  body = each(
+    rough_sweep.replace("119990", "70000"),
+    rough_sweep.replace("119990},", "70000},"),
+    copy rough_sweep,
+  )
+
+  with_server(() => {
+    ann = sign_up("ann")
+    team = create_team(ann, "red")
+    sweep = submit_sweep(ann, team, body)
+    wait_for_status(ann, sweep)
+    listed = ann.get("{sweep}/runs")
+    runs = List.filled_by(4, at => "{team}/runs/{listed.text_at("items.{at}.id")}")
+
+    compared = ann.get("{team}/comparison?sweep={id_of(sweep)}")
+    sheet = ann.get("{team}/comparison.csv?sweep={id_of(sweep)}")
+    expect_in_json(compared, "sweeps.0.totals", detection_figures(ann, runs))
+    for row in 0..2 {
+      figures = detection_figures(ann, runs[2 * row..2 * row + 2])
+      expect_in_json(compared, "rows.{row}.cells.0", figures)
+      expect_in_sheet(sheet, row, "1. rough: ", figures)
     }
   })
 }

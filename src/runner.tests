@@ -13,6 +13,8 @@ import ./accounts
 import ./teams
 import ./runs
 import ./sweeps
+import ./comparison
+import ./downloads
 
 const small_counts =
   `{"false_deaths":1,"false_deaths_while_paused":1,"real_deaths":1,"missed_deaths":0}`
@@ -199,6 +201,8 @@ fn serve_unmeasured() {
       runs.add_routes(edit router)
       results.add_routes(edit router)
       sweeps.add_routes(edit router)
+      comparison.add_routes(edit router)
+      downloads.add_routes(edit router)
       router.background(() => workers.serve(capacity.workers))
       router.background(() => {
         QuickRuns {}.run(
@@ -303,5 +307,36 @@ test "deleting an old run at any step of measuring it holds up no other" with sc
     scenarios.wait(delay)
     expect tasks.map(olds[1..], run => ann.delete(run).status()) == [204, 204]
     expect wait_until_measured(ann, "{olds[0]}/detection") == plain_detection
+  })
+}
+
+test "an old sweep's totals have no detection figures until all of its runs are measured"
+    with scenarios {
+  scenarios.run(either_release, () => {
+    ann = sign_up("ann")
+    team = create_team(ann, "red")
+    sweep = submit_sweep(ann, team, clients.timeout_sweep)
+    wait_for_status(ann, sweep)
+
+    chosen = "sweep={clients.id_of(sweep)}"
+    (compared, sheet) = ("{team}/comparison?{chosen}", "{team}/comparison.csv?{chosen}")
+    expect ann.get(compared)
+      .json_at("sweeps.0.totals")
+      .ends_with(`"undetected_deaths":null,"median_detection_ms":null,"max_detection_ms":null}`)
+    expect ann.get(sheet).body.lines()[3] == "20,1000,3,5000,3,0,3,0,0,0,0,0,3,0,0,,,"
+
+    // On a slow disk, this sees the totals while only some of the runs are measured.
+    upgrade_with_full_disk()
+    scenarios.set_disk_fault(:slow(1s))
+    expect becomes_true(
+      5m,
+      () => ann.get(compared).json_at("rows.7.cells.0.undetected_deaths") == "3",
+    )
+    expect ann.get(compared).json_at("sweeps.0.totals.undetected_deaths") == "null"
+    expect becomes_true(
+      5m,
+      () => ann.get(compared).json_at("sweeps.0.totals.undetected_deaths") == "6",
+    )
+    expect ann.get(sheet).body.lines()[3].ends_with(",0,7670,7690")
   })
 }
