@@ -110,7 +110,7 @@ fn row_key(parameters: Parameters) -> RowKey {
   )
 }
 
-type SweepIds = List<Text> where 1 <= it.size <= 20, "must name 1 to 20 sweeps"
+pub type SweepIds = List<Text> where 1 <= it.size <= 20, "must name 1 to 20 sweeps"
 pub data Chosen is http.Query { sweep: SweepIds }
 
 pub fn compare(state: State, viewer: Viewer, chosen: Chosen) -> Comparison {

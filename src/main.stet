@@ -18,6 +18,7 @@ import ./downloads
 import ./keys
 import ./live
 import ./privacy
+import ./ranking
 import ./results
 import ./runner
 import ./runs
@@ -52,6 +53,7 @@ pub fn add_routes(edit router: http.Router<Text>, capacity: runner.Capacity) {
     results.add_routes(edit group)
     sweeps.add_routes(edit group)
     comparison.add_routes(edit group)
+    ranking.add_routes(edit group)
     downloads.add_routes(edit group)
     live.add_routes(edit group)
   })

@@ -26,6 +26,8 @@ fn set_up_customer(name: Str) -> Customer {
     _ = member.get("{team}/{route}?sweep={id_of(sweep_path)}")
   }
 
+  _ = member.get("{team}/ranking?sweep={id_of(sweep_path)}&deadline_ms=10000")
+
   // A link is only valid between two different nodes, which the test doesn't guess.
   link = `"faults": [{"type":"link","sender":0,"receiver":3}]}`
   for (kind, body) in [("runs", run), ("sweeps", sweep)] {

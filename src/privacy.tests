@@ -1,39 +1,107 @@
 // What an outsider is sent. The access test in main.tests knows a leak by a team's name, which a
 // report, a timeline and a stream don't have, so these compare whole replies.
+import server/http
+import server/saved_state
+import server/saved_state_disk
 import server/scenarios
 import server/two_worlds
+import server/work_queue
 import ./clients {
   add_rig, create_team, id_of, sign_up, small_run, small_sweep, submit_run, submit_sweep,
   wait_for_status, with_server,
 }
+import ./main
+import ./state { database }
+import ./workers { Workers }
+import ./runner
+import ./accounts
+import ./teams
+import ./keys
+import ./sweeps
+import ./comparison
+import ./downloads
 
 const one_run_sweep = small_sweep.replace("[1, 2]", "[1]").replace("[4000, 60000]", "[4000]")
 
+// Ann's sweep is the secret, and Bo is the outsider. Each of `routes` takes a sweep in its query.
+fn hide_sweep(edit worlds: two_worlds.Worlds, body: Str, routes: [Str]) {
+  (ann, bo) = (sign_up("ann"), sign_up("bo"))
+  (red, blue) = (create_team(ann, "red"), create_team(bo, "blue"))
+
+  // Bo has a sweep too, so that his own lists and totals have something in them.
+  own = submit_sweep(bo, blue, body)
+  wait_for_status(bo, own)
+  hidden = worlds.secretly(owner: ann, outsiders: [bo], () => {
+    sweep = submit_sweep(ann, red, body)
+    wait_for_status(ann, sweep)
+    ann.get("{sweep}/runs")
+  })
+
+  (run, sweep) = (hidden.text_at("items.0.id"), hidden.text_at("items.0.sweep"))
+  for team in [red, blue] {
+    for route in routes {
+      worlds.also_get(["{team}/{route}sweep={sweep}", "{team}/{route}sweep={id_of(own)}"])
+    }
+
+    _ = bo.delete("{team}/runs/{run}")
+    _ = bo.delete("{team}/members/{ann.get("/me").text_at("id")}")
+    _ = bo.post("{team}/keys", `{"label":"rig"}`)
+  }
+}
+
+// `two_worlds` tries every combination of the values in a scene's replies as a route's required
+// inputs. The ranking has three of those, which is too many for a run with a real log. So that run
+// is hidden on a server without the ranking, and a run with few values on the whole server.
+fn serve_without_ranking() {
+  capacity = runner.Capacity {
+    workers: 4,
+    events_per_run: 1_000_000,
+    log_bytes_per_team: 1_000_000_000,
+  }
+
+  with saved_state.Store = saved_state_disk.open(database), Workers = work_queue.new(1024) {
+    http.serve("127.0.0.1", 8090, http.Config {}, main.sign_in, http.coded_errors, router => {
+      accounts.add_routes(edit router)
+      teams.add_routes(edit router)
+      keys.add_routes(edit router)
+      runs.add_routes(edit router)
+      results.add_routes(edit router)
+      sweeps.add_routes(edit router)
+      comparison.add_routes(edit router)
+      downloads.add_routes(edit router)
+      live.add_routes(edit router)
+      runner.start(edit router, capacity)
+      router.background(() => workers.serve(capacity.workers))
+    }, store: database.upkeep())
+  }
+}
+
+fn main_without_ranking() -> u8 {
+  serve_without_ranking() catch e { panic("the server failed: {e}") }
+  0
+}
+
+fn without_ranking(scene: fn()) { scenarios.run(main_without_ranking, scene) }
+
 test "another team can't tell that a sweep and its run exist" with scenarios {
   set_time_limit(10m)
+  two_worlds.run(without_ranking, worlds => {
+    hide_sweep(edit worlds, one_run_sweep, ["comparison?", "comparison.csv?"])
+  })
+}
+
+const terse_sweep = """
+  \{"seeds": [1], "duration_ms": 50, "faults": [\{"type": "crash", "node": 1, "at_ms": 0}],
+   "parameters": \{"cluster_size": [2], "probe_interval_ms": [50], "fanout": [1],
+                  "suspicion_timeout_ms": [50], "indirect_probes": [1]}}
+  """
+
+test "no route of the whole server tells another team that a sweep exists" with scenarios {
+  set_time_limit(10m)
   two_worlds.run(with_server, worlds => {
-    (ann, bo) = (sign_up("ann"), sign_up("bo"))
-    (red, blue) = (create_team(ann, "red"), create_team(bo, "blue"))
-
-    // Bo has a sweep too, so that his own lists and totals have something in them.
-    own = submit_sweep(bo, blue, one_run_sweep)
-    wait_for_status(bo, own)
-    hidden = worlds.secretly(owner: ann, outsiders: [bo], () => {
-      sweep = submit_sweep(ann, red, one_run_sweep)
-      wait_for_status(ann, sweep)
-      ann.get("{sweep}/runs")
-    })
-
-    (run, sweep) = (hidden.text_at("items.0.id"), hidden.text_at("items.0.sweep"))
-    for team in [red, blue] {
-      for route in ["comparison", "comparison.csv"] {
-        worlds.also_get(["{team}/{route}?sweep={sweep}", "{team}/{route}?sweep={id_of(own)}"])
-      }
-
-      _ = bo.delete("{team}/runs/{run}")
-      _ = bo.delete("{team}/members/{ann.get("/me").text_at("id")}")
-      _ = bo.post("{team}/keys", `{"label":"rig"}`)
-    }
+    hide_sweep(edit worlds, terse_sweep, [
+      "comparison?", "comparison.csv?", "ranking?deadline_ms=50&",
+    ])
   })
 }
 
@@ -51,6 +119,7 @@ test "another team's member or key gets the same refusal as for an id that doesn
     )
       + ["", "/runs", "/runs.csv"].map(part => "{sweep}{part}")
       + ["", ".csv"].map(format => "{red}/comparison{format}?sweep={id_of(sweep)}")
+      + ["{red}/ranking?sweep={id_of(sweep)}&deadline_ms=10000"]
 
     missing = bo.get("{blue}/runs/missing")
     for path in paths {

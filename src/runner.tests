@@ -8,6 +8,7 @@ import ./clients {
 }
 import ./crowds { endless_long }
 import ./main
+import ./ranking
 import ./workers { Workers }
 import ./accounts
 import ./teams
@@ -202,6 +203,7 @@ fn serve_unmeasured() {
       results.add_routes(edit router)
       sweeps.add_routes(edit router)
       comparison.add_routes(edit router)
+      ranking.add_routes(edit router)
       downloads.add_routes(edit router)
       router.background(() => workers.serve(capacity.workers))
       router.background(() => {
@@ -310,7 +312,7 @@ test "deleting an old run at any step of measuring it holds up no other" with sc
   })
 }
 
-test "an old sweep's totals have no detection figures until all of its runs are measured"
+test "an old sweep has no detection figures and no ranking until all of its runs are measured"
     with scenarios {
   scenarios.run(either_release, () => {
     ann = sign_up("ann")
@@ -325,6 +327,10 @@ test "an old sweep's totals have no detection figures until all of its runs are 
       .ends_with(`"undetected_deaths":null,"median_detection_ms":null,"max_detection_ms":null}`)
     expect ann.get(sheet).body.lines()[3] == "20,1000,3,5000,3,0,3,0,0,0,0,0,3,0,0,,,"
 
+    ranked = "{team}/ranking?{chosen}&deadline_ms=7690"
+    expect is_not_measured(ann.get(ranked))
+    expect ann.get("{ranked}&sweep=other").status() == 404
+
     // On a slow disk, this sees the totals while only some of the runs are measured.
     upgrade_with_full_disk()
     scenarios.set_disk_fault(:slow(1s))
@@ -333,10 +339,29 @@ test "an old sweep's totals have no detection figures until all of its runs are 
       () => ann.get(compared).json_at("rows.7.cells.0.undetected_deaths") == "3",
     )
     expect ann.get(compared).json_at("sweeps.0.totals.undetected_deaths") == "null"
+    expect is_not_measured(ann.get(ranked))
     expect becomes_true(
       5m,
       () => ann.get(compared).json_at("sweeps.0.totals.undetected_deaths") == "6",
     )
     expect ann.get(sheet).body.lines()[3].ends_with(",0,7670,7690")
+
+    scenarios.set_disk_fault(:ok)
+    expect ann.get(ranked).int_at("best.suspicion_timeout_ms") == 5000
+    new = submit_sweep(ann, team, clients.timeout_sweep)
+    wait_for_status(ann, new)
+    for deadline_ms in [7690, 7689, 3000] {
+      (was, now) = (
+        ann.get("{team}/ranking?{chosen}&deadline_ms={deadline_ms}"),
+        ann.get("{team}/ranking?sweep={clients.id_of(new)}&deadline_ms={deadline_ms}"),
+      )
+
+      expect was.json_at("best") == now.json_at("best")
+      for at in 0..4 {
+        for part in ["setting", "totals", "late_deaths", "verdict"] {
+          expect was.json_at("items.{at}.{part}") == now.json_at("items.{at}.{part}")
+        }
+      }
+    }
   })
 }

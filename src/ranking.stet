@@ -1,0 +1,102 @@
+// Which setting has the fewest false deaths, while detecting every real one in time.
+import json { Json }
+import server/http { Request, SignedIn }
+import server/verbs { Verbs }
+import ./access { Viewer }
+import ./comparison { SweepIds, Totals }
+import ./gossip/scenario { Parameters, TimeMs }
+import ./results
+import ./samples { Delay, Sample }
+import ./state { State }
+
+pub fn add_routes(edit router: http.Router<Text>) {
+  router.with(samples.route_options, group => group.read("GET /teams/:team/ranking", show))
+}
+
+// The parameters that a team can choose. Settings sort by these fields, in this order.
+data Setting {
+  probe_interval_ms: Int,
+  fanout: Int,
+  suspicion_timeout_ms: Int,
+  indirect_probes: Int,
+}
+
+Setting is Ordered
+
+fn Setting.of(sample: Sample) -> Setting {
+  Parameters { probe_interval_ms, fanout, suspicion_timeout_ms, indirect_probes, .. } =
+    sample.run.order.parameters
+  Setting { probe_interval_ms, fanout, suspicion_timeout_ms, indirect_probes }
+}
+
+table Verdict | place: Int {
+  meets       | 0
+  unproven    | 1
+  too_slow    | 2
+}
+
+data Item {
+  setting: Setting,
+  totals: Totals,
+  late_deaths: Int,
+  slowest_run: Text?,
+  verdict: Verdict,
+}
+
+Item is Json { writes_null = true }
+
+// `runs` are all of those that have this setting, in the order in which they win ties.
+fn Item.of(setting: Setting, runs: [Sample], sweeps: [Text], deadline_ms: TimeMs) -> Item {
+  var late_deaths = 0, slowest: (Delay, Text)? = none
+  for sample in runs {
+    delays = sample.delays else fail results.not_measured()
+    late_deaths += delays.count(delay => delay > deadline_ms)
+    longest = delays.max() else continue
+    if not (slowest is some((record, _)) and record >= longest) { slowest = (longest, sample.id) }
+  }
+
+  is_proven = slowest is not none
+    and runs.all(sample => sample.run.progress is :finished(_))
+    and sweeps.all(id => runs.any(sample => sample.run.order.sweep == id))
+
+  Item {
+    setting,
+    totals: Totals.of(runs),
+    late_deaths,
+    slowest_run: slowest.map(((_, id)) => id),
+    verdict: if late_deaths > 0 { :too_slow } else if is_proven { :meets } else { :unproven },
+  }
+}
+
+// A figure that's none sorts after any other.
+fn Item.sort_key(self) -> (Int, (Bool, F64), (Bool, Int), Setting) {
+  Totals { false_deaths_per_node_hour: rate, max_detection_ms: longest, .. } = @totals
+  (@verdict.place, (rate is none, rate else 0.0), (longest is none, longest else 0), @setting)
+}
+
+data Ranking { best: Setting?, items: List<Item> }
+Ranking is Json { writes_null = true }
+
+// `runs` are all of the sweeps' runs. Fails with 409 if one of them hasn't been measured.
+fn rank(runs: [Sample], sweeps: [Text], deadline_ms: TimeMs) -> Ranking {
+  var items = runs
+    .group_by(sample => Setting.of(sample))
+    .map((setting, alike) => Item.of(setting, alike, sweeps, deadline_ms))
+
+  items.sort_by(item => item.sort_key())
+  is_settled = runs.all(sample => sample.run.progress is :finished(_) | :failed(_))
+  if is_settled and items.first() is some(first) and first.verdict is :meets {
+    return Ranking { best: first.setting, items }
+  }
+
+  Ranking { best: none, items }
+}
+
+data Question is http.Query { sweep: SweepIds, deadline_ms: TimeMs }
+
+fn show(caller: SignedIn<Text>, request: Request, team: Str, question: Question) -> Ranking {
+  access.read(caller, request, team, :see_runs, (state, viewer) => {
+    sweeps = Set.of(question.sweep).keys()
+    rank(sweeps.flat_map(id => samples.of_sweep(state, viewer, id)), sweeps, question.deadline_ms)
+  })
+}

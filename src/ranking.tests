@@ -1,0 +1,128 @@
+import server/scenarios { Reply, TestClient }
+import ./clients {
+  add_rig, create_team, id_of, sign_up, submit_sweep, timeout_sweep, wait_for_status, with_server,
+  with_setting,
+}
+
+// Returns the id of a sweep whose runs have all ended.
+fn swept(client: TestClient, team: Str, body: Str) -> Text {
+  sweep = submit_sweep(client, team, body)
+  wait_for_status(client, sweep)
+  id_of(sweep)
+}
+
+fn ranked(reply: Reply) -> Ranking { json.decode<Ranking>(reply.body) }
+
+// Settings are named by their timeouts.
+fn Ranking.verdicts(self) -> List<(Int, Verdict)> {
+  @items.map(item => (item.setting.suspicion_timeout_ms, item.verdict))
+}
+
+test "the best setting has the fewest false deaths of those that meet the deadline" with scenarios {
+  with_server(() => {
+    ann = sign_up("ann")
+    team = create_team(ann, "red")
+    a = swept(ann, team, timeout_sweep)
+    reply = ann.get("{team}/ranking?sweep={a}&deadline_ms=7690")
+    expect ranked(reply).verdicts()
+      == [(5000, :meets), (1000, :meets), (20_000, :too_slow), (90_000, :too_slow)]
+    expect reply.json_at("best")
+      == `{"probe_interval_ms":1000,"fanout":3,"suspicion_timeout_ms":5000,"indirect_probes":3}`
+
+    Item { totals, late_deaths, .. } = ranked(reply).items[0]
+    expect (totals.real_deaths, late_deaths, totals.false_deaths) == (6, 0, 0)
+    expect totals.median_detection_ms == 6706 and totals.max_detection_ms == 7690
+    expect reply.int_at("items.1.totals.false_deaths") == 323
+
+    slowest = ann.get("{team}/runs/{reply.text_at("items.0.slowest_run")}")
+    expect slowest.int_at("seed") == 3 and slowest.json_at("parameters.loss_rate") == "0"
+    expect slowest.int_at("parameters.suspicion_timeout_ms") == 5000
+
+    (rig, _) = add_rig(ann, team, "rig")
+    expect rig.get("{team}/ranking?sweep={a}&sweep={a}&deadline_ms=7690").body == reply.body
+
+    tighter = ranked(ann.get("{team}/ranking?sweep={a}&deadline_ms=7689"))
+    expect tighter.verdicts()[1] == (5000, :too_slow) and tighter.items[1].late_deaths == 1
+    expect tighter.best?.suspicion_timeout_ms == 1000
+
+    tightest = ann.get("{team}/ranking?sweep={a}&deadline_ms=3000")
+    expect ranked(tightest).verdicts()
+      == [(5000, :too_slow), (20_000, :too_slow), (90_000, :too_slow), (1000, :too_slow)]
+    expect ranked(tightest).items.map(item => item.late_deaths) == [6, 6, 6, 4]
+    expect tightest.json_at("best") == "null"
+  })
+}
+
+const calm_sweep = """
+  \{"seeds": [1], "duration_ms": 120000,
+   "parameters": \{"cluster_size": [20], "probe_interval_ms": [1000], "fanout": [3],
+                  "suspicion_timeout_ms": [20000], "indirect_probes": [3]}}
+  """
+
+test "a setting is unproven without a real death, or if one of the sweeps didn't try it"
+    with scenarios {
+  with_server(() => {
+    ann = sign_up("ann")
+    team = create_team(ann, "red")
+    (a, b) = (swept(ann, team, timeout_sweep), swept(ann, team, calm_sweep))
+    alone = ann.get("{team}/ranking?sweep={b}&deadline_ms=30000")
+    expect ranked(alone).verdicts() == [(20_000, :unproven)]
+    expect alone.json_at("items.0.slowest_run") == "null" and alone.json_at("best") == "null"
+
+    both = ranked(ann.get("{team}/ranking?sweep={a}&sweep={b}&deadline_ms=30000"))
+    expect both.verdicts()
+      == [(20_000, :meets), (5000, :unproven), (1000, :unproven), (90_000, :too_slow)]
+    expect both.best?.suspicion_timeout_ms == 20_000
+
+    // Each sweep's own script says how long its nodes were alive.
+    expect both.items[0].totals.live_node_ms == 7 * 20 * 120_000 - 6 * 60_000
+  })
+}
+
+test "a setting with a failed run is never the best" with scenarios {
+  with_setting("MAX_RUN_EVENTS=1000", () => {
+    ann = sign_up("ann")
+    team = create_team(ann, "red")
+    a = swept(ann, team, timeout_sweep)
+    ranking = ranked(ann.get("{team}/ranking?sweep={a}&deadline_ms=15000"))
+    expect ranking.verdicts()
+      == [(1000, :unproven), (5000, :unproven), (20_000, :too_slow), (90_000, :too_slow)]
+    expect ranking.best is none and ranking.items.all(item => item.totals.runs.failed == 3)
+  })
+}
+
+test "of runs that are equally slow, the slowest is the first in the sweep named first"
+    with scenarios {
+  with_server(() => {
+    ann = sign_up("ann")
+    team = create_team(ann, "red")
+    body = timeout_sweep.replace("1000, 5000, 20000, ", "")
+    (a, b) = (swept(ann, team, body), swept(ann, team, body))
+    for (first, second) in [(a, b), (b, a)] {
+      reply = ann.get("{team}/ranking?sweep={first}&sweep={second}&sweep={first}&deadline_ms=0")
+      expect reply.text_at("items.0.slowest_run")
+        == ann.get("{team}/sweeps/{first}/runs").text_at("items.0.id")
+    }
+  })
+}
+
+test "a ranking needs a deadline of up to a day, and 1 to 20 of the team's sweeps" with scenarios {
+  with_server(() => {
+    ann = sign_up("ann")
+    team = create_team(ann, "red")
+    chosen = "sweep={swept(ann, team, calm_sweep)}&"
+    for (query, status) in [
+      ("{chosen}deadline_ms=0", 200),
+      ("{chosen.repeat(20)}deadline_ms=86400000", 200),
+      ("{chosen}", 400),
+      ("{chosen}deadline_ms=", 400),
+      ("{chosen}deadline_ms=-1", 400),
+      ("{chosen}deadline_ms=86400001", 400),
+      ("{chosen.repeat(21)}deadline_ms=0", 400),
+      ("deadline_ms=0", 400),
+      ("{chosen}sweep=other&deadline_ms=0", 404),
+    ] {
+      expect ann.get("{team}/ranking?{query}").status() == status
+    }
+  })
+}
