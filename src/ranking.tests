@@ -1,4 +1,6 @@
 import server/scenarios { Reply, TestClient }
+import ./gossip/outcome { Counts }
+import ./state { Order, Progress, Run }
 import ./clients {
   add_rig, create_team, id_of, sign_up, submit_sweep, timeout_sweep, wait_for_status, with_server,
   with_setting,
@@ -125,4 +127,153 @@ test "a ranking needs a deadline of up to a day, and 1 to 20 of the team's sweep
       expect ann.get("{team}/ranking?{query}").status() == status
     }
   })
+}
+
+type Bit = Int where 0 <= it <= 1
+type Small = Int where 0 <= it <= 3
+type Deaths = List<Small?> where it.size <= 3
+
+// Few values, so that runs share settings and tie. Most have finished, and a death that's none is
+// undetected.
+data RunSketch {
+  sweep: Bit,
+  choice: Small,
+  is_large: Bool,
+  trouble: (Small, Small),
+  false_deaths: Bit,
+  deaths: Deaths,
+}
+
+fn RunSketch.setting(self) -> Setting {
+  Setting {
+    probe_interval_ms: if @choice == 3 { 60 } else { 50 },
+    fanout: if @choice == 2 { 1 } else { 0 },
+    suspicion_timeout_ms: if @choice == 1 { 2 } else { 1 },
+    indirect_probes: if @choice == 0 { 1 } else { 0 },
+  }
+}
+
+fn RunSketch.progress(self) -> Progress {
+  match @trouble {
+    (3, 1) => :queued
+    (3, 2) => :running
+    (3, 3) => :failed(:over_quota)
+    else => :finished(Counts { false_deaths: @false_deaths, real_deaths: @deaths.size })
+  }
+}
+
+fn RunSketch.is_finished(self) -> Bool { @progress() is :finished(_) }
+
+fn RunSketch.size(self) -> Int {
+  if @is_large { 8 } else { 4 }
+}
+
+fn RunSketch.sample(self, id: Str) -> Sample {
+  Setting { probe_interval_ms, fanout, suspicion_timeout_ms, indirect_probes } = @setting()
+  order = Order {
+    name: none,
+    sweep: "{@sweep}",
+    parameters: Parameters {
+      cluster_size: @size(),
+      probe_interval_ms,
+      fanout,
+      suspicion_timeout_ms,
+      indirect_probes,
+    },
+    seed: 1,
+    duration_ms: 3_600_000,
+    submitted_at: Moment.epoch(),
+    submitted_by: "ann",
+  }
+
+  delays = @deaths
+    .filter(_ => @is_finished())
+    .map(death => if death is some(ms) { Delay(ms) } else { samples.undetected })
+  Sample {
+    id,
+    run: Run { order, progress: @progress() },
+    crashed_node_ms: 0,
+    delays: Frozen.of(delays),
+  }
+}
+
+// Stands for a null, which the ticket puts last.
+const last = 1000
+
+// Checks one item by the ticket's words, and returns what it should be ordered by.
+fn audit_item(item: Item, all: [RunSketch], deadline_ms: Int) -> (Int, F64, Int, List<Int>) {
+  own = all.filter(run => run.setting() == item.setting)
+  finished = own.filter(run => run.is_finished())
+  times = finished.flat_map(run => run.deaths.map(death => Int(death else return last))).sorted()
+  late = times.count(time => time > deadline_ms)
+  is_untried = all.any(other => not own.any(run => run.sweep == other.sweep))
+  place = if late > 0 {
+    2
+  } else if finished.size < own.size or is_untried or times.is_empty() {
+    1
+  } else {
+    0
+  }
+
+  expect item.late_deaths == late and item.verdict.name == ["meets", "unproven", "too_slow"][place]
+
+  longest = times.last() else last
+  expect item.totals.undetected_deaths == times.count(time => time == last)
+  expect (item.totals.max_detection_ms else last) == longest
+  expect (item.totals.median_detection_ms else last)
+    == (times.get((times.size + 1) / 2 - 1) else last)
+  slowest = all.find_where(run => {
+    run.setting() == item.setting
+      and run.is_finished()
+      and run.deaths.any(death => Int(death else return longest == last) == longest)
+  })
+
+  expect item.slowest_run == slowest.map(at => "{at}")
+
+  node_hours = finished.sum(run => run.size())
+  rate = if node_hours == 0 {
+    F64(last)
+  } else {
+    F64(finished.sum(run => run.false_deaths)) / F64(node_hours)
+  }
+
+  Setting { probe_interval_ms, fanout, suspicion_timeout_ms, indirect_probes } = item.setting
+  (place, rate, longest, [probe_interval_ms, fanout, suspicion_timeout_ms, indirect_probes])
+}
+
+test "any runs are ranked as the ticket's words say" (
+  sketches: List<RunSketch>,
+  deadline_ms: Small,
+) {
+  all = sketches.sorted_by(run => run.sweep)
+  sweeps = Set.of(all.map(run => "{run.sweep}")).keys()
+  Ranking { best, items } =
+    rank(List.filled_by(all.size, at => all[at].sample("{at}")), sweeps, deadline_ms)
+  expect items.map(item => item.setting).sorted()
+    == Set.of(all.map(run => run.setting())).keys().sorted()
+  expect items.map(item => audit_item(item, all, deadline_ms)).is_sorted()
+
+  is_pending = all.any(run => run.progress() is :queued | :running)
+  expect best
+    == if items.first()?.verdict == :meets and not is_pending {
+      items.first()?.setting
+    } else {
+      none
+    }
+}
+
+test "no setting is the best while another's run is still to end" {
+  good = RunSketch {
+    sweep: 0,
+    choice: 0,
+    is_large: false,
+    trouble: (0, 0),
+    false_deaths: 0,
+    deaths: [1],
+  }
+
+  other = RunSketch { ..good, choice: 1, trouble: (3, each(1, 2, 3)) }
+  ranking = rank([good.sample("a"), other.sample("b")], ["0"], 1)
+  expect ranking.items.map(item => item.verdict) == [:meets, :unproven]
+  expect (ranking.best == good.setting()) == (other.progress() is :failed(_))
 }
