@@ -37,6 +37,20 @@ pub data Totals {
 Totals is Json { writes_null = true }
 
 pub fn Totals.of(runs: [Sample]) -> Totals {
+  // No undetected death is left out, whether by the count or by the longest time.
+  claim if any sample in runs { sample.delays is none } {
+    result.undetected_deaths is none
+      and result.median_detection_ms is none
+      and result.max_detection_ms is none
+  } else {
+    result.undetected_deaths is some(count)
+      and count == runs.sum(sample => sample.undetected_count())
+  }
+
+  claim if result.max_detection_ms is some(longest) {
+    every sample in runs { sample.is_detected_within(longest) }
+  }
+
   var totals = Totals {}
   for sample in runs { totals.add(sample.run, sample.crashed_node_ms) }
 

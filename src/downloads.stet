@@ -48,10 +48,18 @@ spec fn shows(headings: [Text], row: [Text], heading: Str, text: Text) -> Bool {
     and any at in 0..row.size { headings[at] == heading and row[at] == text }
 }
 
-// Whether `row` is blank in every column that's about deaths.
+spec fn shows_if_known(headings: [Text], row: [Text], heading: Str, figure: Int?) -> Bool {
+  if figure is some(known) {
+    shows(headings, row, heading, "{known}")
+  } else {
+    shows(headings, row, heading, "")
+  }
+}
+
+// Whether `row` is blank in every column that's about deaths or their detection.
 spec fn shows_no_deaths(headings: [Text], row: [Text]) -> Bool {
   row.size == headings.size and every at in 0..row.size {
-    if headings[at].contains("death") { row[at] == "" }
+    if headings[at].contains("death") or headings[at].contains("detection") { row[at] == "" }
   }
 }
 
@@ -149,6 +157,9 @@ fn total_cells(totals: Totals?) -> List<Text> {
       )
       and shows(total_headings, result, "real_deaths", "{known.real_deaths}")
       and shows(total_headings, result, "missed_deaths", "{known.missed_deaths}")
+      and shows_if_known(total_headings, result, "undetected_deaths", known.undetected_deaths)
+      and shows_if_known(total_headings, result, "median_detection_ms", known.median_detection_ms)
+      and shows_if_known(total_headings, result, "max_detection_ms", known.max_detection_ms)
   }
 
   measured = if totals?.runs.finished == 0 { none } else { totals }

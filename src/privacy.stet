@@ -8,16 +8,21 @@ import server/private_rows { Private }
 import ./access
 import ./gossip/outcome { Outcome }
 import ./live
-import ./results { ReportReply }
+import ./results { DetectionReply, ReportReply }
 import ./runs { RunReply }
-import ./state { Run, State, StoredScript }
+import ./state { Detections, Run, State, StoredScript }
 
-pub type Part = summary | report | updates
+pub type Part = summary | report | detection | updates
 
 // A GET of one of a run's parts, under the path of any team.
 pub data Get { team: Text, id: Text, part: Part }
 
-type Answer = summary(RunReply) | report(ReportReply) | version(Int) | refused(error.Error)
+type Answer =
+  | summary(RunReply)
+  | report(ReportReply)
+  | detection(DetectionReply)
+  | version(Int)
+  | refused(error.Error)
 
 fn answer(state: State, accounts: Members, caller: SignedIn<Text>, get: Get) -> Answer {
   {
@@ -25,6 +30,7 @@ fn answer(state: State, accounts: Members, caller: SignedIn<Text>, get: Get) -> 
     match get.part {
       :summary => Answer.summary(runs.describe(state, viewer, get.id))
       :report => Answer.report(results.report(state, viewer, get.id))
+      :detection => Answer.detection(results.detection_of(state, viewer, get.id))
       :updates => Answer.version(live.version(state, viewer, :run, get.id))
     }
   } catch refusal {
@@ -32,7 +38,11 @@ fn answer(state: State, accounts: Members, caller: SignedIn<Text>, get: Get) -> 
   }
 }
 
-pub type Change = run(Private<Run>) | script(Private<StoredScript>) | outcome(Private<Outcome>)
+pub type Change =
+  | run(Private<Run>)
+  | script(Private<StoredScript>)
+  | outcome(Private<Outcome>)
+  | detections(Private<Detections>)
 
 // Adding or replacing one of `team`'s rows makes no difference to the answer, even to a refusal.
 pub fn hidden_row_changes_no_answer(
@@ -54,6 +64,7 @@ pub fn hidden_row_changes_no_answer(
     :run(row) => state.runs.put((team, id), row)
     :script(row) => state.scripts.put((team, id), row)
     :outcome(row) => state.outcomes.put((team, id), row)
+    :detections(row) => state.detections.put((team, id), row)
   }
 
   after = answer(state, accounts, caller, get)

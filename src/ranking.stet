@@ -29,6 +29,22 @@ fn Setting.of(sample: Sample) -> Setting {
   Setting { probe_interval_ms, fanout, suspicion_timeout_ms, indirect_probes }
 }
 
+spec fn has_setting(parameters: Parameters, setting: Setting) -> Bool {
+  parameters.probe_interval_ms == setting.probe_interval_ms
+    and parameters.fanout == setting.fanout
+    and parameters.suspicion_timeout_ms == setting.suspicion_timeout_ms
+    and parameters.indirect_probes == setting.indirect_probes
+}
+
+// Every run that has this setting has finished, and detected each of its real deaths in time.
+spec fn is_safe(setting: Setting, runs: [Sample], deadline_ms: Int) -> Bool {
+  every sample in runs {
+    if has_setting(sample.run.order.parameters, setting) {
+      sample.run.progress is :finished(_) and sample.is_detected_within(deadline_ms)
+    }
+  }
+}
+
 table Verdict | place: Int {
   meets       | 0
   unproven    | 1
@@ -47,6 +63,13 @@ Item is Json { writes_null = true }
 
 // `runs` are all of those that have this setting, in the order in which they win ties.
 fn Item.of(setting: Setting, runs: [Sample], sweeps: [Text], deadline_ms: TimeMs) -> Item {
+  claim if succeeds { result.setting == setting }
+  claim if succeeds and result.verdict is :meets {
+    every sample in runs {
+      sample.run.progress is :finished(_) and sample.is_detected_within(deadline_ms)
+    }
+  }
+
   var late_deaths = 0, slowest: (Delay, Text)? = none
   for sample in runs {
     delays = sample.delays else fail results.not_measured()
@@ -79,9 +102,19 @@ Ranking is Json { writes_null = true }
 
 // `runs` are all of the sweeps' runs. Fails with 409 if one of them hasn't been measured.
 fn rank(runs: [Sample], sweeps: [Text], deadline_ms: TimeMs) -> Ranking {
-  var items = runs
-    .group_by(sample => Setting.of(sample))
-    .map((setting, alike) => Item.of(setting, alike, sweeps, deadline_ms))
+  claim if succeeds and result.best is some(best) {
+    is_safe(best, runs, deadline_ms)
+      and every sample in runs { sample.run.progress is not :queued | :running }
+  }
+
+  var items = List<Item>()
+  for setting, alike in runs.group_by(sample => Setting.of(sample)) {
+    invariant every item in items {
+      item.verdict is not :meets or is_safe(item.setting, runs, deadline_ms)
+    }
+
+    items.push(Item.of(setting, alike, sweeps, deadline_ms))
+  }
 
   items.sort_by(item => item.sort_key())
   is_settled = runs.all(sample => sample.run.progress is :finished(_) | :failed(_))

@@ -37,11 +37,33 @@ pub fn of_sweep(state: State, viewer: Viewer, sweep_id: Str) -> List<Sample> {
 }
 
 fn delays_of(deaths: [Detection]) -> List<Delay> {
+  claim result.size == deaths.size
+  claim every at, death in deaths {
+    if death.detection_ms is some(ms) { result[at] == ms } else { result[at] == undetected }
+  }
+
   deaths.map(death => if death.detection_ms is some(ms) { Delay(ms) } else { undetected })
+}
+
+pub spec fn Sample.undetected_count(self) -> Int {
+  if @delays is some(delays) { delays.count(delay => delay == undetected) } else { 0 }
+}
+
+// Whether the run has been measured, and each of its real deaths was detected within this time.
+pub spec fn Sample.is_detected_within(self, limit_ms: Int) -> Bool {
+  @delays is some(delays) and every delay in delays { delay != undetected and delay <= limit_ms }
 }
 
 // Returns every delay of these runs, or none if one of them hasn't been measured.
 pub fn pooled(samples: [Sample]) -> List<Delay>? {
+  claim (result is none) == any sample in samples { sample.delays is none }
+  claim if result is some(delays) {
+    delays.count(delay => delay == undetected) == samples.sum(sample => sample.undetected_count())
+      and every sample in samples {
+        sample.delays is some(own) and every delay in own { delays.has(delay) }
+      }
+  }
+
   var all = List<Delay>()
   all.reserve(samples.sum(sample => sample.delays?.size else 0))
   for sample in samples { all.extend(try sample.delays) }

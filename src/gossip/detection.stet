@@ -27,6 +27,49 @@ pub type Detector {
   unjudged: Set<NodeId> = Set(),
   now_ms: TimeMs = 0,
 }
+  claim every member in @members { member.seen_dead_by.size == @is_running.size }
+
+  // Judging any other member would change nothing, so no moment is passed over.
+  claim every id, member in @members { @unjudged.has(id) or is_up_to_date(member, @is_running) }
+
+spec fn someone_knows(member: Member, is_running: [Bool]) -> Bool {
+  any node, runs in is_running { runs and member.seen_dead_by.get(node) == true }
+}
+
+spec fn everyone_knows(member: Member, is_running: [Bool]) -> Bool {
+  (any runs in is_running { runs })
+    and every node, runs in is_running { not runs or member.seen_dead_by.get(node) == true }
+}
+
+spec fn is_up_to_date(member: Member, is_running: [Bool]) -> Bool {
+  death = member.death else return true
+  death.detection_ms is not none
+    or not everyone_knows(member, is_running)
+      and (death.first_detection_ms is not none or not someone_knows(member, is_running))
+}
+
+// A time that's known stays. Any other becomes this moment's just if its condition holds.
+spec fn is_judged(was: Member, now: Member, is_running: [Bool], now_ms: Int) -> Bool {
+  if now.seen_dead_by != was.seen_dead_by { return false }
+  before = was.death else return now.death is none
+  after = now.death else return false
+  if before.detection_ms is not none { return after == before }
+
+  elapsed_ms = now_ms - before.crashed_at_ms
+  after.node == before.node
+    and after.crashed_at_ms == before.crashed_at_ms
+    and is_timed(
+      before.first_detection_ms,
+      after.first_detection_ms,
+      someone_knows(was, is_running),
+      elapsed_ms,
+    )
+    and is_timed(none, after.detection_ms, everyone_knows(was, is_running), elapsed_ms)
+}
+
+spec fn is_timed(was: TimeMs?, now: TimeMs?, has_come: Bool, elapsed_ms: Int) -> Bool {
+  if was is none and has_come { now is some(ms) and ms == elapsed_ms } else { now == was }
+}
 
 pub fn Detector.new(size: ClusterSize) -> Detector {
   Detector {
@@ -72,16 +115,25 @@ fn Detector.note(edit self, event: Event) {
 }
 
 fn Detector.end_millisecond(edit self) {
+  claim @members.size == (old @members).size
+  claim every id, was in old @members { is_judged(was, @members[id], @is_running, @now_ms) }
+
   for id in @unjudged { @members[id].judge(@is_running, @now_ms) }
   @unjudged.clear()
 }
 
 fn Member.judge(edit self, is_running: [Bool], now_ms: TimeMs) {
+  require @seen_dead_by.size == is_running.size
+  claim is_judged(old self, self, is_running, now_ms)
+
   var death = @death else return
   if death.detection_ms is not none { return }
 
   var is_anyone_aware = false, is_anyone_unaware = false
   for node, sees_dead in @seen_dead_by {
+    invariant is_anyone_aware == any at in 0..node { is_running[at] and @seen_dead_by[at] }
+    invariant is_anyone_unaware == any at in 0..node { is_running[at] and not @seen_dead_by[at] }
+
     if not is_running[node] { continue }
     if sees_dead { is_anyone_aware = true } else { is_anyone_unaware = true }
   }
