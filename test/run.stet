@@ -21,6 +21,9 @@ Page<T: Json> is Json
 data Pause { kind: Text, node: Int, from_ms: Int, until_ms: Int }
 Pause is Json { kind as "type" }
 
+data Crash { kind: Text, node: Int, at_ms: Int }
+Crash is Json { kind as "type" }
+
 // Starts the server, and waits until it says that it's ready.
 fn start(take variables: List<exec.EnvVar> = []) -> exec.Child {
   program = settings.program("PROGRAM") else panic("PROGRAM isn't set")
@@ -188,6 +191,47 @@ fn check_crowded_server() {
   _ = exec.stop(server, :kill, 0s)
 }
 
+// The most deaths that a sweep can have: 500 in each of 2,000 runs, which end too soon to detect
+// any.
+fn deadliest_sweep() -> Text {
+  parameters = json.object()
+    .put("cluster_size", [500])
+    .put("probe_interval_ms", [1000])
+    .put("fanout", [3])
+    .put("suspicion_timeout_ms", [5000])
+    .put("indirect_probes", [3])
+
+  json
+    .object()
+    .object("parameters", parameters)
+    .put("seeds", List.filled_by(2000, seed => seed))
+    .put("duration_ms", 1)
+    .put("faults", List.filled_by(500, node => Crash { kind: "crash", node, at_ms: 0 }))
+    .finish()
+}
+
+fn check_most_deaths() {
+  server = start([exec.EnvVar { name: "DATA", value: "deadly" }])
+  (api, team) = join("eve")
+  id = api.post_json<Created>("/teams/{team}/sweeps", deadliest_sweep()).id
+  deadline = Clock.monotonic() + 5m
+  while api.get_json<Sweep>("/teams/{team}/sweeps/{id}").runs.finished < 2000 {
+    check(Clock.monotonic() < deadline, "the sweep finishes in time")
+    _ = tasks.sleep(200ms)
+  }
+
+  chosen = List.filled(20, "sweep={id}").join("&")
+  compared = json.parse(api.get("/teams/{team}/comparison?{chosen}").body)
+  check(
+    compared.at("sweeps").item(19).at("totals").at("undetected_deaths").int() == 1_000_000,
+    "a comparison of 20 million deaths counts them all",
+  )
+
+  ranked = json.parse(api.get("/teams/{team}/ranking?sweep={id}&deadline_ms=86400000").body)
+  check(ranked.at("items").item(0).at("late_deaths").int() == 1_000_000, "every death is late")
+  _ = exec.stop(server, :kill, 0s)
+}
+
 fn main() {
   var server = start()
   ((ann, red), (bo, blue)) = (join("ann"), join("bo"))
@@ -226,4 +270,5 @@ fn main() {
 
   check_short_memory(bo, blue)
   check_crowded_server()
+  check_most_deaths()
 }
