@@ -37,9 +37,10 @@ fn add_measurements() {
 
     if not is_behind { continue }
     database.change(rules.no_caller(), (_, tx) => {
-      if Measurements {}.count_for(tx, team) == 0 {
-        Measurements {}.add(edit tx, team, Bookmark { team })
-      }
+      // An earlier release may have run since this job was saved, so it begins again from the
+      // newest.
+      Measurements {}.remove_for(edit tx, team)
+      Measurements {}.add(edit tx, team, Bookmark { team })
     })
   }
 }

@@ -222,7 +222,24 @@ fn serve_unmeasured() {
   }
 }
 
+// Leaves the job of a backfill that had got past the newest run, before going back dropped its
+// times.
+fn leave_bookmarks() {
+  with saved_state.Store = saved_state_disk.open(database) {
+    database.upkeep().run(() => database.change(rules.no_caller(), (state, tx) => {
+      for (team, newest) in state.runs.all().reversed().limit(1).keys() {
+        Measurements {}.add(edit tx, team, Bookmark { team, before: newest })
+      }
+    }))
+  }
+}
+
 fn either_release() -> u8 {
+  if not Env.args().is_empty() {
+    leave_bookmarks() catch e { panic("the store can't be changed: {e}") }
+    return 0
+  }
+
   if Env.get("RELEASE") == "new" { return main.main() }
   serve_unmeasured() catch e { panic("the server failed: {e}") }
   0
@@ -290,6 +307,22 @@ test "whatever fails after the upgrade, every old run is measured" with scenario
     expect is_not_measured(ann.get("{olds[0]}/detection"))
     scenarios.set_disk_fault(:ok)
     simulate(() => scenarios.wait(10s))
+    for run in olds {
+      expect wait_until_measured(ann, "{run}/detection") == plain_detection
+    }
+  })
+}
+
+test "old runs are measured though an earlier upgrade's job has passed them" with scenarios {
+  scenarios.run(either_release, () => {
+    ann = sign_up("ann")
+    team = create_team(ann, "red")
+    olds = List.filled_by(4, _ => submit_run(ann, team, plain_run))
+    for run in olds { wait_for_status(ann, run) }
+    scenarios.kill()
+    expect scenarios.run_command("bookmark").exit_code == 0
+
+    scenarios.start(["RELEASE=new"])
     for run in olds {
       expect wait_until_measured(ann, "{run}/detection") == plain_detection
     }
