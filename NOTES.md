@@ -1,7 +1,7 @@
 # Notes
 
 ## Open questions
-None.
+- **Should a repeated sweep count toward a ranking's limit of 20?** It does here, as in a comparison, so 21 names get 400 even if some are the same. In the figures it counts once.
 
 ## Rules that must always hold
 1. Only a node itself raises its incarnation number, and that number never decreases.
@@ -31,12 +31,13 @@ None.
 - A loss or a cut link decides a message's fate as it's sent, so one that's already on its way still arrives.
 - Losses that overlap each take their own share. A fault is refused if it names an unknown node, links a node to itself, doesn't end after it begins, or doesn't begin before the run ends. One that merely changes nothing, such as a pause after a crash, is accepted. A sweep with a repeated value is refused.
 - The false-death rate is for each hour that a node hadn't crashed. Rates count only finished runs, and are null or blank when there's nothing to divide by.
-- In comparison.csv, each sweep has `finished_runs`, `failed_runs` and `pending_runs`, which counts those queued or running. They're numbers wherever it has runs in the row, and its deaths are blank until one has finished. Where it has no runs, all of its cells are blank. The JSON comparison has counts of 0 until a run finishes, beside its runs of each status.
+- In comparison.csv, each sweep has `finished_runs`, `failed_runs` and `pending_runs`, which counts those queued or running. They're numbers wherever it has runs in the row, and its deaths are blank until one has finished. Where it has no runs, all of its cells are blank. The JSON comparison has counts of 0 and null times until a run finishes, beside its runs of each status.
 - A comparison matches rows by parameters alone, even if the sweeps differ in faults, seeds or duration.
-- A ranking's limit of 20 sweeps is on the names that I send, repeats included. An unknown sweep gets 404 even if another isn't measured yet.
+- A ranking with an unknown sweep gets 404, even if another isn't measured yet.
 - Runs that finished before detection was measured are measured from their logs after the upgrade, each team's newest first, with teams taking turns. One with no real death counts as measured at once. No stream says `changed` when a run is measured.
 - A run whose log would pass a limit fails, with `too_many_events` or `over_quota`, and keeps no results. A sweep is `finished` once all of its runs have ended, even if some failed.
-- Runs that an earlier release left waiting go on, as quick runs if they are. Going back to that release leaves unfinished runs waiting until this one returns.
+- Runs that an earlier release left waiting go on, as quick runs if they are.
+- Once a run's detection times are saved, an earlier release won't start on the data unless it's told to drop them, as its log explains. This release then measures those runs again when it returns. One from before quick runs leaves unfinished runs waiting until then.
 - After a restart, a run that was in progress begins again from its seed.
 - Memory isn't set aside for quick runs.
 - Short memory never fails a run. The run waits, and may begin again from its seed, showing `running` meanwhile. A run fails with `internal_error` only if the simulation itself has a bug.

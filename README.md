@@ -1,6 +1,6 @@
 # Gossip Membership Fault Lab
 
-An HTTP service that runs seeded simulations of a gossip membership protocol (SWIM) under message loss, one-way link failures, pauses and crashes. It counts how often live nodes are declared dead, and how often real deaths are missed. Teams submit single runs or parameter sweeps, which take turns on shared workers.
+An HTTP service that runs seeded simulations of a gossip membership protocol (SWIM) under message loss, one-way link failures, pauses and crashes. It counts how often live nodes are declared dead, how often real deaths are missed, and how long they take to detect. Teams submit single runs or parameter sweeps, which take turns on shared workers.
 
 ## Running it
 
@@ -34,6 +34,7 @@ RUN=$TEAM/runs/$(api $TEAM/runs --json '{
              {"type": "crash", "node": 9, "at_ms": 1800000}]}' | field id)
 sleep 1
 api $RUN/report
+api $RUN/detection
 api "$RUN/events?kind=false_death"
 api "$RUN/timeline?node=0&member=4&until_ms=90000"
 
@@ -46,6 +47,7 @@ SWEEP=$(api $TEAM/sweeps --json '{
   "faults": [{"type": "crash", "node": 9, "at_ms": 590000}]}' | field id)
 sleep 1
 api "$TEAM/comparison.csv?sweep=$SWEEP"
+api "$TEAM/ranking?sweep=$SWEEP&deadline_ms=8000"
 
 # A key for a test rig, which sends it as its bearer token.
 api $TEAM/keys --json '{"label": "nightly", "password": "a long password"}'
@@ -59,11 +61,13 @@ Accounts use `POST /join`, `POST /login`, `POST /logout` and `GET /me`. `POST /t
 | `POST /runs`, `POST /sweeps` | Queues a run or a sweep. Send an `Idempotency-Key` to make a retry safe for a day | Members, keys |
 | `GET /runs`, `GET /sweeps`, each also with `/:id` | Shows settings and status: `queued`, `running`, `finished` or `failed` | Members, keys |
 | `GET /runs/:id/report` | The counts, each falsely dead node, and each real death | Members, keys |
+| `GET /runs/:id/detection` | How long each real death took to detect | Members, keys |
 | `GET /runs/:id/events` | The event log. Narrow it by `kind`, `node`, `member`, `from_ms` and `until_ms` | Members, keys |
 | `GET /runs/:id/timeline` | Each change to a node's view of a member, with the same filters | Members, keys |
 | `GET /runs/:id/views?at_ms=` | Every node's whole view at that time, or else at the end | Members, keys |
 | `GET /sweeps/:id/runs`, `/runs.csv` | A sweep's runs | Members, keys |
 | `GET /comparison?sweep=A&sweep=B`, `/comparison.csv` | Up to 20 sweeps side by side, with a row for each set of parameters | Members, keys |
+| `GET /ranking?sweep=A&sweep=B&deadline_ms=D` | The settings of up to 20 sweeps in order, and the `best` | Members, keys |
 | `GET /runs/:id/updates`, `/sweeps/:id/updates` | A server-sent event named `changed`, whenever a run starts or ends | Members, keys |
 | `DELETE /runs/:id`, `/sweeps/:id` | Stops it, and removes its results | Members |
 | `GET /members` | Lists the team | Members |
@@ -73,6 +77,23 @@ Accounts use `POST /join`, `POST /login`, `POST /logout` and `GET /me`. `POST /t
 A key belongs to its team, and keeps working after its maker has left. So when an owner goes, review `GET /keys`, which shows who made each, and revoke any that they may have a copy of.
 
 Lists of teams, runs, sweeps, events and view changes come in pages of up to `limit` items. Pass a page's `next` as `cursor`, until it's null.
+
+## Detection, and choosing a setting
+Each real death has two times, counted from its `crashed_at_ms`. `first_detection_ms` is to the first moment when some running node sees it as dead. `detection_ms` is to the first when some node is running, and every running node does. Paused and crashed nodes aren't running. Moments go from the crash's own millisecond to the last before the run's end, and each is judged after all of its events. A time is null if its moment never comes, and a death with no `detection_ms` is *undetected*.
+
+Every set of totals has `undetected_deaths`, `median_detection_ms` and `max_detection_ms`, over the real deaths of its finished runs. An undetected death is slower than any other, and a time that falls on one is null, as both are without a real death. Of two middle values, the median is the faster.
+
+A ranking has an item for each *setting*, which is a `probe_interval_ms`, `fanout`, `suspicion_timeout_ms` and `indirect_probes`. Its `totals` pool the setting's runs over all of the sweeps, cluster sizes, loss rates and seeds, and a repeated sweep counts once. `late_deaths` are undetected or over the deadline, which is from 0 to 86,400,000. `slowest_run` has its slowest death, and ties go to the sweep named first, then the run listed first.
+
+| `verdict` | When |
+|-|-|
+| `too_slow` | A death is late |
+| `unproven` | None is, but one of its runs hasn't finished or has failed, one of the sweeps didn't try it, or it has no real death |
+| `meets` | Otherwise |
+
+Items go `meets`, `unproven`, `too_slow`, and then ascend by `false_deaths_per_node_hour`, `max_detection_ms` and the setting's four fields, with nulls last. `best` is the first item's setting, if it meets the deadline and no run of those sweeps is queued or running. The largest ranking, of 20 million deaths, takes about 1.5 seconds and 170 MB.
+
+Runs that finished under an earlier release are measured from their logs, in the background, at about 20 million events a second. Until one is, its detection and any ranking with it get 409 `not_measured`, and totals with it have null for those three figures.
 
 ## When a run waits
 A single run is *quick* if `cluster_size` × `duration_ms` ÷ `probe_interval_ms` is at most 100,000, as with 20 nodes that probe each second for 83 minutes. A sweep's runs are never quick, however small.
@@ -114,10 +135,15 @@ The counts:
 - The report lists each such node once, with both of its counts, and no other node. It lists each crashed node once, as missed unless someone survives and every survivor sees it as dead. The report's four totals add those up. Saving that report, and copying it into the reply, are only tested.
 - A finished run's reply has its stored counts. Adding a run to a comparison's totals adds each count to the total of that name, and a sheet's counts are in the order of their headings. A sheet's deaths are blank for a run that hasn't finished, or for totals with no finished run. Its finished, failed and pending runs are the totals' own. Counting those that failed or are pending, which runs go in which row, the rates, lining those cells up with the sheet's other columns, and writing out the JSON and the CSV are only tested.
 
+Detection and ranking:
+- As a millisecond of the log ends, a death that lacks a time gets one just if that time's condition holds, and it's counted from the crash. A time that's known stays. That's by the detector's own record of the views and of who is running. Keeping that record from the log, and ending each millisecond after its last event, are only tested.
+- Totals count every undetected death of the runs that they're given, and have none of the three figures if one isn't measured. If they have a longest time, every death was detected within it. A sheet's three cells are those totals' own, and blank if they're null or no run has finished. The median, and that the longest time is no more than it has to be, are only tested.
+- Of the runs that a ranking is given, each one with the `best` setting has finished and had every death detected within the deadline, and no run is queued or running. Fetching all of the sweeps' runs and their times, the order, the other verdicts, and that there's a `best` whenever there should be, are only tested.
+
 Teams, trusting the library's sign-in and store:
 - A request opens a team's runs and results only for one of its members or keys.
 - An owner is allowed every action, a member all but managing the team, and a key only submitting and reading. That each route asks for the right action is only tested.
-- Another team's runs, scripts and reports make no difference to what an outsider gets for a run, its report or the number that its stream watches, even to a refusal. This covers the functions in src/privacy.stet's `answer`, and trusts the routes to call them with the real caller. It says nothing of timing. The other routes are only tested for this.
+- Another team's runs, scripts, reports and detection times make no difference to what an outsider gets for a run, its report, its detection or the number that its stream watches, even to a refusal. This covers the functions in src/privacy.stet's `answer`, and trusts the routes to call them with the real caller. It says nothing of timing. The other routes are only tested for this.
 - Before a retry of a submission, a deletion or a change of members gets its stored reply, the caller is checked for being in that team, unless it's their own departure. No route uses the store's call that withholds all of a member's earlier replies. That a retry gets its first reply, and makes no second run, is only tested, with generated joins and departures in two teams.
 - No route or job overwrites a stored script or report, or names someone else as a team's creator.
 
@@ -130,15 +156,18 @@ The compiler also checks that a simulation uses no clock, system randomness or o
 - Only a team adds or removes its runs and sweeps, and only an owner changes its members, though anyone may leave. That only an owner creates or revokes its keys is only tested.
 - A run's settings never change, and nor does a run that has ended. A finished run's script, report and log stay as they are until it's deleted.
 - A run has a report just when it's finished, and its stored counts are that report's.
+- A run's detection times are for just the real deaths in its report, and stay as they are until it's deleted.
 
 ### Only tested
 - **Generated runs' logs** are audited by separate code. Every report that a node hears was held by a running node that could reach it just then. A suspicion times out just when it's due, and is refuted within the time that NOTES.md gives. The log matches the views and the report.
 - **Generated runs' messages** are audited one at a time. None crosses a cut link or a total loss. Each says what its sender believes, and is read and answered on time. A probe fails just when no ack came. Partial loss rates are tested in fixed scenes.
 - **The numbers that users read** are worked out again from the event logs, and compared with the run, the report, the sweep's list, the comparison and both sheets.
-- **Outsiders** get the same replies whether or not another team has a sweep and its run, in a test that finds the routes by itself. Scenes check that another team's member or key is refused a stream just as for a missing id, and that a removed member or a revoked key loses an open one.
+- **Detection times** of generated runs are compared with a look at every view at every millisecond, and **rankings** of generated runs are audited by separate code.
+- That old runs get the same times as new ones, despite crashes, disk faults and deletions while they're measured.
+- **Outsiders** get the same replies whether or not another team has a sweep and its run, in a test that finds the routes by itself. That run is tiny, so a second test has a fuller one, for a list of routes that leaves out the ranking. Scenes check that another team's member or key is refused a stream just as for a missing id, and that a removed member or a revoked key loses an open one.
 - That a seed gives the same log however the run is divided into turns, after a restart, and from one release to the next.
 - That quick and longer runs don't wait for each other's places, beside generated crowds whose runs never end, and on the built server beside 60 busy teams.
 - Storing and serving logs and timelines, that turns are fair and short, and that an accepted run survives crashes, disk faults and short memory.
 
 ## Where things are
-src/gossip/ is the simulation, which knows nothing of the server. src/workers.stet shares out the turns, and src/runner.stet takes each run through them. src/state.stet has the stored data, src/access.stet says who may do what, and src/privacy.stet has the proof about outsiders. The other files in src/ have the routes.
+src/gossip/ is the simulation, which knows nothing of the server. src/workers.stet shares out the turns, and src/runner.stet takes each run through them. src/backfill.stet measures old runs, and src/samples.stet fetches runs for comparisons and rankings. src/state.stet has the stored data, src/access.stet says who may do what, and src/privacy.stet has the proof about outsiders. The other files in src/ have the routes.
