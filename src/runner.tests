@@ -398,3 +398,42 @@ test "an old sweep has no detection figures and no ranking until all of its runs
     }
   })
 }
+
+test "the next run to measure is the team's newest before the bookmark that has deaths but no times" {
+  var state = State {}
+  parameters = Parameters {
+    cluster_size: 2,
+    probe_interval_ms: 50,
+    fanout: 1,
+    suspicion_timeout_ms: 50,
+    indirect_probes: 0,
+  }
+
+  order = Order {
+    name: none,
+    sweep: none,
+    parameters,
+    seed: 1,
+    duration_ms: 1,
+    submitted_at: Moment.epoch(),
+    submitted_by: "ann",
+  }
+
+  (red, blue) = (access.viewer_for_job("red"), access.viewer_for_job("blue"))
+  state.runs.put(
+    blue.key("z"),
+    blue.seal(Run { order, progress: :finished(outcome.Counts { real_deaths: 1 }) }),
+  )
+  for (id, real_deaths) in [("a", 1), ("b", 0), ("c", 1), ("d", 1), ("e", 1)] {
+    state.runs.put(
+      red.key(id),
+      red.seal(Run { order, progress: :finished(outcome.Counts { real_deaths }) }),
+    )
+  }
+
+  state.detections.put(red.key("c"), red.seal(Detections { deaths: [] }))
+  expect next_unmeasured(state, red, none)?.0 == "e"
+  expect next_unmeasured(state, red, "e")?.0 == "d"
+  expect next_unmeasured(state, red, "d")?.0 == "a"
+  expect next_unmeasured(state, red, "a") is none
+}
