@@ -220,8 +220,9 @@ fn check_most_deaths() {
     _ = tasks.sleep(200ms)
   }
 
-  chosen = List.filled(20, "sweep={id}").join("&")
-  compared = json.parse(api.get("/teams/{team}/comparison?{chosen}").body)
+  var comparison: Url = "/teams/{team}/comparison"
+  for _ in 0..20 { comparison = comparison.add_query_param("sweep", id) }
+  compared = json.parse(api.get(comparison).body)
   check(
     compared.at("sweeps").item(19).at("totals").at("undetected_deaths").int() == 1_000_000,
     "a comparison of 20 million deaths counts them all",
