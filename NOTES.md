@@ -1,7 +1,8 @@
 # Notes
 
 ## Open questions
-- **Should a repeated sweep count toward a ranking's limit of 20?** It does here, as in a comparison, so 21 names get 400 even if some are the same. In the figures it counts once.
+- **May a setting be `best` when only some of its runs were cancelled?** The ticket on cancelling has a ranking go by the runs that are left, but rule 12 needs all of a setting's runs to have finished, and the ticket doesn't lift it. The cancelled runs may be just the ones that would have been too slow, such as those with loss. So the rule stands. Such a setting gets its verdict and its place from the runs that are left, and `best` is the first item that `meets` and has no cancelled run, if there is one.
+- **Should a ranking's item count its cancelled runs?** It does here, in `totals.runs.cancelled`, so that I can see why it isn't `best`. They add to no other figure.
 
 ## Rules that must always hold
 1. Only a node itself raises its incarnation number, and that number never decreases.
@@ -17,6 +18,8 @@
 11. A sheet shows a count of deaths only if some finished run stands behind it.
 12. A setting is never `best` unless all of its runs finished, and every real death in them was detected within my deadline.
 13. Every detection time agrees with the run's own views, and no total leaves out an undetected death.
+14. Once my cancel is answered, none of that sweep's runs starts, finishes or fails, even after a restart.
+15. Cancelling never costs me a finished run's results, and never touches a run outside that sweep.
 
 ## Other rules
 - A live node refutes once it's told, and nobody writes to a suspect specially. Hearing too late is a false death.
@@ -31,18 +34,20 @@
 - A loss or a cut link decides a message's fate as it's sent, so one that's already on its way still arrives.
 - Losses that overlap each take their own share. A fault is refused if it names an unknown node, links a node to itself, doesn't end after it begins, or doesn't begin before the run ends. One that merely changes nothing, such as a pause after a crash, is accepted. A sweep with a repeated value is refused.
 - The false-death rate is for each hour that a node hadn't crashed. Rates count only finished runs, and are null or blank when there's nothing to divide by.
-- In comparison.csv, each sweep has `finished_runs`, `failed_runs` and `pending_runs`, which counts those queued or running. They're numbers wherever it has runs in the row, and its deaths are blank until one has finished. Where it has no runs, all of its cells are blank. The JSON comparison has counts of 0 and null times until a run finishes, beside its runs of each status.
+- In comparison.csv, each sweep has `finished_runs`, `failed_runs`, `pending_runs`, which counts those queued or running, and `cancelled_runs`. They're numbers wherever it has runs in the row, and its deaths are blank until one has finished. Where it has no runs, all of its cells are blank. The JSON comparison has counts of 0 and null times until a run finishes, beside its runs of each status.
 - A comparison matches rows by parameters alone, even if the sweeps differ in faults, seeds or duration.
-- A ranking with an unknown sweep gets 404, even if another isn't measured yet.
+- A ranking with an unknown sweep gets 404, even if another isn't measured yet. A repeated sweep counts toward its limit of 20.
+- A sweep didn't try a setting if all of its runs of that setting were cancelled. So a sweep that was cancelled whole leaves no setting that `meets` in a ranking with it.
 - Runs that finished before detection was measured are measured from their logs after the upgrade, each team's newest first, with teams taking turns. One with no real death counts as measured at once. No stream says `changed` when a run is measured.
-- A run whose log would pass a limit fails, with `too_many_events` or `over_quota`, and keeps no results. A sweep is `finished` once all of its runs have ended, even if some failed.
+- A run whose log would pass a limit fails, with `too_many_events` or `over_quota`, and keeps no results. A sweep is `finished` once all of its runs have ended, even if some failed or were cancelled.
+- A cancelled run's log stops counting toward the quota at once, and is removed in the background. A worker that has the run ends its turn first, and that work is dropped. Like deleting, cancelling works while the disk is full.
 - Runs that an earlier release left waiting go on, as quick runs if they are.
 - Once a run's detection times are saved, an earlier release won't start on the data unless it's told to drop them, as its log explains. This release then measures those runs again when it returns. One from before quick runs leaves unfinished runs waiting until then.
 - After a restart, a run that was in progress begins again from its seed.
 - Memory isn't set aside for quick runs.
 - Short memory never fails a run. The run waits, and may begin again from its seed, showing `running` meanwhile. A run fails with `internal_error` only if the simulation itself has a bug.
 - A sweep's runs are listed and deleted only with the sweep.
-- A team can have 50,000 single runs waiting, quick or not, and as many from sweeps. A deleted run counts toward that until those ahead of it have started.
+- A team can have 50,000 single runs waiting, quick or not, and as many from sweeps. A deleted or cancelled run counts toward that until those ahead of it have started.
 - Anyone may sign up, and turns go by team, so someone with many teams gets many turns.
 - A key belongs to its team, and outlives its maker's membership.
 - The service has no pages of its own, only the JSON and the event streams that a page needs.
