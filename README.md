@@ -164,7 +164,7 @@ The compiler also checks that a simulation uses no clock, system randomness or o
 - **The numbers that users read** are worked out again from the event logs, and compared with the run, the report, the sweep's list, the comparison and both sheets.
 - **Detection times** of generated runs are compared with a look at every view at every millisecond, and **rankings** of generated runs are audited by separate code.
 - That old runs get the same times as new ones, despite crashes, disk faults and deletions while they're measured.
-- **Outsiders** get the same replies whether or not another team has a sweep and its run, in a test that finds the routes by itself. That run is tiny, so a second test has a fuller one, for a list of routes that leaves out the ranking. Scenes check that another team's member or key is refused a stream just as for a missing id, and that a removed member or a revoked key loses an open one.
+- **Outsiders** get the same replies whether or not another team has a sweep and its run, in a test that finds the routes by itself. That run is tiny, so a second test has a fuller one, and finds every route but the ranking. Scenes check that another team's member or key is refused a stream just as for a missing id, and that a removed member or a revoked key loses an open one.
 - That a seed gives the same log however the run is divided into turns, after a restart, and from one release to the next.
 - That quick and longer runs don't wait for each other's places, beside generated crowds whose runs never end, and on the built server beside 60 busy teams.
 - Storing and serving logs and timelines, that turns are fair and short, and that an accepted run survives crashes, disk faults and short memory.

@@ -42,7 +42,12 @@ claim never uses saved_state.Database.write except [access.write, teams.create]
 // another.
 claim never uses saved_state.Tx.withhold_stored_responses
 
-pub fn add_routes(edit router: http.Router<Text>, capacity: runner.Capacity) {
+// Only privacy.tests leaves out the ranking, and it says why.
+pub fn add_routes(
+  edit router: http.Router<Text>,
+  capacity: runner.Capacity,
+  has_ranking: Bool = true,
+) {
   accounts.add_routes(edit router)
   teams.add_routes(edit router)
   keys.add_routes(edit router)
@@ -53,7 +58,7 @@ pub fn add_routes(edit router: http.Router<Text>, capacity: runner.Capacity) {
     results.add_routes(edit group)
     sweeps.add_routes(edit group)
     comparison.add_routes(edit group)
-    ranking.add_routes(edit group)
+    if has_ranking { ranking.add_routes(edit group) }
     downloads.add_routes(edit group)
     live.add_routes(edit group)
   })

@@ -14,12 +14,6 @@ import ./main
 import ./state { database }
 import ./workers { Workers }
 import ./runner
-import ./accounts
-import ./teams
-import ./keys
-import ./sweeps
-import ./comparison
-import ./downloads
 
 const one_run_sweep = small_sweep.replace("[1, 2]", "[1]").replace("[4000, 60000]", "[4000]")
 
@@ -61,16 +55,7 @@ fn serve_without_ranking() {
 
   with saved_state.Store = saved_state_disk.open(database), Workers = work_queue.new(1024) {
     http.serve("127.0.0.1", 8090, http.Config {}, main.sign_in, http.coded_errors, router => {
-      accounts.add_routes(edit router)
-      teams.add_routes(edit router)
-      keys.add_routes(edit router)
-      runs.add_routes(edit router)
-      results.add_routes(edit router)
-      sweeps.add_routes(edit router)
-      comparison.add_routes(edit router)
-      downloads.add_routes(edit router)
-      live.add_routes(edit router)
-      runner.start(edit router, capacity)
+      main.add_routes(edit router, capacity, has_ranking: false)
       router.background(() => workers.serve(capacity.workers))
     }, store: database.upkeep())
   }
