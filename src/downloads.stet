@@ -124,6 +124,7 @@ const total_headings: List<Text> = [
   "finished_runs",
   "failed_runs",
   "pending_runs",
+  "cancelled_runs",
   "false_deaths",
   "false_deaths_while_paused",
   "false_deaths_per_node_hour",
@@ -145,6 +146,7 @@ fn total_cells(totals: Totals?) -> List<Text> {
     shows(total_headings, result, "finished_runs", "{runs.finished}")
       and shows(total_headings, result, "failed_runs", "{runs.failed}")
       and shows(total_headings, result, "pending_runs", "{runs.queued + runs.running}")
+      and shows(total_headings, result, "cancelled_runs", "{runs.cancelled}")
   }
 
   claim if totals is some(known) and known.runs.finished > 0 {
@@ -167,6 +169,7 @@ fn total_cells(totals: Totals?) -> List<Text> {
     cell(totals?.runs.finished),
     cell(totals?.runs.failed),
     cell(totals.map(known => known.runs.queued + known.runs.running)),
+    cell(totals?.runs.cancelled),
     cell(measured?.false_deaths),
     cell(measured?.false_deaths_while_paused),
     cell(measured?.false_deaths_per_node_hour),

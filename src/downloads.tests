@@ -38,8 +38,8 @@ test "a comparison downloads side by side, blank where a sweep has no runs" with
       "1. timeouts: missed_death_rate,1. timeouts: undetected_deaths,1. timeouts: median_detection_ms,1. timeouts: max_detection_ms,2. slow: finished_runs"
     )
     expect lines[1..] == [
-      "5,1000,2,4000,2,0,2,0,0,2,2,{7200.0 / 790.0},2,0,0,0,5106,6699,,,,,,,,,,,,",
-      "5,1000,2,60000,2,0,2,0,0,0,0,0,2,2,1,2,,,2,0,0,0,0,0,2,2,1,2,,",
+      "5,1000,2,4000,2,0,2,0,0,0,2,2,{7200.0 / 790.0},2,0,0,0,5106,6699,,,,,,,,,,,,,",
+      "5,1000,2,60000,2,0,2,0,0,0,0,0,0,2,2,1,2,,,2,0,0,0,0,0,0,2,2,1,2,,",
     ]
   })
 }
@@ -59,10 +59,11 @@ test "a row whose runs all failed says so, and has no counts of deaths" with sce
     wait_for_status(ann, sweep)
 
     lines = lines_of(ann.get("{team}/comparison.csv?sweep={id_of(sweep)}"))
-    expect lines[1..]
-      == ["20,1000,3,5000,3,0,3,0,0,0,0,0,3,0,0,0,7684,8689", "20,1000,3,5000,3,0.4,0,3,0,,,,,,,,,"]
+    expect lines[1..] == [
+      "20,1000,3,5000,3,0,3,0,0,0,0,0,0,3,0,0,0,7684,8689", "20,1000,3,5000,3,0.4,0,3,0,0,,,,,,,,,",
+    ]
     expect lines[0].contains(
-      "loss_rate,1. loss: finished_runs,1. loss: failed_runs,1. loss: pending_runs,1. loss: false_deaths,"
+      "loss_rate,1. loss: finished_runs,1. loss: failed_runs,1. loss: pending_runs,1. loss: cancelled_runs,1. loss: false_deaths,"
     )
   })
 }
@@ -78,10 +79,10 @@ test "a row whose runs haven't ended says so, and has no counts of deaths" with 
     scenarios.set_disk_fault(:slow(1s))
     sweep = submit_sweep(ann, team, loss_sweep.replace("[0, 0.4]", "[0]"))
     alone = "{team}/comparison.csv?sweep={id_of(sweep)}"
-    expect lines_of(ann.get(alone))[1..] == ["20,1000,3,5000,3,0,0,0,3,,,,,,,,,"]
+    expect lines_of(ann.get(alone))[1..] == ["20,1000,3,5000,3,0,0,0,3,0,,,,,,,,,"]
     expect lines_of(ann.get("{alone}&sweep={id_of(other)}"))[1..] == [
-      "5,1000,2,4000,2,0,,,,,,,,,,,,,2,0,0,2,2,{7200.0 / 790.0},2,0,0,0,5106,6699",
-      "20,1000,3,5000,3,0,0,0,3,,,,,,,,,,,,,,,,,,,,,",
+      "5,1000,2,4000,2,0,,,,,,,,,,,,,,2,0,0,0,2,2,{7200.0 / 790.0},2,0,0,0,5106,6699",
+      "20,1000,3,5000,3,0,0,0,3,0,,,,,,,,,,,,,,,,,,,,,,",
     ]
   })
 }
@@ -98,4 +99,9 @@ test "a row ends with its undetected deaths and its median and longest detection
     expect lines[4].starts_with("20,1000,3,5000,3,0.2,") and lines[4].ends_with(",0,6706,7672")
     expect lines[7].starts_with("20,1000,3,90000,3,0,") and lines[7].ends_with(",3,,")
   })
+}
+
+test "a row counts its cancelled runs after those that are pending" {
+  runs = sweeps.RunCounts { queued: 1, running: 2, failed: 4, cancelled: 5 }
+  expect total_cells(Totals { runs }).join(",") == "0,4,3,5,,,,,,,,,"
 }

@@ -33,6 +33,8 @@ fn finished_run(state: State, viewer: Viewer, id: Str) -> Run {
     :finished(_) => run
     :queued | :running => fail error.conflict("the run hasn't finished yet", "not_finished")
     :failed(_) => fail error.conflict("the run failed, so it has no results", "run_failed")
+    :cancelled =>
+      fail error.conflict("the run was cancelled, so it has no results", "run_cancelled")
   }
 }
 

@@ -358,7 +358,7 @@ test "an old sweep has no detection figures and no ranking until all of its runs
     expect ann.get(compared)
       .json_at("sweeps.0.totals")
       .ends_with(`"undetected_deaths":null,"median_detection_ms":null,"max_detection_ms":null}`)
-    expect ann.get(sheet).body.lines()[3] == "20,1000,3,5000,3,0,3,0,0,0,0,0,3,0,0,,,"
+    expect ann.get(sheet).body.lines()[3] == "20,1000,3,5000,3,0,3,0,0,0,0,0,0,3,0,0,,,"
 
     ranked = "{team}/ranking?{chosen}&deadline_ms=7690"
     expect is_not_measured(ann.get(ranked))

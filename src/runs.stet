@@ -17,7 +17,7 @@ pub fn add_routes(edit router: http.Router<Text>) {
   router.write("DELETE /teams/:team/runs/:id", delete)
 }
 
-pub type Status = queued | running | finished | failed
+pub type Status = queued | running | finished | failed | cancelled
 
 // Lists leave out `faults`. `event_count` is how much of the log has been saved.
 pub data RunReply is Json {
@@ -62,6 +62,7 @@ pub fn RunReply.of(id: Str, run: Run) -> RunReply {
     :running => RunReply { ..queued, status: :running }
     :finished(counts) => RunReply { ..queued, status: :finished, counts }
     :failed(failure) => RunReply { ..queued, status: :failed, failure }
+    :cancelled => RunReply { ..queued, status: :cancelled }
   }
 }
 

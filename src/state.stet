@@ -58,13 +58,13 @@ pub fn Order.scenario(self, script: StoredScript) -> Scenario {
 }
 
 pub type Failure = too_many_events | over_quota | internal_error
-pub type Progress = queued | running | finished(Counts) | failed(Failure)
+pub type Progress = queued | running | finished(Counts) | failed(Failure) | cancelled
 
 // A run goes through these stages in order, and never changes once it has ended.
 pub table stage(progress: Progress) -> Size {
-  :queued                    => 0
-  :running                   => 1
-  :finished(_) or :failed(_) => 2
+  :queued                                  => 0
+  :running                                 => 1
+  :finished(_) or :failed(_) or :cancelled => 2
 }
 
 // `event_count` and `log_bytes` are for the part of the log that has been saved.
@@ -144,6 +144,10 @@ fn State.progress(self, key: Key, reader: Reader) -> Progress? {
   stored.read(reader)?.progress
 }
 
+fn State.has_sweep_ended(self, sweep: Key) -> Bool {
+  @runs.sum_by(it => it.sweep, sweep) == stage(:cancelled) * @runs.count_by(it => it.sweep, sweep)
+}
+
 fn State.report_matches_run(self, key: Key, reader: Reader) -> Bool {
   stored = @outcomes.get(key)
   some(:finished(counts)) = @progress(key, reader) else return stored is none
@@ -210,6 +214,21 @@ pub State is saved_state.Stored {
 
     tx.guard_rule("a run only moves forward, and is fixed once it has ended", moves_forward)
 
+    cancels_whole_sweep = runs.all_changes(before.runs, ((team, _), _, now) => {
+      run = now?.read(private_rows.read_as(team)) else return true
+      if run.progress is not :cancelled { return true }
+      after.role(team, tx.user_id) is not none
+        and run.order.sweep is some(sweep)
+        and after.has_sweep_ended((team, sweep))
+        and run.event_count == 0
+        and run.log_bytes == 0
+    })
+
+    tx.guard_rule(
+      "only a member cancels a run, with the rest of its sweep, and it then counts no log",
+      cancels_whole_sweep,
+    )
+
     are_fixed = scripts.all_changes(before.scripts, (_, was, now) => was is none or now is none)
       and outcomes.all_changes(before.outcomes, (_, was, now) => was is none or now is none)
 
@@ -250,12 +269,12 @@ pub State is saved_state.Stored {
       if now is some(chunk) {
         chunk.owner == team and progress == :running
       } else {
-        progress is none | some(:failed(_))
+        progress is none | some(:failed(_) | :cancelled)
       }
     })
 
     tx.guard_rule(
-      "a log is written while its run is running, and stays unless that fails or goes",
+      "a log is written while its run is running, and stays unless that fails, is cancelled or goes",
       logs_stay,
     )
 

@@ -39,6 +39,10 @@ fn put_run(edit state: State, id: Str, run: Run = queued) {
   state.runs.put(("red", id), Private("red", run))
 }
 
+fn in_sweep(sweep: Text?, progress: Progress) -> Run {
+  Run { order: Order { ..queued.order, sweep }, progress }
+}
+
 const one_false_death = Outcome {
   false_deaths: [outcome.FalseDeaths { node: 0, count: 1, while_paused: 0 }],
   real_deaths: [],
@@ -67,7 +71,8 @@ fn put_chunk(edit state: State, id: Str, position: Int, owner: Str = "red") {
 
 // Returns whether the rules let `user_id` make this edit, starting from a State in which Ann owns
 // the team "red", and Bo and Cy are members. It has a run named for each status, and a chunk
-// of each one's log. The runs "measured" and "unmeasured" have a real death.
+// of each one's log. The runs "measured" and "unmeasured" have a real death. "s1" and "s2" are a
+// sweep's two runs, which haven't ended.
 fn is_allowed(user_id: Str, make_edit: fn(edit State)) -> Bool {
   var before = State {}
   before.teams.put("red", team_of("ann"))
@@ -84,7 +89,13 @@ fn is_allowed(user_id: Str, make_edit: fn(edit State)) -> Bool {
   finish_with_death(edit before, "unmeasured", [1])
   before.detections.remove(("red", "unmeasured"))
   put_run(edit before, "failed", Run { ..queued, progress: :failed(:over_quota) })
-  for id in ["queued", "running", "finished", "failed"] { put_chunk(edit before, id, 0) }
+  put_run(edit before, "cancelled", in_sweep("stopped", :cancelled))
+  put_run(edit before, "s1", in_sweep("going", :running))
+  put_run(edit before, "s2", in_sweep("going", :queued))
+  for id in ["queued", "running", "finished", "failed", "cancelled"] {
+    put_chunk(edit before, id, 0)
+  }
+
   before.scripts.put(("red", "queued"), Private("red", StoredScript { faults: [] }))
   var after = copy before, tx = saved_state.fake_tx(user_id, Moment.epoch())
   make_edit(edit after)
@@ -173,7 +184,7 @@ fn put_detections(
 }
 
 test "detection times are for every real death in a report, and are fixed until it goes" {
-  id = each("queued", "running", "finished", "unmeasured", "failed", "deleted")
+  id = each("queued", "running", "finished", "unmeasured", "failed", "cancelled", "deleted")
   expect is_allowed("", state => put_detections(edit state, id, [1])) == (id == "unmeasured")
   expect not is_allowed("", state => put_detections(edit state, id, []))
   expect not is_allowed("", state => put_detections(edit state, id, [1], owner: "blue"))
@@ -192,10 +203,11 @@ test "detection times are for every real death in a report, and are fixed until 
   expect not is_allowed("", state => finish_with_death(edit state, "running", []))
 }
 
-test "a log is written while its run is running, and stays unless that fails or goes" {
-  id = each("queued", "running", "finished", "failed")
+test "a log is written while its run is running, and stays unless that fails, is cancelled or goes" {
+  id = each("queued", "running", "finished", "failed", "cancelled")
   expect is_allowed("", state => put_chunk(edit state, id, 1)) == (id == "running")
-  expect is_allowed("", state => state.logs.remove(("red", id, 0))) == (id == "failed")
+  expect is_allowed("", state => state.logs.remove(("red", id, 0)))
+    == (id is "failed" | "cancelled")
   expect not is_allowed("", state => put_chunk(edit state, id, 1, owner: "blue"))
   expect not is_allowed("", state => put_chunk(edit state, "deleted", 0))
   expect is_allowed("ann", state => {
@@ -207,7 +219,7 @@ test "a log is written while its run is running, and stays unless that fails or 
 
 test "a team keeps at most 50,000 runs" {
   total = each(50_000, 50_001)
-  expect is_allowed("ann", state => for i in 6..total { put_run(edit state, "{i}") })
+  expect is_allowed("ann", state => for i in 9..total { put_run(edit state, "{i}") })
     == (total == 50_000)
 }
 
@@ -221,6 +233,39 @@ test "a run only moves forward, and is fixed once it has ended" {
   expect not is_allowed("", state => put_run(edit state, "failed", failed))
   expect not is_allowed("", state => put_run(edit state, "running", queued))
   expect not is_allowed("ann", state => put_run(edit state, "queued", reseeded))
+}
+
+test "a cancelled run never starts, finishes or fails" {
+  progress =
+    each(Progress.queued, :running, :finished(Counts { false_deaths: 1 }), :failed(:over_quota))
+  id = each("s1", "cancelled")
+  sweep = if id == "s1" { "going" } else { "stopped" }
+  expect (id == "s1" and progress is not :queued) == is_allowed("", state => {
+    put_run(edit state, id, in_sweep(sweep, progress))
+    if progress is :finished(_) {
+      state.outcomes.put(("red", id), Private("red", one_false_death))
+    }
+  })
+}
+
+fn put_runs(edit state: State, ids: [Str], run: Run) {
+  for id in ids { put_run(edit state, id, run) }
+}
+
+test "only a member cancels a run, with the rest of its sweep, and it then counts no log" {
+  cancelled = in_sweep("going", :cancelled)
+  user = each("bo", "di", "")
+  expect is_allowed(user, state => put_runs(edit state, ["s1", "s2"], cancelled)) == (user == "bo")
+  for id in ["s1", "s2"] {
+    expect not is_allowed(user, state => put_run(edit state, id, cancelled))
+  }
+
+  for with_log in [Run { ..cancelled, event_count: 1 }, Run { ..cancelled, log_bytes: 1 }] {
+    expect not is_allowed(user, state => put_runs(edit state, ["s1", "s2"], with_log))
+  }
+
+  single = in_sweep(none, :cancelled)
+  expect not is_allowed(user, state => put_runs(edit state, ["queued", "running"], single))
 }
 
 fn put_sweep(edit state: State, id: Str) {

@@ -24,7 +24,13 @@ pub fn runs_of(state: State, viewer: Viewer, id: Str) -> List<(Text, Run)> {
   rows.map((((_, run_id), stored)) => (copy run_id, viewer.open(stored)))
 }
 
-pub data RunCounts { queued: Size = 0, running: Size = 0, finished: Size = 0, failed: Size = 0 }
+pub data RunCounts {
+  queued: Size = 0,
+  running: Size = 0,
+  finished: Size = 0,
+  failed: Size = 0,
+  cancelled: Size = 0,
+}
 
 pub fn RunCounts.add(edit self, run: Run) {
   match run.progress {
@@ -32,10 +38,11 @@ pub fn RunCounts.add(edit self, run: Run) {
     :running => @running += 1
     :finished(_) => @finished += 1
     :failed(_) => @failed += 1
+    :cancelled => @cancelled += 1
   }
 }
 
-// A sweep has finished once all of its runs have ended, even if some of them failed.
+// A sweep has finished once all of its runs have ended, even if some failed or were cancelled.
 fn RunCounts.status(self) -> Status {
   if @queued + @running == 0 { return :finished }
   if @running + @finished + @failed == 0 { :queued } else { :running }

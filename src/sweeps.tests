@@ -13,7 +13,8 @@ test "a sweep runs every combination, and each run is the same as if submitted a
     team = create_team(ann, "red")
     sweep = submit_sweep(ann, team)
     wait_for_status(ann, sweep)
-    expect ann.get(sweep).json_at("runs") == `{"queued":0,"running":0,"finished":4,"failed":0}`
+    expect ann.get(sweep).json_at("runs")
+      == `{"queued":0,"running":0,"finished":4,"failed":0,"cancelled":0}`
     expect ann.get("{team}/sweeps").text_at("items.0.name") == "timeouts"
     expect ann.get("{team}/runs").int_at("items.size") == 0
 
