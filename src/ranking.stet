@@ -61,13 +61,21 @@ data Item {
 
 Item is Json { writes_null = true }
 
+// A verdict passes over cancelled runs, but any of them might have had a late death. So they keep
+// their setting from being the best (rule 12 in NOTES.md).
+fn Item.may_be_best(self) -> Bool { @verdict is :meets and @totals.runs.cancelled == 0 }
+
 // `runs` are all of those that have this setting, in the order in which they win ties.
 fn Item.of(setting: Setting, runs: [Sample], sweeps: [Text], deadline_ms: TimeMs) -> Item {
   claim if succeeds { result.setting == setting }
   claim if succeeds and result.verdict is :meets {
     every sample in runs {
-      sample.run.progress is :finished(_) and sample.is_detected_within(deadline_ms)
+      sample.run.progress is :finished(_) | :cancelled and sample.is_detected_within(deadline_ms)
     }
+  }
+
+  claim if succeeds and result.may_be_best() {
+    every sample in runs { sample.run.progress is :finished(_) }
   }
 
   var late_deaths = 0, slowest: (Delay, Text)? = none
@@ -79,8 +87,10 @@ fn Item.of(setting: Setting, runs: [Sample], sweeps: [Text], deadline_ms: TimeMs
   }
 
   is_proven = slowest is not none
-    and runs.all(sample => sample.run.progress is :finished(_))
-    and sweeps.all(id => runs.any(sample => sample.run.order.sweep == id))
+    and runs.all(sample => sample.run.progress is :finished(_) | :cancelled)
+    and sweeps.all(
+      id => runs.any(sample => sample.run.order.sweep == id and not sample.is_cancelled())
+    )
 
   Item {
     setting,
@@ -110,15 +120,16 @@ fn rank(runs: [Sample], sweeps: [Text], deadline_ms: TimeMs) -> Ranking {
   var items = List<Item>()
   for setting, alike in runs.group_by(sample => Setting.of(sample)) {
     invariant every item in items {
-      item.verdict is not :meets or is_safe(item.setting, runs, deadline_ms)
+      not item.may_be_best() or is_safe(item.setting, runs, deadline_ms)
     }
 
+    if alike.all(sample => sample.is_cancelled()) { continue }
     items.push(Item.of(setting, alike, sweeps, deadline_ms))
   }
 
   items.sort_by(item => item.sort_key())
-  is_settled = runs.all(sample => sample.run.progress is :finished(_) | :failed(_))
-  if is_settled and items.first() is some(first) and first.verdict is :meets {
+  is_settled = runs.all(sample => sample.run.progress is :finished(_) | :failed(_) | :cancelled)
+  if is_settled and items.first_where(item => item.may_be_best()) is some(first) {
     return Ranking { best: first.setting, items }
   }
 

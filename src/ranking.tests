@@ -155,6 +155,7 @@ fn RunSketch.setting(self) -> Setting {
 
 fn RunSketch.progress(self) -> Progress {
   match @trouble {
+    (2, 2) | (2, 3) | (3, 0) => :cancelled
     (3, 1) => :queued
     (3, 2) => :running
     (3, 3) => :failed(:over_quota)
@@ -163,6 +164,8 @@ fn RunSketch.progress(self) -> Progress {
 }
 
 fn RunSketch.is_finished(self) -> Bool { @progress() is :finished(_) }
+
+fn RunSketch.is_cancelled(self) -> Bool { @progress() is :cancelled }
 
 fn RunSketch.size(self) -> Int {
   if @is_large { 8 } else { 4 }
@@ -202,7 +205,9 @@ const last = 1000
 
 // Checks one item by the ticket's words, and returns what it should be ordered by.
 fn audit_item(item: Item, all: [RunSketch], deadline_ms: Int) -> (Int, F64, Int, List<Int>) {
-  own = all.filter(run => run.setting() == item.setting)
+  own = all.filter(run => run.setting() == item.setting and not run.is_cancelled())
+  expect item.totals.runs.cancelled == all.count(run => run.setting() == item.setting) - own.size
+
   finished = own.filter(run => run.is_finished())
   times = finished.flat_map(run => run.deaths.map(death => Int(death else return last))).sorted()
   late = times.count(time => time > deadline_ms)
@@ -250,30 +255,66 @@ test "any runs are ranked as the ticket's words say" (
   Ranking { best, items } =
     rank(List.filled_by(all.size, at => all[at].sample("{at}")), sweeps, deadline_ms)
   expect items.map(item => item.setting).sorted()
-    == Set.of(all.map(run => run.setting())).keys().sorted()
+    == Set.of(all.filter(run => not run.is_cancelled()).map(run => run.setting())).keys().sorted()
   expect items.map(item => audit_item(item, all, deadline_ms)).is_sorted()
 
   is_pending = all.any(run => run.progress() is :queued | :running)
+  fully_run =
+    items.filter(item => all.all(run => run.setting() != item.setting or run.is_finished()))
   expect best
-    == if items.first()?.verdict == :meets and not is_pending {
-      items.first()?.setting
+    == if fully_run.first()?.verdict == :meets and not is_pending {
+      fully_run.first()?.setting
     } else {
       none
     }
 }
 
-test "no setting is the best while another's run is still to end" {
-  good = RunSketch {
-    sweep: 0,
-    choice: 0,
-    is_large: false,
-    trouble: (0, 0),
-    false_deaths: 0,
-    deaths: [1],
-  }
+const good = RunSketch {
+  sweep: 0,
+  choice: 0,
+  is_large: false,
+  trouble: (0, 0),
+  false_deaths: 0,
+  deaths: [1],
+}
 
+test "no setting is the best while another's run is still to end" {
   other = RunSketch { ..good, choice: 1, trouble: (3, each(1, 2, 3)) }
   ranking = rank([good.sample("a"), other.sample("b")], ["0"], 1)
   expect ranking.items.map(item => item.verdict) == [:meets, :unproven]
   expect (ranking.best == good.setting()) == (other.progress() is :failed(_))
+}
+
+fn RunSketch.cancelled(self) -> RunSketch { RunSketch { ..self, trouble: (3, 0) } }
+
+fn rank_sketches(all: [RunSketch]) -> Ranking {
+  rank(all.map(run => run.sample("a")), Set.of(all.map(run => "{run.sweep}")).keys(), 1)
+}
+
+test "a setting with a cancelled run is ranked by those that are left, but is never the best" {
+  partly = [good, good.cancelled()]
+  alone = rank_sketches(partly)
+  expect alone.items.map(item => item.verdict) == [:meets] and alone.best is none
+
+  worse = RunSketch { ..good, choice: 1, false_deaths: 1 }
+  both = rank_sketches(partly + [worse])
+  expect both.items.map(item => (item.setting, item.verdict, item.totals.runs.cancelled))
+    == [(good.setting(), :meets, 1), (worse.setting(), :meets, 0)]
+  expect both.best == worse.setting()
+}
+
+test "a sweep whose runs of a setting were all cancelled didn't try it" {
+  other = RunSketch { ..good, choice: 1 }
+  expect rank_sketches([good.cancelled()]) == Ranking { best: none, items: [] }
+
+  one = rank_sketches([good, other.cancelled()])
+  expect one.items.size == 1 and one.best == good.setting()
+
+  two = rank_sketches([
+    good,
+    other.cancelled(),
+    RunSketch { ..good, sweep: 1 },
+    RunSketch { ..other, sweep: 1 },
+  ])
+  expect two.items.map(item => item.verdict) == [:meets, :unproven] and two.best == good.setting()
 }

@@ -24,6 +24,8 @@ pub fn known_ms(delay: Delay) -> Int? {
 // none if the run's deaths haven't been measured yet.
 pub data Sample { id: Text, run: Run, crashed_node_ms: Int, delays: Frozen<List<Delay>>? }
 
+pub fn Sample.is_cancelled(self) -> Bool { @run.progress is :cancelled }
+
 // Returns a sweep's runs in the order that they're listed in.
 pub fn of_sweep(state: State, viewer: Viewer, sweep_id: Str) -> List<Sample> {
   sweep = viewer.open(state.sweeps.get(viewer.key(sweep_id)))
