@@ -41,6 +41,7 @@ fn set_up_customer(name: Str) -> Customer {
       (member, "PUT DELETE /teams/:team/members/*"),
       (member, "GET POST DELETE /teams/:team/keys/*"),
       (rig, "PUT DELETE /*"),
+      (rig, "POST /teams/:team/sweeps/:id/cancel"),
     ],
     leavers: [
       (spare, owner.new_request("DELETE", spare_seat, "")),

@@ -76,7 +76,8 @@ Purges is jobs.Queue {
 
 const chunks_per_purge = 100
 
-// A deleted run's job stays until its turn comes, so the limit on runs doesn't bound the jobs.
+// A deleted or cancelled run's job stays until its turn comes, so the limit on runs doesn't bound
+// the jobs.
 const max_jobs_per_line = 50_000
 
 // Sweeps wait in a line of their own, so they don't hold up their own team's single runs.
@@ -119,6 +120,18 @@ pub fn remove(edit state: State, edit tx: Tx, viewer: Viewer, id: Str) {
   state.runs.remove(viewer.key(id))
   state.outcomes.remove(viewer.key(id))
   state.detections.remove(viewer.key(id))
+  discard_log(edit tx, viewer, id, run)
+}
+
+// Cancels a run, unless it has ended. If it's in progress, it stops after its current turn.
+pub fn cancel(edit state: State, edit tx: Tx, viewer: Viewer, id: Str) {
+  run = viewer.open(state.runs.get(viewer.key(id)))
+  if run.progress is not :queued | :running { return }
+  state.runs.put(viewer.key(id), viewer.seal(Run { order: run.order, progress: :cancelled }))
+  discard_log(edit tx, viewer, id, run)
+}
+
+fn discard_log(edit tx: Tx, viewer: Viewer, id: Str, run: Run) {
   if run.event_count > 0 {
     Purges {}.add(edit tx, viewer.team(), RunId { team: viewer.team(), run: id })
   }
@@ -168,18 +181,19 @@ pub fn start(edit router: http.Router<Text>, capacity: Capacity) {
   start_backfill(edit router)
 }
 
-type Ending = finished(Outcome, Detections) | failed(Failure) | deleted
+// A run is `unwanted` once it has been deleted or cancelled.
+type Ending = finished(Outcome, Detections) | failed(Failure) | unwanted
 
 fn simulate_run(id: RunId, capacity: Capacity) -> Ending {
   scenario =
-    database.change(rules.no_caller(), (state, _) => begin(edit state, id)) else return :deleted
+    database.change(rules.no_caller(), (state, _) => begin(edit state, id)) else return :unwanted
 
   began = Clock.monotonic()
   var work = Frozen.of(Work(scenario)), saved = Saved {}
   while not work.simulation.is_over() {
     patience = min(Clock.monotonic() - began, max_patience)
     work = workers.take_turn(id.team, work, patience) else return :failed(:internal_error)
-    if not database.state().runs.has((id.team, id.run)) { return :deleted }
+    if wanted_run(database.state(), id) is none { return :unwanted }
     if work.event_count > capacity.events_per_run { return :failed(:too_many_events) }
     if work.chunks.is_empty() { continue }
 
@@ -194,10 +208,17 @@ fn simulate_run(id: RunId, capacity: Capacity) -> Ending {
   :finished(Outcome.of(work.simulation.cluster), Detections { deaths })
 }
 
-// Returns none if the run has been deleted.
+// Returns none if the run has been deleted or cancelled.
+fn wanted_run(state: State, id: RunId) -> Run? {
+  viewer = access.viewer_for_job(id.team)
+  run = viewer.open(try state.runs.get(viewer.key(id.run)))
+  if run.progress is :cancelled { none } else { run }
+}
+
+// Changes nothing, and returns none, if the run has been deleted or cancelled.
 fn update_run(edit state: State, id: RunId, change: fn(edit Run)) -> Run? {
   viewer = access.viewer_for_job(id.team)
-  var run = viewer.open(try state.runs.get(viewer.key(id.run)))
+  var run = try wanted_run(state, id)
   change(edit run)
   state.runs.put(viewer.key(id.run), viewer.seal(run))
   run
@@ -227,7 +248,7 @@ fn save_chunks(
   _ = update_run(edit state, id, run => {
     run.event_count = work.event_count - work.unpacked.size
     run.log_bytes = bytes
-  }) else fail Stop { ending: :deleted }
+  }) else fail Stop { ending: :unwanted }
 
   if state.runs.sum_by(it => it.log_bytes, id.team) > capacity.log_bytes_per_team {
     fail Stop { ending: :failed(:over_quota) }
@@ -243,7 +264,7 @@ fn save_chunks(
 fn save_ending(edit state: State, edit tx: Tx, id: RunId, ending: Ending) {
   viewer = access.viewer_for_job(id.team)
   match ending {
-    :deleted => {}
+    :unwanted => {}
     :failed(failure) => {
       _ = update_run(edit state, id, run => run = Run {
         order: run.order,

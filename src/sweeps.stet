@@ -15,6 +15,7 @@ pub fn add_routes(edit router: http.Router<Text>) {
   router.read("GET /teams/:team/sweeps", list)
   router.read("GET /teams/:team/sweeps/:id", show)
   router.read("GET /teams/:team/sweeps/:id/runs", list_runs)
+  router.write("POST /teams/:team/sweeps/:id/cancel", cancel)
   router.write("DELETE /teams/:team/sweeps/:id", delete)
 }
 
@@ -114,11 +115,19 @@ fn list(caller: SignedIn<Text>, request: Request, team: Str, wanted: Wanted) -> 
   })
 }
 
+fn describe_with_faults(state: State, viewer: Viewer, id: Str) -> SweepReply {
+  summary = describe(state, viewer, id)
+  SweepReply { ..summary, faults: viewer.open(state.scripts.get(viewer.key(id))).faults }
+}
+
 fn show(caller: SignedIn<Text>, request: Request, team: Str, id: Str) -> SweepReply {
-  access.read(caller, request, team, :see_runs, (state, viewer) => {
-    summary = describe(state, viewer, id)
-    SweepReply { ..summary, faults: viewer.open(state.scripts.get(viewer.key(id))).faults }
-  })
+  access.read(
+    caller,
+    request,
+    team,
+    :see_runs,
+    (state, viewer) => describe_with_faults(state, viewer, id),
+  )
 }
 
 fn list_runs(
@@ -134,6 +143,18 @@ fn list_runs(
     Page.of(rows.page(wanted.cursor, wanted.limit, ((_, run_id), stored) => {
       RunReply.of(run_id, viewer.open(stored))
     }))
+  })
+}
+
+fn cancel(caller: SignedIn<Text>, request: Request, team: Str, id: Str) -> Response {
+  access.write(caller, request, team, :delete, (state, tx, viewer) => {
+    _ = viewer.open(state.sweeps.get(viewer.key(id)))
+    tx.allow_when_full()
+    for (run_id, _) in runs_of(state, viewer, id) {
+      runner.cancel(edit state, edit tx, viewer, run_id)
+    }
+
+    Reply.respond(describe_with_faults(state, viewer, id))
   })
 }
 

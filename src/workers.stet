@@ -58,7 +58,7 @@ pub fn serve(count: Int) {
 }
 
 // A panic would happen again from the same seed. Any other stop, as for memory, may not.
-fn run_turn(work: Frozen<Work>) -> Frozen<Work>? {
+pub fn run_turn(work: Frozen<Work>) -> Frozen<Work>? {
   tasks.isolated(() => {
     some(
       cores.compute(() => Frozen.of(work.value.advanced()))

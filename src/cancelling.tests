@@ -1,0 +1,229 @@
+// Cancelling a sweep. Simulating takes no time in a scene, so these have workers that take a second
+// over each turn, and log it.
+import error
+import tasks
+import server/http
+import server/saved_state
+import server/saved_state_disk
+import server/scenarios { Reply, TestClient, becomes_true }
+import server/work_queue
+import ./clients { add_member, add_rig, create_team, id_of, sign_up, submit_sweep, wait_for_status }
+import ./main
+import ./runner { Capacity }
+import ./state { database }
+import ./workers { Work, Workers }
+
+const turn_line = "a worker took a turn"
+
+fn paced_turn(work: Frozen<Work>) -> Frozen<Work>? {
+  Log.line("{turn_line}")
+  if tasks.sleep(1s) is not :woke { fail error.unavailable("the turn was canceled") }
+  workers.run_turn(work)
+}
+
+fn serve(capacity: Capacity) {
+  with saved_state.Store = saved_state_disk.open(database), Workers = work_queue.new(1024) {
+    http.serve("127.0.0.1", 8090, http.Config {}, main.sign_in, http.coded_errors, router => {
+      main.add_routes(edit router, capacity)
+      router.background(() => {
+        tasks.each_index(capacity.workers, _ => work_queue.worker(Workers, paced_turn))
+      })
+    }, store: database.upkeep())
+  }
+}
+
+fn paced_main(capacity: Capacity) -> u8 {
+  serve(capacity) catch e { panic("the server failed: {e}") }
+  0
+}
+
+const two_workers = Capacity {
+  workers: 2,
+  events_per_run: 1_000_000,
+  log_bytes_per_team: 10_000_000,
+}
+
+fn with_paced_server(capacity: Capacity = two_workers, scene: fn()) {
+  scenarios.run(() => paced_main(capacity), scene)
+}
+
+fn are_workers_idle() -> Bool {
+  since = scenarios.checkpoint()
+  scenarios.wait(20s)
+  not since.was_logged(turn_line)
+}
+
+fn cancel(client: TestClient, sweep: Str) -> Reply { client.post("{sweep}/cancel", "") }
+
+// The paths of a sweep's runs.
+fn runs_of(client: TestClient, team: Str, sweep: Str) -> List<Text> {
+  listed = client.get("{sweep}/runs")
+  List.filled_by(listed.int_at("items.size"), at => "{team}/runs/{listed.text_at("items.{at}.id")}")
+}
+
+// A run's own reply, and then its five kinds of result.
+fn results_of(client: TestClient, run: Str) -> List<Reply> {
+  parts: List<Text> = ["", "/report", "/detection", "/events", "/timeline", "/views"]
+  parts.map(part => client.get("{run}{part}"))
+}
+
+fn bodies_of(client: TestClient, runs: [Text]) -> List<Text> {
+  runs.flat_map(run => results_of(client, run).map(reply => copy reply.body))
+}
+
+fn expect_cancelled(client: TestClient, run: Str) {
+  replies = results_of(client, run)
+  expect replies[0].text_at("status") == "cancelled" and replies[0].int_at("event_count") == 0
+  expect not replies[0].contains(`"counts"`)
+  for refusal in replies[1..] {
+    expect refusal.status() == 409 and refusal.text_at("error") == "run_cancelled"
+  }
+}
+
+// Its first three runs take a few turns, and the others take thousands.
+const sweep_c = """
+  \{"seeds": [1, 2, 3], "duration_ms": 86400000,
+   "parameters": \{"cluster_size": [200], "probe_interval_ms": [60000, 50], "fanout": [3],
+                  "suspicion_timeout_ms": [5000], "indirect_probes": [3]},
+   "faults": [\{"type": "crash", "node": 9, "at_ms": 60000}]}
+  """
+
+// Returns the path of sweep C, once its short runs have finished and two long ones are running.
+fn half_finished(client: TestClient, team: Str) -> Text {
+  sweep = submit_sweep(client, team, sweep_c)
+  wanted = `{"queued":1,"running":2,"finished":3,"failed":0,"cancelled":0}`
+  expect becomes_true(5m, () => client.get(sweep).json_at("runs") == wanted)
+  sweep
+}
+
+fn ranking_of(client: TestClient, team: Str, sweeps: [Text]) -> Reply {
+  client.get(
+    "{team}/ranking?{sweeps.map(sweep => "sweep={id_of(sweep)}&").join("")}deadline_ms=600000"
+  )
+}
+
+// Settings are named by their probe intervals.
+fn verdicts(ranking: Reply) -> List<Text> {
+  List.filled_by(ranking.int_at("items.size"), at => {
+    "{ranking.int_at("items.{at}.setting.probe_interval_ms")} {ranking.text_at("items.{at}.verdict")}"
+  })
+}
+
+// `kept` is what its first three runs showed before the cancel.
+fn expect_half_cancelled(client: TestClient, team: Str, sweep: Str, kept: [Text]) {
+  runs = runs_of(client, team, sweep)
+  expect runs.size == 6 and bodies_of(client, runs[..3]) == kept
+  expect runs[..3].map(run => client.get("{run}/detection").int_at("deaths.0.detection_ms"))
+    == [273_809, 244_306, 241_547]
+
+  rows = client.get("{sweep}/runs.csv").body.lines()
+  for at in 3..6 {
+    expect_cancelled(client, runs[at])
+    expect rows[at + 1] == "200,50,3,5000,3,0,{at - 2},86400000,cancelled,,,,,{id_of(runs[at])}"
+  }
+
+  expect client.get("{team}/comparison.csv?sweep={id_of(sweep)}").body.lines()[1..] == [
+    "200,50,3,5000,3,0,0,0,0,3,,,,,,,,,",
+    "200,60000,3,5000,3,0,3,0,0,0,0,0,0,3,0,0,0,244306,273809",
+  ]
+
+  ranking = ranking_of(client, team, [sweep])
+  expect verdicts(ranking) == ["60000 meets"] and ranking.int_at("best.probe_interval_ms") == 60_000
+}
+
+test "a cancel ends a sweep and keeps what has finished, even if the server is killed just after"
+    with scenarios {
+  set_time_limit(5m)
+  is_killed = each(false, true)
+  with_paced_server(scene: () => {
+    (ann, bo) = (sign_up("ann"), sign_up("bo"))
+    team = create_team(ann, "red")
+    _ = add_member(ann, team, bo)
+    sweep = half_finished(ann, team)
+    runs = runs_of(ann, team, sweep)
+    kept = bodies_of(ann, runs[..3])
+    expect ranking_of(ann, team, [sweep]).json_at("best") == "null"
+    expect not are_workers_idle()
+
+    streams = ([copy sweep] + runs[3..]).map(path => ann.stream("{path}/updates"))
+    for stream in streams { expect stream.next(2s).contains("changed") }
+    reply = cancel(bo, sweep)
+    if is_killed {
+      scenarios.kill()
+      scenarios.start([])
+    } else {
+      for stream in streams { expect stream.next(2s).contains("changed") }
+    }
+
+    expect are_workers_idle()
+    expect reply.status() == 200 and reply.text_at("status") == "finished"
+    expect reply.json_at("runs") == `{"queued":0,"running":0,"finished":3,"failed":0,"cancelled":3}`
+    expect ann.get(sweep).body == reply.body and cancel(bo, sweep).body == reply.body
+    expect_half_cancelled(ann, team, sweep, kept)
+  })
+}
+
+test "the next sweep doesn't wait for cancelled runs, and a ranking passes over them"
+    with scenarios {
+  set_time_limit(5m)
+  with_paced_server(scene: () => {
+    ann = sign_up("ann")
+    team = create_team(ann, "red")
+    c = half_finished(ann, team)
+    f = submit_sweep(ann, team, sweep_c.replace("86400000", "600000"))
+    expect cancel(ann, c).status() == 200
+    wait_for_status(ann, f)
+
+    before = ann.get(f)
+    expect before.json_at("runs")
+      == `{"queued":0,"running":0,"finished":6,"failed":0,"cancelled":0}`
+    reply = cancel(ann, f)
+    expect reply.status() == 200 and reply.body == before.body
+    expect ranking_of(ann, team, [f]).int_at("best.probe_interval_ms") == 50
+
+    both = ranking_of(ann, team, [c, f])
+    expect verdicts(both) == ["60000 meets", "50 unproven"]
+    expect both.int_at("best.probe_interval_ms") == 60_000
+  })
+}
+
+const sweep_g = sweep_c.replace("[60000, 50]", "[50]")
+
+test "a sweep that's cancelled at once has nothing to rank, and can be deleted" with scenarios {
+  with_paced_server(scene: () => {
+    ann = sign_up("ann")
+    team = create_team(ann, "red")
+    sweep = submit_sweep(ann, team, sweep_g)
+    reply = cancel(ann, sweep)
+    expect reply.text_at("status") == "finished" and reply.int_at("runs.cancelled") == 3
+    expect ranking_of(ann, team, [sweep]).body == `{"best":null,"items":[]}`
+
+    runs = runs_of(ann, team, sweep)
+    expect ann.delete(sweep).status() == 204
+    expect runs.map(run => ann.get(run).status()) == [404, 404, 404]
+  })
+}
+
+test "only a member can cancel, and only a sweep of their team" with scenarios {
+  with_paced_server(scene: () => {
+    (ann, bo) = (sign_up("ann"), sign_up("bo"))
+    (red, blue) = (create_team(ann, "red"), create_team(bo, "blue"))
+    (rig, _) = add_rig(ann, red, "rig")
+    sweep = submit_sweep(ann, red, sweep_g)
+    expect cancel(rig, sweep).status() == 403
+
+    missing = cancel(ann, "{red}/sweeps/missing")
+    run_as_sweep = runs_of(ann, red, sweep)[0].replace("/runs/", "/sweeps/")
+    for refusal in [
+      cancel(bo, sweep),
+      cancel(bo, sweep.replace(red, blue)),
+      cancel(ann, run_as_sweep),
+    ] {
+      expect refusal.status() == 404 and refusal.body == missing.body
+    }
+
+    expect not are_workers_idle()
+    expect ann.get(sweep).json_at("runs")
+      == `{"queued":1,"running":2,"finished":0,"failed":0,"cancelled":0}`
+  })
+}
