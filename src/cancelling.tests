@@ -7,7 +7,11 @@ import server/saved_state
 import server/saved_state_disk
 import server/scenarios { Reply, TestClient, becomes_true }
 import server/work_queue
-import ./clients { add_member, add_rig, create_team, id_of, sign_up, submit_sweep, wait_for_status }
+import ./census { row_counts }
+import ./clients {
+  add_member, add_rig, create_team, id_of, long_run, sign_up, small_sweep, submit_run, submit_sweep,
+  wait_for_status,
+}
 import ./main
 import ./runner { Capacity }
 import ./state { database }
@@ -33,6 +37,7 @@ fn serve(capacity: Capacity) {
 }
 
 fn paced_main(capacity: Capacity) -> u8 {
+  if not Env.args().is_empty() { return census.serve_or_count() }
   serve(capacity) catch e { panic("the server failed: {e}") }
   0
 }
@@ -225,5 +230,152 @@ test "only a member can cancel, and only a sweep of their team" with scenarios {
     expect not are_workers_idle()
     expect ann.get(sweep).json_at("runs")
       == `{"queued":1,"running":2,"finished":0,"failed":0,"cancelled":0}`
+  })
+}
+
+// This logs about 250,000 events in 1.7 MB, over several turns.
+const noisy_run = long_run.replace("300000", "900000")
+
+// Its first run is `noisy_run`.
+const noisy_sweep = """
+  \{"seeds": [9, 10], "duration_ms": 900000,
+   "parameters": \{"cluster_size": [10], "probe_interval_ms": [100], "fanout": [2],
+                  "suspicion_timeout_ms": [500], "indirect_probes": [1], "loss_rate": [0.2]}}
+  """
+
+fn wait_for_events(client: TestClient, run: Str, count: Int) {
+  while client.get(run).int_at("event_count") < count { scenarios.wait(100ms) }
+}
+
+test "whatever step its runs have reached, they stay as the cancel's answer says" with scenarios {
+  set_time_limit(5m)
+
+  // Each run finishes, fails as its turn ends, or fails as it saves its log.
+  capacity = each(
+    two_workers,
+    Capacity { ..two_workers, events_per_run: 1 },
+    Capacity { ..two_workers, log_bytes_per_team: 1 },
+  )
+
+  with_paced_server(capacity, () => {
+    ann = sign_up("ann")
+    team = create_team(ann, "red")
+    since = scenarios.checkpoint()
+    var cancelled_counts = Set<Int>(), finished = 0
+
+    // Each change and each turn takes a second, so the cancels fall before and after each of them.
+    scenarios.set_disk_fault(:slow(1s))
+    for step in 0..30 {
+      sweep = submit_sweep(ann, team, small_sweep.replace("[4000, 60000]", "[4000]"))
+      scenarios.wait(250ms * step)
+      reply = cancel(ann, sweep)
+      scenarios.wait(20s)
+      expect reply.text_at("status") == "finished" and ann.get(sweep).body == reply.body
+      cancelled_counts.add(reply.int_at("runs.cancelled"))
+      finished += reply.int_at("runs.finished")
+    }
+
+    // A job that tried to change a cancelled run would break a rule, and be tried again for good.
+    expect cancelled_counts.has(0) and cancelled_counts.has(2)
+    expect since.log_lines().all(line => not line.contains("rule"))
+
+    scenarios.set_disk_fault(:ok)
+    results = ["outcomes", "detections", "logs"].map(table_name => " {table_name}={finished}")
+    expect row_counts()
+      == "sweeps=30 runs=60 scripts=30{if finished > 0 { results.join("") } else { "" }}"
+  })
+}
+
+// This runs many times, each with a crash, a power loss or a disk fault at a different step.
+test "whatever fails, a cancel is whole or not made, and one that was answered lasts"
+    with scenarios {
+  set_time_limit(5m)
+  with_paced_server(scene: () => {
+    ann = sign_up("ann")
+    team = create_team(ann, "red")
+    sweep = submit_sweep(ann, team, small_sweep)
+    expect becomes_true(1m, () => ann.get(sweep).int_at("runs.finished") == 2)
+    runs = runs_of(ann, team, sweep)
+    kept = bodies_of(ann, runs[..2])
+    first = simulate(() => {
+      reply = cancel(ann, sweep)
+      scenarios.wait(2s)
+      reply
+    })
+
+    wait_for_status(ann, sweep)
+    expect are_workers_idle()
+    after = ann.get(sweep)
+    if first.end is :status(200) { expect after.body == first.body }
+    expect after.int_at("runs.finished") + after.int_at("runs.cancelled") == 4
+    expect bodies_of(ann, runs[..2]) == kept
+  })
+}
+
+test "cancels that race with each other and with a deletion agree, and leave nothing behind"
+    with scenarios {
+  set_time_limit(5m)
+  with_paced_server(scene: () => {
+    ann = sign_up("ann")
+    sweep = submit_sweep(ann, create_team(ann, "red"))
+    replies = simulate(only: [], () => {
+      tasks.map_index(3, i => if i == 2 { ann.delete(sweep) } else { cancel(ann, sweep) })
+    })
+
+    answered = replies[..2].filter(reply => reply.status() != 404)
+    expect answered.all(reply => reply.status() == 200 and reply.body == answered[0].body)
+    expect replies[2].status() == 204
+    scenarios.wait(1m)
+    expect row_counts() == ""
+  })
+}
+
+test "a cancel leaves alone the team's other runs, and another team's" with scenarios {
+  set_time_limit(5m)
+  with_paced_server(scene: () => {
+    ann = sign_up("ann")
+    (red, blue) = (create_team(ann, "red"), create_team(ann, "blue"))
+    sweep = submit_sweep(ann, red, noisy_sweep)
+    others = [
+      submit_run(ann, red, noisy_run),
+      runs_of(ann, red, submit_sweep(ann, red, noisy_sweep))[0],
+      runs_of(ann, blue, submit_sweep(ann, blue, noisy_sweep))[0],
+    ]
+
+    wait_for_events(ann, runs_of(ann, red, sweep)[0], 1)
+    expect others.map(run => ann.get(run).text_at("status")) == ["running", "queued", "running"]
+    expect cancel(ann, sweep).int_at("runs.cancelled") == 2
+
+    later = submit_run(ann, red, noisy_run)
+    for run in others[..] + [later] { wait_for_status(ann, run) }
+    for run in others {
+      expect bodies_of(ann, [run])[1..] == bodies_of(ann, [later])[1..]
+    }
+  })
+}
+
+test "a cancelled run's log is removed and frees its quota, once the cancel can be saved"
+    with scenarios {
+  set_time_limit(5m)
+
+  // This has room for the log of one `noisy_run`, but not for one and a half.
+  with_paced_server(Capacity { ..two_workers, log_bytes_per_team: 2_000_000 }, () => {
+    ann = sign_up("ann")
+    team = create_team(ann, "red")
+    sweep = submit_sweep(ann, team, noisy_sweep.replace("[9, 10]", "[9]"))
+    run = runs_of(ann, team, sweep)[0]
+    wait_for_events(ann, run, 125_000)
+
+    // A scene's full disk refuses every write, even one that may use the store's reserve.
+    scenarios.set_disk_fault(:full)
+    expect cancel(ann, sweep).status() == 507 and ann.get(run).text_at("status") == "running"
+    scenarios.set_disk_fault(:ok)
+    expect becomes_true(1m, () => cancel(ann, sweep).status() == 200)
+    expect_cancelled(ann, run)
+    scenarios.wait(1m)
+    expect row_counts() == "sweeps=1 runs=1 scripts=1"
+    wait_for_status(ann, submit_run(ann, team, noisy_run))
+    half = submit_run(ann, team, noisy_run.replace("900000", "450000"))
+    wait_for_status(ann, half, "failed")
   })
 }

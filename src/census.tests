@@ -20,7 +20,7 @@ pub fn row_counts() -> Text {
   counted.stdout.trim()
 }
 
-fn serve_or_count() -> u8 {
+pub fn serve_or_count() -> u8 {
   if Env.args().is_empty() { return main.main() }
   print_row_counts() catch e { panic("the store can't be read: {e}") }
   0
