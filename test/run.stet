@@ -12,7 +12,7 @@ data Joined is Json { token: Text }
 data Created is Json { id: Text }
 data Counts { false_deaths: Int, real_deaths: Int, missed_deaths: Int }
 data Run is Json { status: Text, counts: Counts? }
-data RunCounts { queued: Int, running: Int, finished: Int, failed: Int }
+data RunCounts { queued: Int, running: Int, finished: Int, failed: Int, cancelled: Int }
 data Sweep is Json { runs: RunCounts }
 data Page<T> { items: List<T> }
 
@@ -233,6 +233,52 @@ fn check_most_deaths() {
   _ = exec.stop(server, :kill, 0s)
 }
 
+fn cancel(api: web.Client, team: Str, id: Str) -> RunCounts {
+  reply = api.request("/teams/{team}/sweeps/{id}/cancel", web.Request { method: "POST" })
+  json.decode<Sweep>(reply.body).runs
+}
+
+fn wait_for_runs(api: web.Client, team: Str, id: Str, wanted: RunCounts) {
+  deadline = Clock.monotonic() + 2m
+  while api.get_json<Sweep>("/teams/{team}/sweeps/{id}").runs != wanted {
+    check(Clock.monotonic() < deadline, "the sweep gets there in time")
+    _ = tasks.sleep(100ms)
+  }
+}
+
+// Over a day, its first three runs take about a second, and the others take minutes.
+fn uneven_sweep(duration_ms: Int) -> Text {
+  """
+    \{"seeds": [1, 2, 3], "duration_ms": {duration_ms},
+     "parameters": \{"cluster_size": [200], "probe_interval_ms": [60000, 50], "fanout": [3],
+                    "suspicion_timeout_ms": [5000], "indirect_probes": [3]},
+     "faults": [\{"type": "crash", "node": 9, "at_ms": 60000}]}
+    """
+}
+
+const no_runs = RunCounts { queued: 0, running: 0, finished: 0, failed: 0, cancelled: 0 }
+
+fn check_cancel_outlasts_kill() {
+  variables: List<exec.EnvVar> = [
+    exec.EnvVar { name: "DATA", value: "cancelled" },
+    exec.EnvVar { name: "WORKERS", value: "2" },
+  ]
+
+  var server = start(variables)
+  (api, team) = join("fay")
+  long = api.post_json<Created>("/teams/{team}/sweeps", uneven_sweep(86_400_000)).id
+  wait_for_runs(api, team, long, RunCounts { ..no_runs, queued: 1, running: 2, finished: 3 })
+  short = api.post_json<Created>("/teams/{team}/sweeps", uneven_sweep(600_000)).id
+  answer = cancel(api, team, long)
+  _ = exec.stop(server, :kill, 0s)
+  check(answer == RunCounts { ..no_runs, finished: 3, cancelled: 3 }, "the rest is cancelled")
+
+  server = start(variables)
+  wait_for_runs(api, team, short, RunCounts { ..no_runs, finished: 6 })
+  check(api.get_json<Sweep>("/teams/{team}/sweeps/{long}").runs == answer, "the cancel lasts")
+  _ = exec.stop(server, :kill, 0s)
+}
+
 fn main() {
   var server = start()
   ((ann, red), (bo, blue)) = (join("ann"), join("bo"))
@@ -248,10 +294,17 @@ fn main() {
   )
   runs = ann.get_json<Sweep>("/teams/{red}/sweeps/{sweep}").runs
   check(
-    runs == RunCounts { queued: 1996, running: 4, finished: 0, failed: 0 },
+    runs == RunCounts { queued: 1996, running: 4, finished: 0, failed: 0, cancelled: 0 },
     "the sweep is still on its first runs",
   )
-  _ = ann.request("/teams/{red}/sweeps/{sweep}", web.Request { method: "DELETE" })
+  check(cancel(ann, red, sweep).cancelled == 2000, "the largest sweep can be cancelled")
+  next = ann.post_json<Created>("/teams/{red}/sweeps", uneven_sweep(61_000)).id
+  wait_for_runs(ann, red, next, RunCounts { ..no_runs, finished: 6 })
+
+  // It's also the largest to delete, whether its runs have ended or not.
+  for id in [sweep, ann.post_json<Created>("/teams/{red}/sweeps", largest_sweep()).id] {
+    _ = ann.request("/teams/{red}/sweeps/{id}", web.Request { method: "DELETE" })
+  }
 
   // A run that's cut off by a kill begins again, and ends just as it would have.
   second = bo.post_json<Created>("/teams/{blue}/runs", two_hours).id
@@ -272,4 +325,5 @@ fn main() {
   check_short_memory(bo, blue)
   check_crowded_server()
   check_most_deaths()
+  check_cancel_outlasts_kill()
 }
