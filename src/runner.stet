@@ -17,7 +17,7 @@ import ./gossip/detection { Detector }
 import ./gossip/outcome { Outcome }
 import ./gossip/scenario { Parameters, Scenario }
 import ./results
-import ./state { Chunk, database, Detections, Failure, Order, Run, State }
+import ./state { Chunk, database, Detections, Failure, Key, Order, Run, State }
 import ./workers { events_per_chunk, Work }
 
 // `places` is how many quick runs may be in progress, and as many others may. Each keeps its
@@ -125,6 +125,19 @@ pub fn remove(edit state: State, edit tx: Tx, viewer: Viewer, id: Str) {
 
 // Cancels a run, unless it has ended. If it's in progress, it stops after its current turn.
 pub fn cancel(edit state: State, edit tx: Tx, viewer: Viewer, id: Str) {
+  spec was = (old state).run(viewer.team(), id)?.progress
+  claim if was is some(:queued | :running) {
+    succeeds and state.run(viewer.team(), id)?.progress == :cancelled
+  } else {
+    identical(state, old state)
+  }
+
+  // No other run changes, and no report, log or detection time does.
+  claim identical(state, State { ..old state, runs: state.runs })
+  claim every other: Key {
+    other == viewer.key(id) or identical(state.runs.row(other), (old state).runs.row(other))
+  }
+
   run = viewer.open(state.runs.get(viewer.key(id)))
   if run.progress is not :queued | :running { return }
   state.runs.put(viewer.key(id), viewer.seal(Run { order: run.order, progress: :cancelled }))
@@ -208,6 +221,10 @@ fn simulate_run(id: RunId, capacity: Capacity) -> Ending {
   :finished(Outcome.of(work.simulation.cluster), Detections { deaths })
 }
 
+spec fn is_cancelled(state: State, id: RunId) -> Bool {
+  state.run(id.team, id.run)?.progress == :cancelled
+}
+
 // Returns none if the run has been deleted or cancelled.
 fn wanted_run(state: State, id: RunId) -> Run? {
   viewer = access.viewer_for_job(id.team)
@@ -225,6 +242,10 @@ fn update_run(edit state: State, id: RunId, change: fn(edit Run)) -> Run? {
 }
 
 fn begin(edit state: State, id: RunId) -> Scenario? {
+  claim if is_cancelled(old state, id) {
+    succeeds and result is none and identical(state, old state)
+  }
+
   viewer = access.viewer_for_job(id.team)
   run = try update_run(edit state, id, run => run.progress = :running)
   run.order.scenario(viewer.open(state.scripts.get(viewer.key(run.order.script_id(id.run)))))
@@ -243,6 +264,8 @@ fn save_chunks(
   saved: Saved,
   capacity: Capacity,
 ) -> Saved {
+  claim if is_cancelled(old state, id) { fails and identical(state, old state) }
+
   viewer = access.viewer_for_job(id.team)
   bytes = saved.bytes + work.chunks.sum(packed => packed.size)
   _ = update_run(edit state, id, run => {
@@ -262,6 +285,8 @@ fn save_chunks(
 }
 
 fn save_ending(edit state: State, edit tx: Tx, id: RunId, ending: Ending) {
+  claim if is_cancelled(old state, id) { identical(state, old state) }
+
   viewer = access.viewer_for_job(id.team)
   match ending {
     :unwanted => {}

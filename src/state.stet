@@ -144,6 +144,14 @@ fn State.progress(self, key: Key, reader: Reader) -> Progress? {
   stored.read(reader)?.progress
 }
 
+pub spec fn State.run(self, team: Text, id: Text) -> Run? {
+  if @runs.row((team, id)) is some(stored) {
+    copy stored.read(private_rows.read_as(team))
+  } else {
+    none
+  }
+}
+
 fn State.has_sweep_ended(self, sweep: Key) -> Bool {
   @runs.sum_by(it => it.sweep, sweep) == stage(:cancelled) * @runs.count_by(it => it.sweep, sweep)
 }
