@@ -59,7 +59,7 @@ Accounts use `POST /join`, `POST /login`, `POST /logout` and `GET /me`. `POST /t
 | Route | What it does | Who may |
 |-|-|-|
 | `POST /runs`, `POST /sweeps` | Queues a run or a sweep. Send an `Idempotency-Key` to make a retry safe for a day | Members, keys |
-| `GET /runs`, `GET /sweeps`, each also with `/:id` | Shows settings and status: `queued`, `running`, `finished` or `failed` | Members, keys |
+| `GET /runs`, `GET /sweeps`, each also with `/:id` | Shows settings and status: `queued`, `running`, `finished`, `failed` or `cancelled` | Members, keys |
 | `GET /runs/:id/report` | The counts, each falsely dead node, and each real death | Members, keys |
 | `GET /runs/:id/detection` | How long each real death took to detect | Members, keys |
 | `GET /runs/:id/events` | The event log. Narrow it by `kind`, `node`, `member`, `from_ms` and `until_ms` | Members, keys |
@@ -69,6 +69,7 @@ Accounts use `POST /join`, `POST /login`, `POST /logout` and `GET /me`. `POST /t
 | `GET /comparison?sweep=A&sweep=B`, `/comparison.csv` | Up to 20 sweeps side by side, with a row for each set of parameters | Members, keys |
 | `GET /ranking?sweep=A&sweep=B&deadline_ms=D` | The settings of up to 20 sweeps in order, and the `best` | Members, keys |
 | `GET /runs/:id/updates`, `/sweeps/:id/updates` | A server-sent event named `changed`, whenever a run starts or ends | Members, keys |
+| `POST /sweeps/:id/cancel` | Stops the runs that haven't ended, keeps the others, and returns the sweep | Members |
 | `DELETE /runs/:id`, `/sweeps/:id` | Stops it, and removes its results | Members |
 | `GET /members` | Lists the team | Members |
 | `PUT /members/:id`, `DELETE /members/:id` | Gives the account with that id (from its `GET /me`) the `role` of `owner` or `member`, or removes it. Anyone may remove themselves | Owners |
@@ -78,20 +79,25 @@ A key belongs to its team, and keeps working after its maker has left. So when a
 
 Lists of teams, runs, sweeps, events and view changes come in pages of up to `limit` items. Pass a page's `next` as `cursor`, until it's null.
 
+## Cancelling a sweep
+Each of its queued or running runs becomes `cancelled` for good, and the sweep is then `finished`. A cancelled run stays in the sweep's list and sheet, and has its own count wherever runs are counted by status. It keeps no results and uses no log quota, so its report, detection, events, timeline and views get 409 `run_cancelled`. Runs that have ended stay as they are, so cancelling again changes nothing.
+
+The team's next sweep starts once the cancelled runs have left its line, which takes a second or two for 2,000 of them. While any cancelled run is stored, an earlier release won't start on the data.
+
 ## Detection, and choosing a setting
 Each real death has two times, counted from its `crashed_at_ms`. `first_detection_ms` is to the first moment when some running node sees it as dead. `detection_ms` is to the first when some node is running, and every running node does. Paused and crashed nodes aren't running. Moments go from the crash's own millisecond to the last before the run's end, and each is judged after all of its events. A time is null if its moment never comes, and a death with no `detection_ms` is *undetected*.
 
 Every set of totals has `undetected_deaths`, `median_detection_ms` and `max_detection_ms`, over the real deaths of its finished runs. An undetected death is slower than any other, and a time that falls on one is null, as both are without a real death. Of two middle values, the median is the faster.
 
-A ranking has an item for each *setting*, which is a `probe_interval_ms`, `fanout`, `suspicion_timeout_ms` and `indirect_probes`. Its `totals` pool the setting's runs over all of the sweeps, cluster sizes, loss rates and seeds, and a repeated sweep counts once. `late_deaths` are undetected or over the deadline, which is from 0 to 86,400,000. `slowest_run` has its slowest death, and ties go to the sweep named first, then the run listed first.
+A ranking has an item for each *setting*, which is a `probe_interval_ms`, `fanout`, `suspicion_timeout_ms` and `indirect_probes`. Its `totals` pool the setting's runs over all of the sweeps, cluster sizes, loss rates and seeds, and a repeated sweep counts once. `late_deaths` are undetected or over the deadline, which is from 0 to 86,400,000. `slowest_run` has its slowest death, and ties go to the sweep named first, then the run listed first. Verdicts and the order pass over cancelled runs, and a setting that has no others has no item.
 
 | `verdict` | When |
 |-|-|
 | `too_slow` | A death is late |
-| `unproven` | None is, but one of its runs hasn't finished or has failed, one of the sweeps didn't try it, or it has no real death |
+| `unproven` | None is, but one of its runs is queued, running or failed, one of the sweeps didn't try it, or it has no real death |
 | `meets` | Otherwise |
 
-Items go `meets`, `unproven`, `too_slow`, and then ascend by `false_deaths_per_node_hour`, `max_detection_ms` and the setting's four fields, with nulls last. `best` is the first item's setting, if it meets the deadline and no run of those sweeps is queued or running. The largest ranking, of 20 million deaths, takes about 1.5 seconds and 170 MB.
+Items go `meets`, `unproven`, `too_slow`, and then ascend by `false_deaths_per_node_hour`, `max_detection_ms` and the setting's four fields, with nulls last. `best` is the setting of the first item that meets the deadline and has no cancelled run, once no run of those sweeps is queued or running. So a setting that was cut short by a cancel is never `best`, though it may be listed first. The largest ranking, of 20 million deaths, takes about 1.5 seconds and 170 MB.
 
 Runs that finished under an earlier release are measured from their logs, in the background, at about 20 million events a second. Until one is, its detection and any ranking with it get 409 `not_measured`, and totals with it have null for those three figures.
 
@@ -133,19 +139,23 @@ The protocol:
 The counts:
 - A node that's dead in any view before it has crashed is recorded as a false death, and stays on the record. That's "while paused" just if the node was paused at the first declaration.
 - The report lists each such node once, with both of its counts, and no other node. It lists each crashed node once, as missed unless someone survives and every survivor sees it as dead. The report's four totals add those up. Saving that report, and copying it into the reply, are only tested.
-- A finished run's reply has its stored counts. Adding a run to a comparison's totals adds each count to the total of that name, and a sheet's counts are in the order of their headings. A sheet's deaths are blank for a run that hasn't finished, or for totals with no finished run. Its finished, failed and pending runs are the totals' own. Counting those that failed or are pending, which runs go in which row, the rates, lining those cells up with the sheet's other columns, and writing out the JSON and the CSV are only tested.
+- A finished run's reply has its stored counts. Adding a run to a comparison's totals adds each count to the total of that name, and a sheet's counts are in the order of their headings. A sheet's deaths are blank for a run that hasn't finished, or for totals with no finished run. Its finished, failed, pending and cancelled runs are the totals' own. Counting those that didn't finish, which runs go in which row, the rates, lining those cells up with the sheet's other columns, and writing out the JSON and the CSV are only tested.
 
 Detection and ranking:
 - As a millisecond of the log ends, a death that lacks a time gets one just if that time's condition holds, and it's counted from the crash. A time that's known stays. That's by the detector's own record of the views and of who is running. Keeping that record from the log, and ending each millisecond after its last event, are only tested.
 - Totals count every undetected death of the runs that they're given, and have none of the three figures if one isn't measured. If they have a longest time, every death was detected within it. A sheet's three cells are those totals' own, and blank if they're null or no run has finished. The median, and that the longest time is no more than it has to be, are only tested.
-- Of the runs that a ranking is given, each one with the `best` setting has finished and had every death detected within the deadline, and no run is queued or running. Fetching all of the sweeps' runs and their times, the order, the other verdicts, and that there's a `best` whenever there should be, are only tested.
+- Of the runs that a ranking is given, each one with the `best` setting has finished, so it wasn't cancelled, and had every death detected within the deadline, and no run is queued or running. Fetching all of the sweeps' runs and their times, the order, the other verdicts, and that there's a `best` whenever there should be, are only tested.
 
 Teams, trusting the library's sign-in and store:
 - A request opens a team's runs and results only for one of its members or keys.
 - An owner is allowed every action, a member all but managing the team, and a key only submitting and reading. That each route asks for the right action is only tested.
 - Another team's runs, scripts, reports and detection times make no difference to what an outsider gets for a run, its report, its detection or the number that its stream watches, even to a refusal. This covers the functions in src/privacy.stet's `answer`, and trusts the routes to call them with the real caller. It says nothing of timing. The other routes are only tested for this.
-- Before a retry of a submission, a deletion or a change of members gets its stored reply, the caller is checked for being in that team, unless it's their own departure. No route uses the store's call that withholds all of a member's earlier replies. That a retry gets its first reply, and makes no second run, is only tested, with generated joins and departures in two teams.
+- Before a retry of a submission, a cancel, a deletion or a change of members gets its stored reply, the caller is checked for being in that team, unless it's their own departure. No route uses the store's call that withholds all of a member's earlier replies. That a retry gets its first reply, and makes no second run, is only tested, with generated joins and departures in two teams.
 - No route or job overwrites a stored script or report, or names someone else as a team's creator.
+
+Cancelling:
+- Cancelling one run marks it `cancelled` if it's queued or running, and otherwise changes no row. It changes no other run, and no report, log or detection time. That the route does this for each of the sweep's runs and no others, and that only those runs' logs are then removed, are only tested.
+- Once a run is cancelled, the steps of its job that start it, save its log and save its ending change none of the runs or their results. That the job then leaves the workers is only tested.
 
 The workers:
 - Failing to get a turn is never taken as a worker's answer that the run is broken. That a worker says so only after a panic, and that the run is tried again, are only tested.
@@ -155,6 +165,7 @@ The compiler also checks that a simulation uses no clock, system randomness or o
 ### Checked on every change to the stored data
 - Only a team adds or removes its runs and sweeps, and only an owner changes its members, though anyone may leave. That only an owner creates or revokes its keys is only tested.
 - A run's settings never change, and nor does a run that has ended. A finished run's script, report and log stay as they are until it's deleted.
+- Only a member cancels a run. No run of its sweep is then queued or running, and it counts toward no quota.
 - A run has a report just when it's finished, and its stored counts are that report's.
 - A run's detection times are for just the real deaths in its report, and stay as they are until it's deleted.
 
@@ -163,6 +174,7 @@ The compiler also checks that a simulation uses no clock, system randomness or o
 - **Generated runs' messages** are audited one at a time. None crosses a cut link or a total loss. Each says what its sender believes, and is read and answered on time. A probe fails just when no ack came. Partial loss rates are tested in fixed scenes.
 - **The numbers that users read** are worked out again from the event logs, and compared with the run, the report, the sweep's list, the comparison and both sheets.
 - **Detection times** of generated runs are compared with a look at every view at every millisecond, and **rankings** of generated runs are audited by separate code.
+- That a cancel's answer stands, whatever step its runs had reached, beside other cancels and a deletion, and through crashes and disk faults.
 - That old runs get the same times as new ones, despite crashes, disk faults and deletions while they're measured.
 - **Outsiders** get the same replies whether or not another team has a sweep and its run, in a test that finds the routes by itself. That run is tiny, so a second test has a fuller one, and finds every route but the ranking. Scenes check that another team's member or key is refused a stream just as for a missing id, and that a removed member or a revoked key loses an open one.
 - That a seed gives the same log however the run is divided into turns, after a restart, and from one release to the next.
