@@ -38,7 +38,13 @@ fn serve(capacity: Capacity) {
 
 fn paced_main(capacity: Capacity) -> u8 {
   if not Env.args().is_empty() { return census.serve_or_count() }
-  serve(capacity) catch e { panic("the server failed: {e}") }
+
+  // Like `main`, this exits if the disk fails as it starts, and the scene then starts it again.
+  serve(capacity) catch e {
+    Log.line("the server failed: {e}")
+    return 1
+  }
+
   0
 }
 
