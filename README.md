@@ -128,44 +128,49 @@ A run can have 2 to 512 nodes, a probe interval from 50 ms, 24 hours and 500 fau
 
 ## What's proved, and what's tested
 ### Proved
+Several of these rules rely on steps that are only tested: starting and ending each fault when the script says, recording what the simulation did in the log, timeline and views, saving and fetching results, and writing out the JSON and the CSV.
+
 The protocol:
-- Of two reports, the higher incarnation wins, and at equal incarnation dead outranks suspect, which outranks alive. The order that reports arrive in doesn't matter.
+- Of two reports, the higher incarnation wins, and at equal incarnation dead outranks suspect, which outranks alive. Merging reports in any order gives the same result.
 - A suspicion turns back to alive only by an alive report with a higher incarnation.
 - No incarnation decreases, in any view, over a whole run. A message or a timer changes only its own node's view, and a node's own incarnation rises only when it refutes a report.
 - Once a running node has read a message that says it's suspect or dead, its incarnation is higher than that report's. That it's told in time, and that its answer gets back, is only tested.
-- Nobody holds an incarnation that its member hasn't reached. That rests on a check of each report, on every call.
-- A paused or crashed node learns nothing and sends nothing. `Simulation.send` drops a message if its link is marked as cut, or the loss as total. That every message goes through it, and that each fault starts and ends when the script says, is only tested.
+- Nobody holds an incarnation that its member hasn't reached. That's checked on every report that a node is given.
+- A paused or crashed node learns nothing and sends nothing. The step that sends a message drops it on a cut link or during a total loss. That every message goes through that step is only tested.
 
 The counts:
 - A node that's dead in any view before it has crashed is recorded as a false death, and stays on the record. That's "while paused" just if the node was paused at the first declaration.
-- The report lists each such node once, with both of its counts, and no other node. It lists each crashed node once, as missed unless someone survives and every survivor sees it as dead. The report's four totals add those up. Saving that report, and copying it into the reply, are only tested.
-- A finished run's reply has its stored counts. Adding a run to a comparison's totals adds each count to the total of that name, and a sheet's counts are in the order of their headings. A sheet's deaths are blank for a run that hasn't finished, or for totals with no finished run. Its finished, failed, pending and cancelled runs are the totals' own. Counting those that didn't finish, which runs go in which row, the rates, lining those cells up with the sheet's other columns, and writing out the JSON and the CSV are only tested.
+- The report lists each such node once, with both of its counts, and no other node. It lists each crashed node once, as missed unless someone survives and every survivor sees it as dead. The report's four totals add those up.
+- A finished run's reply has its stored counts.
+- Adding a finished run to a comparison's or a ranking's totals adds each of its counts to the total of that name. That each run is added just once, and to the right row, is only tested. So are the rates, and the counts of runs that didn't finish.
+- A sheet shows the counts and times that it's given in the order of their headings. They're blank if unknown, and deaths and times are blank where no run has finished. Lining those cells up with the sheet's other columns is only tested.
 
 Detection and ranking:
-- As a millisecond of the log ends, a death that lacks a time gets one just if that time's condition holds, and it's counted from the crash. A time that's known stays. That's by the detector's own record of the views and of who is running. Keeping that record from the log, and ending each millisecond after its last event, are only tested.
-- Totals count every undetected death of the runs that they're given, and have none of the three figures if one isn't measured. If they have a longest time, every death was detected within it. A sheet's three cells are those totals' own, and blank if they're null or no run has finished. The median, and that the longest time is no more than it has to be, are only tested.
-- Of the runs that a ranking is given, each one with the `best` setting has finished, so it wasn't cancelled, and had every death detected within the deadline, and no run is queued or running. Fetching all of the sweeps' runs and their times, the order, the other verdicts, and that there's a `best` whenever there should be, are only tested.
+- When a moment is judged, a death gets its `first_detection_ms` just if some running node sees it as dead, and its `detection_ms` just if they all do. Both count from the crash, and a time that's known stays. Working out from the log who is running and what they see, and judging each moment after its last event, are only tested.
+- Totals count every undetected death of the runs that they're given, and have no detection figures if one isn't measured. If they have a longest time, every death was detected within it. The median, and that the longest time is no more than it has to be, are only tested.
+- A setting is `best` only if all of its runs finished, with every death detected within the deadline, and no run in the ranking is queued or running. That the ranking is given all of the sweeps' runs is only tested.
+- The rest of a ranking is only tested: that `best` has the lowest false-death rate of the settings that qualify, that every sweep tried it and it had a real death, that there's a `best` whenever there should be, and the order and the other verdicts.
 
 Teams, trusting the library's sign-in and store:
 - A request opens a team's runs and results only for one of its members or keys.
 - An owner is allowed every action, a member all but managing the team, and a key only submitting and reading. That each route asks for the right action is only tested.
-- Another team's runs, scripts, reports and detection times make no difference to what an outsider gets for a run, its report, its detection or the number that its stream watches, even to a refusal. This covers the functions in src/privacy.stet's `answer`, and trusts the routes to call them with the real caller. It says nothing of timing. The other routes are only tested for this.
-- Before a retry of a submission, a cancel, a deletion or a change of members gets its stored reply, the caller is checked for being in that team, unless it's their own departure. No route uses the store's call that withholds all of a member's earlier replies. That a retry gets its first reply, and makes no second run, is only tested, with generated joins and departures in two teams.
+- An outsider who asks for a run, its report, its detection or its updates gets the same answer, whatever runs and results another team has. The proof is of the functions behind those four routes, and trusts the routes to pass on the real caller. It says nothing of timing, and the other routes are only tested.
+- Before a retry of a submission, a cancel, a deletion or a change of members gets its stored reply, the caller is checked for being in that team, unless it's their own departure. That a retry gets its first reply whatever happens in other teams, and makes no second run, is only tested.
 - No route or job overwrites a stored script or report, or names someone else as a team's creator.
 
 Cancelling:
-- Cancelling one run marks it `cancelled` if it's queued or running, and otherwise changes no row. It changes no other run, and no report, log or detection time. That the route does this for each of the sweep's runs and no others, and that only those runs' logs are then removed, are only tested.
-- Once a run is cancelled, the steps of its job that start it, save its log and save its ending change none of the runs or their results. That the job then leaves the workers is only tested.
+- Cancelling one run marks it `cancelled` if it's queued or running, and otherwise changes nothing. It touches no other run, and no run's results. That cancelling a sweep picks just its own runs, and that the cancelled runs' logs are later removed, are only tested.
+- Once a run is cancelled, a worker can't start it, add to its log, finish it or fail it. That it then leaves the workers is only tested.
 
 The workers:
-- Failing to get a turn is never taken as a worker's answer that the run is broken. That a worker says so only after a panic, and that the run is tried again, are only tested.
+- Failing to get a turn is never mistaken for a worker's report of a bug in the simulation. That the run is then tried again, and fails with `internal_error` only after a real bug, is only tested.
 
 The compiler also checks that a simulation uses no clock, system randomness or other outside input.
 
 ### Checked on every change to the stored data
 - Only a team adds or removes its runs and sweeps, and only an owner changes its members, though anyone may leave. That only an owner creates or revokes its keys is only tested.
 - A run's settings never change, and nor does a run that has ended. A finished run's script, report and log stay as they are until it's deleted.
-- Only a member cancels a run. No run of its sweep is then queued or running, and it counts toward no quota.
+- Only a member cancels a run. No run of its sweep is then queued or running, and its log counts toward no quota.
 - A run has a report just when it's finished, and its stored counts are that report's.
 - A run's detection times are for just the real deaths in its report, and stay as they are until it's deleted.
 
