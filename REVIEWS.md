@@ -24,3 +24,27 @@ README.md or NOTES.md allows each of these, but a user could be hurt.
 - **Limits.** 50,000 runs in a team, comparisons and a ranking of 40,000 rows (under 2 s each), 2,000 runs of 500 deaths each, a log of 17 million events, the log quota, and large runs in 150 MB of memory.
 - **Stored data.** An upgrade from before detection times, killed while measuring, gave the same totals as new runs. The server refuses a table or journal that's cut short, and a folder that another server is using.
 - **Not tried:** a full disk.
+
+## 2027-01-07, of 22b4a13
+A second review, of what the first didn't try. One bug. No lost data, wrong figure or panic was seen.
+
+### Bug: when memory is short, a large sweep all but stops, though each of its runs fits
+- **Input.** Start the server with `STET_MEMORY=320M` and the default 4 workers, and submit `hungry_sweep` from test/run.stet with seeds 1 to 200 in place of its four. That's 512 nodes, a probe interval of 200 ms, fanout 10, a timeout of 60,000 ms, 3 indirect probes and a loss rate of 0.3, for 20,000 ms, with nodes 0 to 299 paused from 0 to 20,000.
+- **Right answer.** It finishes in a few minutes. README.md says that runs that don't fit wait for room, and with the same memory and `WORKERS=1` this sweep takes 135 s.
+- **What it did.** After 15 minutes, when I stopped it, 22 runs had finished, and none in the last 4 minutes. The other 178 all showed `running`, and a core was busy. Its log had about 400 failed tries. With 40 seeds it took 221 s, against 25 s with one worker and 7 s with no limit on memory. With the test's four seeds it takes 9 s. No run failed, and another team's quick runs still took under 2 s.
+
+### For the owner to decide
+README.md or NOTES.md allows each of these, but a user could be hurt. The sweeps have 20 nodes, a probe interval of 1,000 ms, fanout 3, 3 indirect probes, seeds 1 to 5 and 600,000 ms.
+1. **A setting that's far too slow can be `best`, if the node was already thought dead when it crashed.** Sweep timeouts of 2,000 and 60,000 ms with a loss rate of 0.2, pause node 9 from 100,000, and crash it at 300,000. Every death is detected in 0 ms, so the timeout of a minute is `best` for a deadline of 10,000. Without the pause it takes 63,053 ms, and is `too_slow`.
+2. **A run that ends before the deadline can make a good setting `too_slow`.** Sweep timeouts of 2,000 and 15,000 ms with a loss rate of 0.2 and a crash at 590,000, as in README.md's first session, and rank with a deadline of 60,000. `best` is 2,000, with 281 false deaths, and nothing warns that only 10 s were watched. With another minute, `best` is 15,000, with none.
+3. **On a full disk, an owner can't remove a member, who can still delete the team's results.** Another team's sweep filled the disk. Ann's removal of Bob got 507, and Bob then deleted her finished sweep. Demoting and leaving also got 507, though in one try all three worked 10 s later. Revoking a key works.
+
+### What was tried, on the built server
+- **A full disk,** imitated by having the server's writes fail beyond 500 MB. Submissions got 507, while reading, logging in, restarting, cancelling and deleting worked, and deleting freed the space. Given room again, a stalled sweep of 40 runs finished, and matched an undisturbed copy.
+- **Clean restarts.** 12 SIGTERMs during a sweep, changing `WORKERS` between them, and with the data folder moved behind a link. It matched an undisturbed copy.
+- **The largest log.** With 96 million events, views and narrowed searches take about 3 s each, even for the last second. 200 at once mostly got 503 or 504, and didn't hold up another team.
+- **The largest results.** 40,000 runs, each with its own setting and 500 real deaths, were compared, downloaded and ranked in under 3 s, even with busy workers. Deleting 2,000 of them takes about a second.
+- **The heaviest runs.** 512 nodes with a fanout and indirect probes of 511, and hundreds of nodes resuming at once, took up to 280 MB. One "quick" run of that width took 39 s.
+- **Edges.** `MAX_RUN_EVENTS` at a log's length and one below. Four runs racing for a quota that holds three, or one, and just that many finished.
+- **Callers.** Racing and look-alike sign-ups, a key on the routes for people, revoking another team's key, retries with the largest replies, and odd ids. A stream outlives its session's logout by up to 30 s, which is the library's way.
+- **Not tried:** backups, `MORE_DATA`, and a clock that jumps.
