@@ -1,8 +1,7 @@
 # Notes
 
 ## Open questions
-- **May a setting be `best` when only some of its runs were cancelled?** The ticket on cancelling has a ranking go by the runs that are left, but rule 12 needs all of a setting's runs to have finished, and the ticket doesn't lift it. The cancelled runs may be just the ones that would have been too slow, such as those with loss. So the rule stands. Such a setting gets its verdict and its place from the runs that are left, and `best` is the first item that `meets` and has no cancelled run, if there is one.
-- **Should a ranking's item count its cancelled runs?** It does here, in `totals.runs.cancelled`, so that I can see why it isn't `best`. They add to no other figure.
+None.
 
 ## Rules that must always hold
 1. Only a node itself raises its incarnation number, and that number never decreases.
@@ -37,6 +36,7 @@
 - In comparison.csv, each sweep has `finished_runs`, `failed_runs`, `pending_runs`, which counts those queued or running, and `cancelled_runs`. They're numbers wherever it has runs in the row, and its deaths are blank until one has finished. Where it has no runs, all of its cells are blank. The JSON comparison has counts of 0 and null times until a run finishes, beside its runs of each status.
 - A comparison matches rows by parameters alone, even if the sweeps differ in faults, seeds or duration.
 - A ranking with an unknown sweep gets 404, even if another isn't measured yet. A repeated sweep counts toward its limit of 20.
+- A ranking's item counts its cancelled runs in `totals.runs.cancelled`, so that I can see why it isn't `best`. They add to no other figure.
 - A sweep didn't try a setting if all of its runs of that setting were cancelled. So a sweep that was cancelled whole leaves no setting that `meets` in a ranking with it.
 - Runs that finished before detection was measured are measured from their logs after the upgrade, each team's newest first, with teams taking turns. One with no real death counts as measured at once. No stream says `changed` when a run is measured.
 - A run whose log would pass a limit fails, with `too_many_events` or `over_quota`, and keeps no results. A sweep is `finished` once all of its runs have ended, even if some failed or were cancelled.
