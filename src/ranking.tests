@@ -129,6 +129,66 @@ test "a ranking needs a deadline of up to a day, and 1 to 20 of the team's sweep
   })
 }
 
+// Five seeds with heavy loss, for a timeout of 2 seconds and a longer one.
+fn lossy_sweep(timeout_ms: Int, duration_ms: Int, faults: [Text]) -> Text {
+  """
+    \{"seeds": [1, 2, 3, 4, 5], "duration_ms": {duration_ms}, "faults": [{faults.join(",")}],
+     "parameters": \{"cluster_size": [20], "probe_interval_ms": [1000], "fanout": [3],
+                    "suspicion_timeout_ms": [2000, {timeout_ms}], "indirect_probes": [3],
+                    "loss_rate": [0.2]}}
+    """
+}
+
+fn crash_at(at_ms: Int) -> Text { `{"type":"crash","node":9,"at_ms":` + "{at_ms}}" }
+
+fn pause_from(from_ms: Int) -> Text { `{"type":"pause","node":9,"from_ms":` + "{from_ms}}" }
+
+// Node 9 crashes halfway through, after these faults.
+fn crash_after(faults: List<Text>) -> Text {
+  lossy_sweep(60_000, 600_000, faults + [crash_at(300_000)])
+}
+
+fn ranking_of(client: TestClient, team: Str, sweeps: [Text], deadline_ms: Int) -> Ranking {
+  ranked(client.get("{team}/ranking?sweep={sweeps.join("&sweep=")}&deadline_ms={deadline_ms}"))
+}
+
+// Each setting's timeout, verdict and late deaths.
+fn Ranking.findings(self) -> List<(Int, Verdict, Int)> {
+  @items.map(item => (item.setting.suspicion_timeout_ms, item.verdict, item.late_deaths))
+}
+
+test "a node that was doubted before it crashed doesn't prove a setting" with scenarios {
+  set_time_limit(5m)
+  with_server(() => {
+    ann = sign_up("ann")
+    team = create_team(ann, "red")
+    cuts = List.filled_by(19, at => {
+      `{"type":"link","sender":9,"from_ms":245000,"receiver":` + "{(10 + at) % 20}}"
+    })
+
+    paused = swept(ann, team, crash_after([pause_from(100_000)]))
+    for (sweep, longest_ms) in [(paused, 0), (swept(ann, team, crash_after(cuts)), 8495)] {
+      alone = ranking_of(ann, team, [sweep], 10_000)
+      expect alone.findings() == [(60_000, :unproven, 0), (2000, :unproven, 0)]
+      expect alone.best is none and alone.items[0].totals.max_detection_ms == longest_ms
+    }
+
+    healthy = swept(ann, team, crash_after([]))
+    tight = ranking_of(ann, team, [paused, healthy], 10_000)
+    expect tight.findings() == [(2000, :meets, 0), (60_000, :too_slow, 5)]
+    expect tight.best?.suspicion_timeout_ms == 2000
+
+    loose = ranking_of(ann, team, [paused, healthy], 70_000)
+    expect loose.verdicts() == [(60_000, :meets), (2000, :meets)]
+    expect loose.best?.suspicion_timeout_ms == 60_000
+
+    // A death with a head start can still be late.
+    late = ranking_of(ann, team, [swept(ann, team, crash_after([pause_from(245_000)]))], 10_000)
+    expect late.findings() == [(2000, :unproven, 0), (60_000, :too_slow, 1)]
+    expect late.best is none and late.items[1].totals.max_detection_ms == 11_396
+  })
+}
+
 type Bit = Int where 0 <= it <= 1
 type Small = Int where 0 <= it <= 3
 type Deaths = List<Small?> where it.size <= 3
