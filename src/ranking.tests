@@ -1,4 +1,5 @@
 import server/scenarios { Reply, TestClient }
+import ./gossip/detection { Detection }
 import ./gossip/outcome { Counts }
 import ./state { Order, Progress, Run }
 import ./clients {
@@ -191,10 +192,28 @@ test "a node that was doubted before it crashed doesn't prove a setting" with sc
 
 type Bit = Int where 0 <= it <= 1
 type Small = Int where 0 <= it <= 3
-type Deaths = List<Small?> where it.size <= 3
 
-// Few values, so that runs share settings and tie. Most have finished, and a death that's none is
-// undetected.
+// A death with no `detection_ms` is undetected.
+data DeathSketch { noticed_ms: Small? = none, detection_ms: Small? }
+
+// The first detection is never after the full one.
+fn DeathSketch.first_detection_ms(self) -> Small? {
+  noticed_ms = @noticed_ms else return @detection_ms
+  min(noticed_ms, @detection_ms else noticed_ms)
+}
+
+fn DeathSketch.detection(self) -> Detection {
+  Detection {
+    node: 0,
+    crashed_at_ms: 0,
+    first_detection_ms: @first_detection_ms().map(ms => TimeMs(ms)),
+    detection_ms: @detection_ms.map(ms => TimeMs(ms)),
+  }
+}
+
+type Deaths = List<DeathSketch> where it.size <= 3
+
+// Few values, so that runs share settings and tie. Most have finished.
 data RunSketch {
   sweep: Bit,
   choice: Small,
@@ -249,19 +268,14 @@ fn RunSketch.sample(self, id: Str) -> Sample {
     submitted_by: "ann",
   }
 
-  delays = @deaths
-    .filter(_ => @is_finished())
-    .map(death => if death is some(ms) { Delay(ms) } else { samples.undetected })
-  Sample {
-    id,
-    run: Run { order, progress: @progress() },
-    crashed_node_ms: 0,
-    delays: Frozen.of(delays),
-  }
+  deaths = @deaths.filter(_ => @is_finished()).map(death => death.detection())
+  Sample.of(id, Run { order, progress: @progress() }, 0, deaths)
 }
 
 // Stands for a null, which the ticket puts last.
 const last = 1000
+
+fn DeathSketch.time(self) -> Int { Int(@detection_ms else return last) }
 
 // Checks one item by the ticket's words, and returns what it should be ordered by.
 fn audit_item(item: Item, all: [RunSketch], deadline_ms: Int) -> (Int, F64, Int, List<Int>) {
@@ -269,12 +283,16 @@ fn audit_item(item: Item, all: [RunSketch], deadline_ms: Int) -> (Int, F64, Int,
   expect item.totals.runs.cancelled == all.count(run => run.setting() == item.setting) - own.size
 
   finished = own.filter(run => run.is_finished())
-  times = finished.flat_map(run => run.deaths.map(death => Int(death else return last))).sorted()
+  times = finished.flat_map(run => run.deaths.map(death => death.time())).sorted()
   late = times.count(time => time > deadline_ms)
   is_untried = all.any(other => not own.any(run => run.sweep == other.sweep))
+  all_had_head_starts = finished.all(run => run.deaths.all(death => {
+    death.first_detection_ms() is some(ms) and ms < item.setting.suspicion_timeout_ms
+  }))
+
   place = if late > 0 {
     2
-  } else if finished.size < own.size or is_untried or times.is_empty() {
+  } else if finished.size < own.size or is_untried or times.is_empty() or all_had_head_starts {
     1
   } else {
     0
@@ -290,7 +308,7 @@ fn audit_item(item: Item, all: [RunSketch], deadline_ms: Int) -> (Int, F64, Int,
   slowest = all.find_where(run => {
     run.setting() == item.setting
       and run.is_finished()
-      and run.deaths.any(death => Int(death else return longest == last) == longest)
+      and run.deaths.any(death => death.time() == longest)
   })
 
   expect item.slowest_run == slowest.map(at => "{at}")
@@ -335,12 +353,12 @@ const good = RunSketch {
   is_large: false,
   trouble: (0, 0),
   false_deaths: 0,
-  deaths: [1],
+  deaths: [DeathSketch { detection_ms: 2 }],
 }
 
 test "no setting is the best while another's run is still to end" {
   other = RunSketch { ..good, choice: 1, trouble: (3, each(1, 2, 3)) }
-  ranking = rank([good.sample("a"), other.sample("b")], ["0"], 1)
+  ranking = rank([good.sample("a"), other.sample("b")], ["0"], 2)
   expect ranking.items.map(item => item.verdict) == [:meets, :unproven]
   expect (ranking.best == good.setting()) == (other.progress() is :failed(_))
 }
@@ -348,7 +366,7 @@ test "no setting is the best while another's run is still to end" {
 fn RunSketch.cancelled(self) -> RunSketch { RunSketch { ..self, trouble: (3, 0) } }
 
 fn rank_sketches(all: [RunSketch]) -> Ranking {
-  rank(all.map(run => run.sample("a")), Set.of(all.map(run => "{run.sweep}")).keys(), 1)
+  rank(all.map(run => run.sample("a")), Set.of(all.map(run => "{run.sweep}")).keys(), 2)
 }
 
 test "a setting with a cancelled run is ranked by those that are left, but is never the best" {

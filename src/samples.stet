@@ -24,6 +24,10 @@ pub fn known_ms(delay: Delay) -> Int? {
 // none if the run's deaths haven't been measured yet.
 pub data Sample { id: Text, run: Run, crashed_node_ms: Int, delays: Frozen<List<Delay>>? }
 
+pub fn Sample.of(id: Str, run: Run, crashed_node_ms: Int, measured: List<Detection>?) -> Sample {
+  Sample { id, run, crashed_node_ms, delays: measured.map(deaths => Frozen.of(delays_of(deaths))) }
+}
+
 pub fn Sample.is_cancelled(self) -> Bool { @run.progress is :cancelled }
 
 // Returns a sweep's runs in the order that they're listed in.
@@ -32,9 +36,7 @@ pub fn of_sweep(state: State, viewer: Viewer, sweep_id: Str) -> List<Sample> {
   script = viewer.open(state.scripts.get(viewer.key(sweep_id)))
   crashed_node_ms = scenario.crashed_node_ms(script.faults, sweep.duration_ms)
   sweeps.runs_of(state, viewer, sweep_id).map(((id, run)) => {
-    delays =
-      results.measured_deaths(state, viewer, id, run).map(deaths => Frozen.of(delays_of(deaths)))
-    Sample { id, run, crashed_node_ms, delays }
+    Sample.of(id, run, crashed_node_ms, results.measured_deaths(state, viewer, id, run))
   })
 }
 
