@@ -15,7 +15,7 @@ None.
 9. A finished run's script, report and log stay as they are until it's deleted, and every reply and sheet shows the counts of that report.
 10. What happens in a team that isn't the run's never changes the answer to my retry, and no retry makes a second run. A retry sent to a team that I'm no longer in shows me nothing of that team, and does nothing.
 11. A sheet shows a count of deaths only if some finished run stands behind it.
-12. A setting is never `best` unless all of its runs finished, and every real death in them was detected within my deadline.
+12. A setting is never `best` unless all of its runs finished, every real death in them was detected within my deadline, and one of those deaths had no head start.
 13. Every detection time agrees with the run's own views, and no total leaves out an undetected death.
 14. Once my cancel is answered, none of that sweep's runs starts, finishes or fails, even after a restart.
 15. Cancelling never costs me a finished run's results, and never touches a run outside that sweep.

@@ -94,8 +94,10 @@ A ranking has an item for each *setting*, which is a `probe_interval_ms`, `fanou
 | `verdict` | When |
 |-|-|
 | `too_slow` | A death is late |
-| `unproven` | None is, but one of its runs is queued, running or failed, one of the sweeps didn't try it, or it has no real death |
+| `unproven` | None is, but one of its runs is queued, running or failed, one of the sweeps didn't try it, or it has no real death without a head start |
 | `meets` | Otherwise |
+
+A death had a *head start* if its `first_detection_ms` is less than its run's `suspicion_timeout_ms`, which means that the node was suspected or thought dead before it crashed. It can still be late. A slight lead can pass unnoticed: if the node was suspected before it crashed, but its first detection still took the whole timeout, it counts as having had none.
 
 Items go `meets`, `unproven`, `too_slow`, and then ascend by `false_deaths_per_node_hour`, `max_detection_ms` and the setting's four fields, with nulls last. `best` is the setting of the first item that meets the deadline and has no cancelled run, once no run of those sweeps is queued or running. So a setting that was cut short by a cancel is never `best`, though it may be listed first. The largest ranking, of 20 million deaths, takes about 1.5 seconds and 170 MB.
 

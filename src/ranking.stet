@@ -45,6 +45,13 @@ spec fn is_safe(setting: Setting, runs: [Sample], deadline_ms: Int) -> Bool {
   }
 }
 
+// One of this setting's real deaths had no head start.
+spec fn is_fairly_tried(setting: Setting, runs: [Sample]) -> Bool {
+  any sample in runs {
+    has_setting(sample.run.order.parameters, setting) and sample.has_fair_death
+  }
+}
+
 table Verdict | place: Int {
   meets       | 0
   unproven    | 1
@@ -74,6 +81,10 @@ fn Item.of(setting: Setting, runs: [Sample], sweeps: [Text], deadline_ms: TimeMs
     }
   }
 
+  claim if succeeds and result.verdict is :meets {
+    any sample in runs { sample.has_fair_death }
+  }
+
   claim if succeeds and result.may_be_best() {
     every sample in runs { sample.run.progress is :finished(_) }
   }
@@ -86,7 +97,7 @@ fn Item.of(setting: Setting, runs: [Sample], sweeps: [Text], deadline_ms: TimeMs
     if not (slowest is some((record, _)) and record >= longest) { slowest = (longest, sample.id) }
   }
 
-  is_proven = slowest is not none
+  is_proven = runs.any(sample => sample.has_fair_death)
     and runs.all(sample => sample.run.progress is :finished(_) | :cancelled)
     and sweeps.all(
       id => runs.any(sample => sample.run.order.sweep == id and not sample.is_cancelled())
@@ -114,13 +125,15 @@ Ranking is Json { writes_null = true }
 fn rank(runs: [Sample], sweeps: [Text], deadline_ms: TimeMs) -> Ranking {
   claim if succeeds and result.best is some(best) {
     is_safe(best, runs, deadline_ms)
+      and is_fairly_tried(best, runs)
       and every sample in runs { sample.run.progress is not :queued | :running }
   }
 
   var items = List<Item>()
   for setting, alike in runs.group_by(sample => Setting.of(sample)) {
     invariant every item in items {
-      not item.may_be_best() or is_safe(item.setting, runs, deadline_ms)
+      not item.may_be_best()
+        or is_safe(item.setting, runs, deadline_ms) and is_fairly_tried(item.setting, runs)
     }
 
     if alike.all(sample => sample.is_cancelled()) { continue }

@@ -21,11 +21,33 @@ pub fn known_ms(delay: Delay) -> Int? {
 }
 
 // `delays` has an item for each real death of a finished run, and is empty for any other run. It's
-// none if the run's deaths haven't been measured yet.
-pub data Sample { id: Text, run: Run, crashed_node_ms: Int, delays: Frozen<List<Delay>>? }
+// none if the run's deaths haven't been measured yet. A fair death is one that had no head start.
+pub data Sample {
+  id: Text,
+  run: Run,
+  crashed_node_ms: Int,
+  delays: Frozen<List<Delay>>? = none,
+  has_fair_death: Bool = false,
+}
 
 pub fn Sample.of(id: Str, run: Run, crashed_node_ms: Int, measured: List<Detection>?) -> Sample {
-  Sample { id, run, crashed_node_ms, delays: measured.map(deaths => Frozen.of(delays_of(deaths))) }
+  claim result.has_fair_death == (measured is some(deaths) and any death in deaths {
+    if death.first_detection_ms is some(ms) { ms >= run.order.parameters.suspicion_timeout_ms }
+  })
+
+  deaths = measured else return Sample { id, run, crashed_node_ms }
+  Sample {
+    id,
+    run,
+    crashed_node_ms,
+    delays: Frozen.of(delays_of(deaths)),
+    has_fair_death: deaths.any(death => not had_head_start(death, run)),
+  }
+}
+
+// A node that's seen as dead sooner than a suspicion can time out was doubted before it crashed.
+fn had_head_start(death: Detection, run: Run) -> Bool {
+  death.first_detection_ms is some(ms) and ms < run.order.parameters.suspicion_timeout_ms
 }
 
 pub fn Sample.is_cancelled(self) -> Bool { @run.progress is :cancelled }
