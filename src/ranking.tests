@@ -190,6 +190,37 @@ test "a node that was doubted before it crashed doesn't prove a setting" with sc
   })
 }
 
+test "a run that ends before the deadline has passed doesn't make a setting too slow"
+    with scenarios {
+  set_time_limit(5m)
+  with_server(() => {
+    ann = sign_up("ann")
+    team = create_team(ann, "red")
+    short = swept(ann, team, lossy_sweep(15_000, 600_000, [crash_at(590_000)]))
+    for deadline_ms in [60_000, 10_000] {
+      ranking = ranking_of(ann, team, [short], deadline_ms)
+      expect ranking.findings() == [(2000, :meets, 0), (15_000, :unproven, 0)]
+      expect ranking.best?.suspicion_timeout_ms == 2000
+
+      Item { totals, slowest_run, .. } = ranking.items[1]
+      expect totals.undetected_deaths == 5 and totals.max_detection_ms is none
+      expect slowest_run == ann.get("{team}/sweeps/{short}/runs").text_at("items.5.id")
+    }
+
+    expect ranking_of(ann, team, [short], 9999).findings()[1] == (15_000, :too_slow, 5)
+
+    long = swept(ann, team, lossy_sweep(15_000, 660_000, [crash_at(590_000)]))
+    alone = ranking_of(ann, team, [long], 60_000)
+    expect alone.verdicts() == [(15_000, :meets), (2000, :meets)]
+    expect alone.best?.suspicion_timeout_ms == 15_000
+    expect alone.items[0].totals.max_detection_ms == 20_651
+
+    both = ranking_of(ann, team, [short, long], 60_000)
+    expect both.findings() == [(2000, :meets, 0), (15_000, :unproven, 0)]
+    expect both.best?.suspicion_timeout_ms == 2000
+  })
+}
+
 type Bit = Int where 0 <= it <= 1
 type Small = Int where 0 <= it <= 3
 
