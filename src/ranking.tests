@@ -225,7 +225,17 @@ type Bit = Int where 0 <= it <= 1
 type Small = Int where 0 <= it <= 3
 
 // A death with no `detection_ms` is undetected.
-data DeathSketch { noticed_ms: Small? = none, detection_ms: Small? }
+data DeathSketch { noticed_ms: Small? = none, detection_ms: Small?, spare_ms: Small = 0 }
+
+const hour_ms = 3_600_000
+
+// The time from the crash to the run's last moment.
+fn DeathSketch.last_moment_ms(self) -> Int { (@detection_ms else @noticed_ms else 0) + @spare_ms }
+
+// Whether the run had a moment this long after the crash, with the death still undetected.
+fn DeathSketch.was_undetected_at(self, ms: Int) -> Bool {
+  ms <= @last_moment_ms() and not (@detection_ms is some(detected_ms) and detected_ms <= ms)
+}
 
 // The first detection is never after the full one.
 fn DeathSketch.first_detection_ms(self) -> Small? {
@@ -236,7 +246,7 @@ fn DeathSketch.first_detection_ms(self) -> Small? {
 fn DeathSketch.detection(self) -> Detection {
   Detection {
     node: 0,
-    crashed_at_ms: 0,
+    crashed_at_ms: hour_ms - 1 - @last_moment_ms(),
     first_detection_ms: @first_detection_ms().map(ms => TimeMs(ms)),
     detection_ms: @detection_ms.map(ms => TimeMs(ms)),
   }
@@ -294,7 +304,7 @@ fn RunSketch.sample(self, id: Str) -> Sample {
       indirect_probes,
     },
     seed: 1,
-    duration_ms: 3_600_000,
+    duration_ms: hour_ms,
     submitted_at: Moment.epoch(),
     submitted_by: "ann",
   }
@@ -315,7 +325,7 @@ fn audit_item(item: Item, all: [RunSketch], deadline_ms: Int) -> (Int, F64, Int,
 
   finished = own.filter(run => run.is_finished())
   times = finished.flat_map(run => run.deaths.map(death => death.time())).sorted()
-  late = times.count(time => time > deadline_ms)
+  late = finished.sum(run => run.deaths.count(death => death.was_undetected_at(deadline_ms)))
   is_untried = all.any(other => not own.any(run => run.sweep == other.sweep))
   all_had_head_starts = finished.all(run => run.deaths.all(death => {
     death.first_detection_ms() is some(ms) and ms < item.setting.suspicion_timeout_ms
@@ -323,7 +333,7 @@ fn audit_item(item: Item, all: [RunSketch], deadline_ms: Int) -> (Int, F64, Int,
 
   place = if late > 0 {
     2
-  } else if finished.size < own.size or is_untried or times.is_empty() or all_had_head_starts {
+  } else if finished.size < own.size or is_untried or times.has(last) or all_had_head_starts {
     1
   } else {
     0
