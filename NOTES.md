@@ -19,6 +19,7 @@ None.
 13. Every detection time agrees with the run's own views, and no total leaves out an undetected death.
 14. Once my cancel is answered, none of that sweep's runs starts, finishes or fails, even after a restart.
 15. Cancelling never costs me a finished run's results, and never touches a run outside that sweep.
+16. A setting is `too_slow` only if a run showed a death still undetected at my deadline.
 
 ## Other rules
 - A live node refutes once it's told, and nobody writes to a suspect specially. Hearing too late is a false death.

@@ -89,12 +89,12 @@ Each real death has two times, counted from its `crashed_at_ms`. `first_detectio
 
 Every set of totals has `undetected_deaths`, `median_detection_ms` and `max_detection_ms`, over the real deaths of its finished runs. An undetected death is slower than any other, and a time that falls on one is null, as both are without a real death. Of two middle values, the median is the faster.
 
-A ranking has an item for each *setting*, which is a `probe_interval_ms`, `fanout`, `suspicion_timeout_ms` and `indirect_probes`. Its `totals` pool the setting's runs over all of the sweeps, cluster sizes, loss rates and seeds, and a repeated sweep counts once. `late_deaths` are undetected or over the deadline, which is from 0 to 86,400,000. `slowest_run` has its slowest death, and ties go to the sweep named first, then the run listed first. Verdicts and the order pass over cancelled runs, and a setting that has no others has no item.
+A ranking has an item for each *setting*, which is a `probe_interval_ms`, `fanout`, `suspicion_timeout_ms` and `indirect_probes`. Its `totals` pool the setting's runs over all of the sweeps, cluster sizes, loss rates and seeds, and a repeated sweep counts once. The deadline is from 0 to 86,400,000. `late_deaths` counts those with a `detection_ms` over it, and undetected ones whose `crashed_at_ms` plus the deadline is less than their run's `duration_ms`. Any other undetected death needs a longer run. `slowest_run` has its slowest death, late or not, and ties go to the sweep named first, then the run listed first. Verdicts and the order pass over cancelled runs, and a setting that has no others has no item.
 
 | `verdict` | When |
 |-|-|
 | `too_slow` | A death is late |
-| `unproven` | None is, but one of its runs is queued, running or failed, one of the sweeps didn't try it, or it has no real death without a head start |
+| `unproven` | None is, but one is undetected, one of its runs is queued, running or failed, one of the sweeps didn't try it, or it has no real death without a head start |
 | `meets` | Otherwise |
 
 A death had a *head start* if its `first_detection_ms` is less than its run's `suspicion_timeout_ms`, which means that the node was suspected or thought dead before it crashed. It can still be late. A slight lead can pass unnoticed: if the node was suspected before it crashed, but its first detection still took the whole timeout, it counts as having had none.

@@ -51,6 +51,8 @@ pub fn Totals.of(runs: [Sample]) -> Totals {
     every sample in runs { sample.is_detected_within(longest) }
   }
 
+  claim result.runs.cancelled == runs.count(sample => sample.is_cancelled())
+
   var totals = Totals {}
   for sample in runs { totals.add(sample.run, sample.crashed_node_ms) }
 
@@ -77,6 +79,8 @@ fn Totals.add(edit self, run: Run, crashed_node_ms: Int) {
   } else {
     @runs.finished == old @runs.finished and identical(self, Totals { ..old self, runs: @runs })
   }
+
+  claim @runs.cancelled == old @runs.cancelled + (if run.progress is :cancelled { 1 } else { 0 })
 
   @runs.add(run)
   :finished(counts) = run.progress else return

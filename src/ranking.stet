@@ -89,15 +89,21 @@ fn Item.of(setting: Setting, runs: [Sample], sweeps: [Text], deadline_ms: TimeMs
     every sample in runs { sample.run.progress is :finished(_) }
   }
 
-  var late_deaths = 0, slowest: (Delay, Text)? = none
+  claim if succeeds {
+    (result.verdict is :too_slow) == any sample in runs { sample.shows_undetected_at(deadline_ms) }
+  }
+
+  var slowest: (Delay, Text)? = none
   for sample in runs {
     delays = sample.delays else fail results.not_measured()
-    late_deaths += delays.count(delay => delay > deadline_ms)
     longest = delays.max() else continue
     if not (slowest is some((record, _)) and record >= longest) { slowest = (longest, sample.id) }
   }
 
+  late_deaths = samples.late_deaths(runs, deadline_ms)
+  totals = Totals.of(runs)
   is_proven = runs.any(sample => sample.has_fair_death)
+    and totals.max_detection_ms is not none
     and runs.all(sample => sample.run.progress is :finished(_) | :cancelled)
     and sweeps.all(
       id => runs.any(sample => sample.run.order.sweep == id and not sample.is_cancelled())
@@ -105,7 +111,7 @@ fn Item.of(setting: Setting, runs: [Sample], sweeps: [Text], deadline_ms: TimeMs
 
   Item {
     setting,
-    totals: Totals.of(runs),
+    totals,
     late_deaths,
     slowest_run: slowest.map(((_, id)) => id),
     verdict: if late_deaths > 0 { :too_slow } else if is_proven { :meets } else { :unproven },

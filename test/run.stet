@@ -228,8 +228,14 @@ fn check_most_deaths() {
     "a comparison of 20 million deaths counts them all",
   )
 
-  ranked = json.parse(api.get("/teams/{team}/ranking?sweep={id}&deadline_ms=86400000").body)
-  check(ranked.at("items").item(0).at("late_deaths").int() == 1_000_000, "every death is late")
+  for (deadline_ms, late_deaths) in [(0, 1_000_000), (86_400_000, 0)] {
+    ranked = json.parse(api.get("/teams/{team}/ranking?sweep={id}&deadline_ms={deadline_ms}").body)
+    check(
+      ranked.at("items").item(0).at("late_deaths").int() == late_deaths,
+      "every death is late, unless its run ended before the deadline",
+    )
+  }
+
   _ = exec.stop(server, :kill, 0s)
 }
 
