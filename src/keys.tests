@@ -42,3 +42,23 @@ test "only an owner makes a key, with their password if they logged in a while a
     expect listed.int_at("items.size") == 1 and not listed.contains(created.text_at("key"))
   })
 }
+
+test "only an owner is told that the team has all the keys that it may" with scenarios {
+  with_server(() => {
+    (ann, bo, cy) = (sign_up("ann"), sign_up("bo"), sign_up("cy"))
+    team = create_team(ann, "red")
+    _ = add_member(ann, team, bo)
+    for _ in 0..100 { _ = add_rig(ann, team, "rig") }
+
+    for (caller, status, code) in [
+      (cy, 404, "not_found"),
+      (bo, 403, "not_allowed"),
+      (ann, 409, "too_many_keys"),
+    ] {
+      refusal = caller.post("{team}/keys", `{"label":"x"}`)
+      expect refusal.status() == status and refusal.text_at("error") == code
+    }
+
+    expect ann.get("{team}/keys").int_at("items.size") == 100
+  })
+}
