@@ -59,7 +59,7 @@ pub fn Shape.run(self) -> Text {
     """
 }
 
-fn Shape.sweep(self) -> Text {
+pub fn Shape.sweep(self) -> Text {
   """
     \{"seeds": [1, 2, 3], "duration_ms": {@duration_ms},
      "parameters": \{"cluster_size": [{@cluster_size}], "probe_interval_ms": [{@probe_interval_ms}],

@@ -3,13 +3,14 @@
 import server/http
 import server/saved_state
 import server/saved_state_disk
-import server/scenarios
+import server/scenarios { TestClient }
 import server/two_worlds
 import server/work_queue
 import ./clients {
-  add_rig, create_team, id_of, sign_up, small_run, small_sweep, submit_run, submit_sweep,
-  wait_for_status, with_server,
+  add_member, add_rig, create_team, id_of, sign_up, small_run, small_sweep, submit_run,
+  submit_sweep, wait_for_status, with_server,
 }
+import ./crowds { endless_long }
 import ./main
 import ./state { database }
 import ./workers { Workers }
@@ -116,4 +117,56 @@ test "another team's member or key gets the same refusal as for an id that doesn
       }
     }
   })
+}
+
+type Limit = members | runs | keys
+
+fn reach(limit: Limit, owner: TestClient, team: Str) {
+  match limit {
+    :keys => for _ in 0..100 { _ = add_rig(owner, team, "rig") }
+    :members => for number in 1..1000 {
+      if number == 500 { scenarios.wait(1h) }  // Sign-ups have a limit on their rate.
+      _ = add_member(owner, team, sign_up("member{number}"))
+    }
+    :runs => {
+      seeds = List.filled_by(2000, seed => seed)
+      for _ in 0..25 {
+        _ = submit_sweep(owner, team, endless_long.sweep().replace("[1, 2, 3]", "{seeds}"))
+      }
+    }
+  }
+}
+
+test "whatever limit a team has reached, an outsider is refused as if it didn't exist"
+    with scenarios {
+  set_time_limit(10m)
+  limit = each(Limit.all)
+  scenarios.run(
+    () => crowds.serve_places(1),
+    () => {
+      (ann, bo, cy) = (sign_up("ann"), sign_up("bo"), sign_up("cy"))
+      red = create_team(ann, "red")
+      (rig, _) = add_rig(bo, create_team(bo, "blue"), "rig")
+      seat = add_member(ann, red, cy, "owner")
+      expect ann.delete(seat).status() == 204
+      reach(limit, ann, red)
+
+      additions: List<(Text, Text, Text)> = [
+        ("POST", "{red}/keys", `{"label":"x"}`),
+        ("PUT", seat, `{"role":"member"}`),
+        ("POST", "{red}/runs", small_run),
+        ("POST", "{red}/sweeps", small_sweep),
+      ]
+
+      for (method, path, body) in additions {
+        for outsider in [bo, cy, rig] {
+          real = outsider.call(method, path, body)
+          missing = outsider.call(method, path.replace(red, "/teams/missing"), body)
+          expect real.status() == missing.status() and real.body == missing.body
+        }
+      }
+
+      expect additions.any(((method, path, body)) => ann.call(method, path, body).status() == 409)
+    },
+  )
 }
