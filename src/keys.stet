@@ -1,4 +1,5 @@
 // A team's API keys, with which its test rigs submit runs and read the results.
+import error
 import json { Json }
 import server/account
 import server/api_keys { Key }
@@ -14,6 +15,8 @@ pub fn add_routes(edit router: http.Router<Text>) {
   router.write("DELETE /teams/:team/keys/:id", revoke)
 }
 
+const max_keys = 100
+
 // A key outlasts the session that makes it, so ten minutes after logging in this needs the
 // password. The library adds the key's text to the reply, and that's the only time it's shown.
 fn create(caller: SignedIn<Text>, request: Request, team: Str) -> Response {
@@ -26,8 +29,14 @@ fn create(caller: SignedIn<Text>, request: Request, team: Str) -> Response {
     database,
     password_grace: 10m,
     rights: :team(team),
+    // The library tests its limit before we've checked the caller, so it must never be reached.
+    max_keys: max_keys + 1,
     (state, tx, key) => {
       _ = access.viewer_for(state, tx.members, caller, team, :manage)
+      if api_keys.list(tx.members, :team(team)).count(other => other.id != key.id) >= max_keys {
+        fail error.conflict("the team has too many keys, so revoke one first", "too_many_keys")
+      }
+
       http.json_of(201, key)
     },
   )

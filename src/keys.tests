@@ -1,3 +1,4 @@
+import tasks
 import server/scenarios
 import ./clients {
   add_member, add_rig, create_team, sign_up, small_run, submit_run, submit_sweep, wait_for_status,
@@ -60,5 +61,15 @@ test "only an owner is told that the team has all the keys that it may" with sce
     }
 
     expect ann.get("{team}/keys").int_at("items.size") == 100
+  })
+}
+
+test "of two keys that are asked for at once, only one takes the last place" with scenarios {
+  with_server(() => {
+    ann = sign_up("ann")
+    team = create_team(ann, "red")
+    for _ in 0..99 { _ = add_rig(ann, team, "rig") }
+    statuses = tasks.map_index(2, _ => ann.post("{team}/keys", `{"label":"x"}`).status())
+    expect statuses.sorted() == [201, 409]
   })
 }
