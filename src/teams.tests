@@ -1,3 +1,4 @@
+import runtime
 import tasks
 import server/scenarios { TestClient, becomes_true, kill, start }
 import ./clients {
@@ -82,5 +83,62 @@ test "on a full disk, people can be removed or demoted, and can leave" with scen
       kill()
       start([])
     }
+  })
+}
+
+type Person = Int where 0 <= it < 3
+type Shortage = disk | memory
+
+// With no `role`, it's a removal.
+data Change { caller: Person, person: Person, role: Role?, has_idempotency_key: Bool }
+type Changes = List<Change> where it.size <= 6
+
+table power(role: Role?) -> Int {
+  none          => 0
+  some(:member) => 1
+  some(:owner)  => 2
+}
+
+test "whenever a sweep can be deleted, only adding or promoting someone is refused for room" (
+  shortage: Shortage,
+  others: (Role, Role),
+  changes: Changes,
+) with scenarios {
+  set_time_limit(5m)
+  with_server(() => {
+    people = ["ann", "bob", "cat"].map(name => sign_up(name))
+    (team, own) = (create_team(people[0], "red"), create_team(people[0], "green"))
+    var roles: List<Role?> = [Role.owner, others.0, others.1]
+    seats = List.filled_by(3, at => {
+      add_member(people[0], team, people[at], [Role.owner, others.0, others.1][at].name)
+    })
+
+    sweep = submit_sweep(people[0], own)
+    wait_for_status(people[0], sweep)
+    match shortage {
+      :disk => fill_disk()
+      :memory => runtime.simulate_memory_shortage(true)
+    }
+
+    for at, change in changes {
+      Change { caller, person, role, has_idempotency_key } = change
+      client = if has_idempotency_key {
+        people[caller].with_header("idempotency-key", "{at}")
+      } else {
+        people[caller]
+      }
+
+      reply = if role is some(wanted) {
+        client.put(seats[person], json.encode(Seat { role: wanted }))
+      } else {
+        client.delete(seats[person])
+      }
+
+      expect reply.status() < 500 or power(role) > power(roles[person])
+      if reply.status() < 300 { roles[person] = role }
+    }
+
+    expect people[0].post("{own}/sweeps", small_sweep).status() == 507
+    expect people[0].delete(sweep).status() == 204
   })
 }
