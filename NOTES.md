@@ -20,6 +20,8 @@ None.
 14. Once my cancel is answered, none of that sweep's runs starts, finishes or fails, even after a restart.
 15. Cancelling never costs me a finished run's results, and never touches a run outside that sweep.
 16. A setting is `too_slow` only if a run showed a death still undetected at my deadline.
+17. Whenever a member could delete my results, I can remove them.
+18. No limit that my team has reached changes an outsider's answer.
 
 ## Other rules
 - A live node refutes once it's told, and nobody writes to a suspect specially. Hearing too late is a false death.
@@ -41,7 +43,8 @@ None.
 - A sweep didn't try a setting if all of its runs of that setting were cancelled. So a sweep that was cancelled whole leaves no setting that `meets` in a ranking with it.
 - Runs that finished before detection was measured are measured from their logs after the upgrade, each team's newest first, with teams taking turns. One with no real death counts as measured at once. No stream says `changed` when a run is measured.
 - A run whose log would pass a limit fails, with `too_many_events` or `over_quota`, and keeps no results. A sweep is `finished` once all of its runs have ended, even if some failed or were cancelled.
-- A cancelled run's log stops counting toward the quota at once, and is removed in the background. A worker that has the run ends its turn first, and that work is dropped. Like deleting, cancelling can use the store's reserve once the disk is known to be full.
+- A cancelled run's log stops counting toward the quota at once, and is removed in the background. A worker that has the run ends its turn first, and that work is dropped.
+- Deleting, cancelling, removing someone, demoting an owner and leaving can use the store's reserve when memory is short, or once the disk is known to be full. Adding or promoting someone then gets 507.
 - Runs that an earlier release left waiting go on, as quick runs if they are.
 - Once a run's detection times are saved, an earlier release won't start on the data unless it's told to drop them, as its log explains. This release then measures those runs again when it returns. One from before quick runs leaves unfinished runs waiting until then.
 - After a restart, a run that was in progress begins again from its seed.

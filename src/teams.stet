@@ -82,16 +82,25 @@ fn set_member(
 ) -> Response {
   access.write(caller, request, team, :manage, (state, tx, viewer) => {
     account = error.found(tx.members.get(id))
-    _ = state.teams.update(viewer.team(), row => { row.roles[account.id] = seat.role })
+    role = state.role(viewer.team(), account.id)
+
+    // Unless it adds or promotes someone, it has to work on a full disk, as a removal does.
+    if role == :owner or role == seat.role { tx.allow_when_full() }
+    if role != seat.role {
+      _ = state.teams.update(viewer.team(), row => { row.roles[account.id] = seat.role })
+    }
+
     http.json_of(200, MemberReply { id: account.id, name: account.name, role: seat.role })
   })
 }
 
-// Anyone may leave, but only an owner removes others.
+// Anyone may leave, but only an owner removes others. It has to work whenever they could still
+// delete results, as on a full disk.
 fn remove_member(caller: SignedIn<Text>, request: Request, team: Str, id: Str) -> Response {
   action: Action = if id == caller.id { :leave } else { :manage }
-  access.write(caller, request, team, action, (state, _, viewer) => {
+  access.write(caller, request, team, action, (state, tx, viewer) => {
     _ = error.found(state.role(viewer.team(), id))
+    tx.allow_when_full()
     _ = state.teams.update(viewer.team(), row => row.roles.retain((member, _) => member != id))
     http.empty(204)
   })
