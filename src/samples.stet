@@ -33,9 +33,10 @@ pub data Sample {
 }
 
 pub fn Sample.of(id: Str, run: Run, crashed_node_ms: Int, measured: List<Detection>?) -> Sample {
-  claim result.has_fair_death == (measured is some(deaths) and any death in deaths {
-    if death.first_detection_ms is some(ms) { ms >= run.order.parameters.suspicion_timeout_ms }
-  })
+  claim result.has_fair_death
+    == (measured is some(deaths) and any death in deaths {
+      if death.first_detection_ms is some(ms) { ms >= run.order.parameters.suspicion_timeout_ms }
+    })
 
   claim if measured is some(deaths) {
     every at, death in deaths { result.crashes_ms.get(at) == death.crashed_at_ms }

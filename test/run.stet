@@ -11,7 +11,7 @@ data Login is Json { name: Text, password: Text }
 data Joined is Json { token: Text }
 data Created is Json { id: Text }
 data Counts { false_deaths: Int, real_deaths: Int, missed_deaths: Int }
-data Run is Json { status: Text, counts: Counts? }
+data Run is Json { status: Text, event_count: Int, counts: Counts? }
 data RunCounts { queued: Int, running: Int, finished: Int, failed: Int, cancelled: Int }
 data Sweep is Json { runs: RunCounts }
 data Page<T> { items: List<T> }
@@ -96,8 +96,8 @@ const two_hours = """
    "faults": [\{"type": "crash", "node": 7, "at_ms": 3600000}]}
   """
 
-// Four runs in which 300 paused nodes fill their buffers. Each fits in 320 MB, but not all at once.
-fn hungry_sweep() -> Text {
+// Runs in which 300 paused nodes fill their buffers. Each fits in 320 MB, but not all at once.
+fn hungry_sweep(seeds: List<Int>) -> Text {
   parameters = json.object()
     .put("cluster_size", [512])
     .put("probe_interval_ms", [200])
@@ -110,25 +110,43 @@ fn hungry_sweep() -> Text {
   json
     .object()
     .object("parameters", parameters)
-    .put("seeds", [1, 2, 3, 4])
+    .put("seeds", seeds)
     .put("duration_ms", 20_000)
     .put("faults", pauses)
     .finish()
 }
 
-fn check_short_memory(api: web.Client, team: Str) {
-  server = start([exec.EnvVar { name: "STET_MEMORY", value: "320M" }])
-  sweep = api.post_json<Created>("/teams/{team}/sweeps", hungry_sweep()).id
-  deadline = Clock.monotonic() + 3m
+const hungry_runs = 40
+
+// Returns how long the hungry runs take in 320 MB, and their results.
+fn run_hungry(folder: Literal, workers: Literal, patience: Duration) -> (Duration, List<Run>) {
+  server = start([
+    exec.EnvVar { name: "DATA", value: "hungry-{folder}" },
+    exec.EnvVar { name: "STET_MEMORY", value: "320M" },
+    exec.EnvVar { name: "WORKERS", value: "{workers}" },
+  ])
+
+  (api, team) = join("gil")
+  began = Clock.monotonic()
+  seeds = List.filled_by(hungry_runs, at => at + 1)
+  id = api.post_json<Created>("/teams/{team}/sweeps", hungry_sweep(seeds)).id
   loop {
-    runs = api.get_json<Sweep>("/teams/{team}/sweeps/{sweep}").runs
+    runs = api.get_json<Sweep>("/teams/{team}/sweeps/{id}").runs
     check(runs.failed == 0, "no run is lost because others took the memory")
-    if runs.finished == 4 { break }
-    check(Clock.monotonic() < deadline, "runs that don't fit together finish one after another")
+    if runs.finished == seeds.size { break }
+    check(Clock.monotonic() - began < patience, "runs that don't fit together finish in time")
     _ = tasks.sleep(200ms)
   }
 
+  elapsed = Clock.monotonic() - began
+  results = api.get_json<Page<Run>>("/teams/{team}/sweeps/{id}/runs").items
   _ = exec.stop(server, :kill, 0s)
+  (elapsed, results)
+}
+
+fn check_short_memory() {
+  (one_by_one, expected) = run_hungry("alone", "1", 3m)
+  check(run_hungry("sweep", "4", one_by_one * 3).1 == expected, "short memory changes no result")
 }
 
 const long_run = """
@@ -328,7 +346,7 @@ fn main() {
   stopped = exec.stop(server, :term, 30s)
   check(stopped is :exited(0) or Process.system() is :windows, "the server stops cleanly")
 
-  check_short_memory(bo, blue)
+  check_short_memory()
   check_crowded_server()
   check_most_deaths()
   check_cancel_outlasts_kill()
