@@ -118,35 +118,66 @@ fn hungry_sweep(seeds: List<Int>) -> Text {
 
 const hungry_runs = 40
 
+// It needs little memory, and takes many minutes.
+const endless_run = """
+  \{"seed": 1, "duration_ms": 86400000,
+   "parameters": \{"cluster_size": 200, "probe_interval_ms": 50, "fanout": 3,
+                  "suspicion_timeout_ms": 5000, "indirect_probes": 3}}
+  """
+
+// The hungry runs are shared out among `teams`.
+data Crowd { folder: Literal, workers: Literal, teams: Int = 1, has_endless_run: Bool = false }
+
 // Returns how long the hungry runs take in 320 MB, and their results.
-fn run_hungry(folder: Literal, workers: Literal, patience: Duration) -> (Duration, List<Run>) {
+fn run_hungry(crowd: Crowd, patience: Duration) -> (Duration, List<Run>) {
   server = start([
-    exec.EnvVar { name: "DATA", value: "hungry-{folder}" },
+    exec.EnvVar { name: "DATA", value: "hungry-{crowd.folder}" },
     exec.EnvVar { name: "STET_MEMORY", value: "320M" },
-    exec.EnvVar { name: "WORKERS", value: "{workers}" },
+    exec.EnvVar { name: "WORKERS", value: "{crowd.workers}" },
   ])
 
-  (api, team) = join("gil")
+  (api, first) = join("gil")
+  teams = [first] + List.filled_by(crowd.teams - 1, _ => create_team(api))
+  if crowd.has_endless_run {
+    _ = api.post_json<Created>("/teams/{first}/runs", endless_run)
+  }
+
   began = Clock.monotonic()
-  seeds = List.filled_by(hungry_runs, at => at + 1)
-  id = api.post_json<Created>("/teams/{team}/sweeps", hungry_sweep(seeds)).id
-  loop {
-    runs = api.get_json<Sweep>("/teams/{team}/sweeps/{id}").runs
-    check(runs.failed == 0, "no run is lost because others took the memory")
-    if runs.finished == seeds.size { break }
-    check(Clock.monotonic() - began < patience, "runs that don't fit together finish in time")
-    _ = tasks.sleep(200ms)
+  share = hungry_runs / crowd.teams
+  sweeps = List.filled_by(crowd.teams, at => {
+    seeds = List.filled_by(share, seed => at * share + seed + 1)
+    (copy teams[at], api.post_json<Created>("/teams/{teams[at]}/sweeps", hungry_sweep(seeds)).id)
+  })
+
+  for (team, id) in sweeps {
+    loop {
+      runs = api.get_json<Sweep>("/teams/{team}/sweeps/{id}").runs
+      check(runs.failed == 0, "no run is lost because others took the memory")
+      if runs.finished == share { break }
+      check(Clock.monotonic() - began < patience, "runs that don't fit together finish in time")
+      _ = tasks.sleep(200ms)
+    }
   }
 
   elapsed = Clock.monotonic() - began
-  results = api.get_json<Page<Run>>("/teams/{team}/sweeps/{id}/runs").items
+  results = sweeps.flat_map(((team, id)) => {
+    api.get_json<Page<Run>>("/teams/{team}/sweeps/{id}/runs").items
+  })
+
   _ = exec.stop(server, :kill, 0s)
   (elapsed, results)
 }
 
 fn check_short_memory() {
-  (one_by_one, expected) = run_hungry("alone", "1", 3m)
-  check(run_hungry("sweep", "4", one_by_one * 3).1 == expected, "short memory changes no result")
+  (one_by_one, expected) = run_hungry(Crowd { folder: "alone", workers: "1" }, 3m)
+  for crowd in [
+    Crowd { folder: "teams", workers: "4", teams: 4 },
+    Crowd { folder: "sweep", workers: "4" },
+    Crowd { folder: "many", workers: "1", teams: 20 },
+    Crowd { folder: "endless", workers: "16", has_endless_run: true },
+  ] {
+    check(run_hungry(crowd, one_by_one * 3).1 == expected, "short memory changes no result")
+  }
 }
 
 const long_run = """
