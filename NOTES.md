@@ -22,6 +22,7 @@ None.
 16. A setting is `too_slow` only if a run showed a death still undetected at my deadline.
 17. Whenever a member could delete my results, I can remove them.
 18. No limit that my team has reached changes an outsider's answer.
+19. If each accepted run fits in memory alone, runs keep finishing, however many are waiting.
 
 ## Other rules
 - A live node refutes once it's told, and nobody writes to a suspect specially. Hearing too late is a false death.
@@ -50,6 +51,8 @@ None.
 - After a restart, a run that was in progress begins again from its seed.
 - Memory isn't set aside for quick runs.
 - Short memory never fails a run. The run waits, and may begin again from its seed, showing `running` meanwhile. A run fails with `internal_error` only if the simulation itself has a bug.
+- When a run is short of memory, the largest cluster among it and those that began after it gives way, newest first, but never the run that has been going longest. The shortage is first waited out for a quarter of the time that would be lost, up to a minute.
+- A run that gave way begins again when one like it ends, or after a while, and its team's new runs of that size or more wait with it. One that doesn't fit alone, or has given way five times running, lets the rest of its line go first.
 - A sweep's runs are listed and deleted only with the sweep.
 - A team can have 50,000 single runs waiting, quick or not, and as many from sweeps. A deleted or cancelled run counts toward that until those ahead of it have started.
 - Anyone may sign up, and turns go by team, so someone with many teams gets many turns.

@@ -14,7 +14,7 @@ An HTTP service that runs seeded simulations of a gossip membership protocol (SW
 | `MAX_RUN_EVENTS` | 100000000 | The longest log of one run, at about 7 bytes an event |
 | `MAX_TEAM_LOG_BYTES` | 20000000000 | The size of all of one team's logs |
 
-A run of 512 nodes takes about 10 MB while it's in progress, or up to about 100 MB if most of them are paused, and three times that during its turn. `STET_MEMORY`, as in `STET_MEMORY=4G`, limits the whole server. Runs that don't fit wait for room, and requests may be refused while it's full.
+A run of 512 nodes takes about 10 MB while it's in progress, or up to about 100 MB if most of them are paused, and three times that during its turn. `STET_MEMORY`, as in `STET_MEMORY=4G`, limits the whole server. Runs that don't fit together wait for room, and take at most about three times as long as they would one after another. A full 512 of them need about 30 MB while they wait. Requests may be refused while memory is full.
 
 ## A first session
 
@@ -150,8 +150,9 @@ The counts:
 Detection and ranking:
 - When a moment is judged, a death gets its `first_detection_ms` just if some running node sees it as dead, and its `detection_ms` just if they all do. Both count from the crash, and a time that's known stays. Working out from the log who is running and what they see, and judging each moment after its last event, are only tested.
 - Totals count every undetected death of the runs that they're given, and have no detection figures if one isn't measured. If they have a longest time, every death was detected within it. The median, and that the longest time is no more than it has to be, are only tested.
-- A setting is `best` only if all of its runs finished, with every death detected within the deadline, and no run in the ranking is queued or running. That the ranking is given all of the sweeps' runs is only tested.
-- The rest of a ranking is only tested: that `best` has the lowest false-death rate of the settings that qualify, that every sweep tried it and it had a real death, that there's a `best` whenever there should be, and the order and the other verdicts.
+- A setting is `best` only if all of its runs finished, with every death detected within the deadline, one of those deaths had no head start, and no run in the ranking is queued or running. That the ranking is given all of the sweeps' runs is only tested.
+- An item is `too_slow` just if one of its runs had a death still undetected at the deadline. That it's given the right runs, and the exact count of `late_deaths`, are only tested.
+- The rest of a ranking is only tested: that `best` has the lowest false-death rate of the settings that qualify, that every sweep tried it, that there's a `best` whenever there should be, and the order and the other verdicts.
 
 Teams, trusting the library's sign-in and store:
 - A request opens a team's runs and results only for one of its members or keys.
@@ -166,6 +167,7 @@ Cancelling:
 
 The workers:
 - Failing to get a turn is never mistaken for a worker's report of a bug in the simulation. That the run is then tried again, and fails with `internal_error` only after a real bug, is only tested.
+- A request for memory never tells the run that has been going longest to give way. That runs then keep finishing is only tested.
 
 The compiler also checks that a simulation uses no clock, system randomness or other outside input.
 
@@ -186,7 +188,10 @@ The compiler also checks that a simulation uses no clock, system randomness or o
 - **Outsiders** get the same replies whether or not another team has a sweep and its run, in a test that finds the routes by itself. That run is tiny, so a second test has a fuller one, and finds every route but the ranking. Scenes check that another team's member or key is refused a stream just as for a missing id, and that a removed member or a revoked key loses an open one.
 - That a seed gives the same log however the run is divided into turns, after a restart, and from one release to the next.
 - That quick and longer runs don't wait for each other's places, beside generated crowds whose runs never end, and on the built server beside 60 busy teams.
+- That a team's limits on members, runs and keys don't change an outsider's answer.
+- That removing, demoting and leaving work on a full disk and in short memory, over generated changes of members.
+- That runs in short memory take at most three times as long as one after another, both for generated sweeps on a model of memory and on the built server. With enough memory, none of the model's runs waits.
 - Storing and serving logs and timelines, that turns are fair and short, and that an accepted run survives crashes, disk faults and short memory.
 
 ## Where things are
-src/gossip/ is the simulation, which knows nothing of the server. src/workers.stet shares out the turns, and src/runner.stet takes each run through them. src/backfill.stet measures old runs, and src/samples.stet fetches runs for comparisons and rankings. src/state.stet has the stored data, src/access.stet says who may do what, and src/privacy.stet has the proof about outsiders. The other files in src/ have the routes.
+src/gossip/ is the simulation, which knows nothing of the server. src/workers.stet shares out the turns, src/room.stet says which runs stay in memory when it's short, and src/runner.stet takes each run through them. src/backfill.stet measures old runs, and src/samples.stet fetches runs for comparisons and rankings. src/state.stet has the stored data, src/access.stet says who may do what, and src/privacy.stet has the proof about outsiders. The other files in src/ have the routes.

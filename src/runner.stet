@@ -17,6 +17,7 @@ import ./gossip/detection { Detector }
 import ./gossip/outcome { Outcome }
 import ./gossip/scenario { Parameters, Scenario }
 import ./results
+import ./room { Occupancy, Room, Seat, Shortage }
 import ./state { Chunk, database, Detections, Failure, Key, Order, Run, State }
 import ./workers { events_per_chunk, Work }
 
@@ -24,10 +25,6 @@ import ./workers { events_per_chunk, Work }
 // simulation in memory. That's about 10 MB for the largest cluster, and up to about 100 MB if most
 // of its nodes are paused with full buffers.
 pub data Capacity { workers: Int, places: Int = 256, events_per_run: Int, log_bytes_per_team: Int }
-
-// When memory is short, a run waits for as long as it has been going, up to this. Then its job
-// fails, which frees its memory. So the runs with the least to lose make room for the others.
-const max_patience = 1m
 
 data RunId { team: Text, run: Text }
 RunId is Json { is_saved = true }
@@ -151,7 +148,7 @@ fn discard_log(edit tx: Tx, viewer: Viewer, id: Str, run: Run) {
 }
 
 pub fn start(edit router: http.Router<Text>, capacity: Capacity) {
-  // Runs that made room together come back together, so longer waits would leave the workers idle.
+  // Jobs that failed together come back together, so longer waits would leave the workers idle.
   options = jobs.Options {
     waits: [1s, 5s, 15s],
     give_up: :not_ever,
@@ -162,23 +159,24 @@ pub fn start(edit router: http.Router<Text>, capacity: Capacity) {
   }
 
   router.background(() => {
-    QuickRuns {}.run(
-      database,
-      :exact,
-      job => simulate_run(job.value, capacity),
-      save_ending,
-      options,
-    )
-  })
-
-  router.background(() => {
-    LongRuns {}.run(
-      database,
-      :exact,
-      job => simulate_run(job.value, capacity),
-      save_ending,
-      options,
-    )
+    with Room = Occupancy() {
+      _ = tasks.all(
+        () => QuickRuns {}.run(
+          database,
+          :exact,
+          job => simulate_run(job.value, capacity),
+          save_ending,
+          options,
+        ),
+        () => LongRuns {}.run(
+          database,
+          :exact,
+          job => simulate_run(job.value, capacity),
+          save_ending,
+          options,
+        ),
+      )
+    }
   })
 
   // Moving one at a time keeps each line in its order.
@@ -198,27 +196,41 @@ pub fn start(edit router: http.Router<Text>, capacity: Capacity) {
 type Ending = finished(Outcome, Detections) | failed(Failure) | unwanted
 
 fn simulate_run(id: RunId, capacity: Capacity) -> Ending {
-  scenario =
-    database.change(rules.no_caller(), (state, _) => begin(edit state, id)) else return :unwanted
+  size = wanted_run(database.state(), id)?.order.parameters.cluster_size else return :unwanted
+  room.occupy(
+    id.team,
+    size,
+    () => wanted_run(database.state(), id) is not none,
+    seat => simulate_from_seed(seat, id, capacity),
+  ) else :unwanted
+}
 
-  began = Clock.monotonic()
-  var work = Frozen.of(Work(scenario)), saved = Saved {}
+// Whatever takes much memory has to be in one of the seat's steps.
+fn simulate_from_seed(seat: Seat, id: RunId, capacity: Capacity) -> Ending {
+  var work = seat.take_step(() => {
+    scenario = try database.change(rules.no_caller(), (state, _) => begin(edit state, id))
+    some(Frozen.of(Work(scenario)))
+  }) else return :unwanted
+
+  var saved = Saved {}
   while not work.simulation.is_over() {
-    patience = min(Clock.monotonic() - began, max_patience)
-    work = workers.take_turn(id.team, work, patience) else return :failed(:internal_error)
+    work = seat.take_step(() => workers.take_turn(id.team, work) catch _ { fail Shortage {} })
+      else return :failed(:internal_error)
     if wanted_run(database.state(), id) is none { return :unwanted }
     if work.event_count > capacity.events_per_run { return :failed(:too_many_events) }
     if work.chunks.is_empty() { continue }
 
-    saved = database.change(rules.no_caller(), (state, _) => {
+    saved = seat.take_step(() => database.change(rules.no_caller(), (state, _) => {
       save_chunks(edit state, id, work, saved, capacity)
-    }) catch Stop(stop) {
+    })) catch Stop(stop) {
       return stop.ending
     }
   }
 
-  deaths = (copy work.detector).finish()
-  :finished(Outcome.of(work.simulation.cluster), Detections { deaths })
+  seat.take_step(() => {
+    deaths = (copy work.detector).finish()
+    Ending.finished(Outcome.of(work.simulation.cluster), Detections { deaths })
+  })
 }
 
 spec fn is_cancelled(state: State, id: RunId) -> Bool {

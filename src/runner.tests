@@ -195,7 +195,9 @@ fn save_unmeasured(edit state: State, edit tx: Tx, id: RunId, ending: Ending) {
 // routes, so it also shows what they answer until a run is measured.
 fn serve_unmeasured() {
   capacity = Capacity { workers: 2, events_per_run: 1_000_000, log_bytes_per_team: 10_000_000 }
-  with saved_state.Store = saved_state_disk.open(database), Workers = work_queue.new(1024) {
+  with saved_state.Store = saved_state_disk.open(database),
+      Workers = work_queue.new(1024),
+      Room = Occupancy() {
     http.serve("127.0.0.1", 8090, http.Config {}, main.sign_in, http.coded_errors, router => {
       accounts.add_routes(edit router)
       teams.add_routes(edit router)

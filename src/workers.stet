@@ -71,19 +71,13 @@ pub fn run_turn(work: Frozen<Work>) -> Frozen<Work>? {
 }
 
 // Waits for one of `team`'s turns, and returns the work as it is after that, or none if it has met
-// a bug. Fails if the turn keeps failing for `patience`, or if this task is canceled, as by a
-// shutdown. Neither says anything against the work.
-pub fn take_turn(team: Str, work: Frozen<Work>, patience: Duration) -> Frozen<Work>? {
+// a bug. Fails if the turn runs short of memory, or if this task is canceled, as by a shutdown.
+// Neither says anything against the work.
+pub fn take_turn(team: Str, work: Frozen<Work>) -> Frozen<Work>? {
   // Only a worker's own answer ends a run. A failure to get one, whatever its cause, never does.
   claim if succeeds { work_queue.call returned _ }
 
   // The queue tells tenants apart by a number other than 0.
   runtime.set_tenant(1 + Int(sha256.sha256(team).load_le64(0) >> 2))
-  deadline = Clock.monotonic() + patience
-  loop {
-    return work_queue.call(Workers, work) catch e {
-      if Clock.monotonic() >= deadline or tasks.sleep(1s) is not :woke { fail e }
-      continue
-    }
-  }
+  work_queue.call(Workers, work)
 }

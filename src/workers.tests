@@ -41,7 +41,7 @@ test "a team that asks for one turn doesn't wait behind another's twenty" {
       () => tasks.each_index(21, i => {
         team = if i < 20 { "large" } else { "small" }
         _ = tasks.sleep(100ms * i)
-        _ = take_turn(team, Frozen.of(Work(lossy(100))), 0s)
+        _ = take_turn(team, Frozen.of(Work(lossy(100))))
         Finishers.add(team)
       }),
       () => {
@@ -54,34 +54,14 @@ test "a team that asks for one turn doesn't wait behind another's twenty" {
   }
 }
 
-// Asks for a turn from a worker that fails for the first `outage`.
-fn turn_after(outage: Duration, patience: Duration) -> Frozen<Work>? {
-  mended = Clock.monotonic() + outage
-  with Workers = work_queue.new(100) {
-    tasks.cancel_when(
-      () => take_turn("red", Frozen.of(Work(lossy(100))), patience),
-      () => work_queue.worker(Workers, work => {
-        if Clock.monotonic() < mended { fail error.other("out of memory") }
-        some(work)
-      }),
-    )
-  }
-}
-
-test "a shortage is waited out or fails the job, as a cancel does, but never ends the run" {
-  expect turn_after(outage: 55s, patience: 1m) is not none
-  expect turn_after(outage: 65s, patience: 1m) fails error.Error { .. }
-  expect tasks.limit_waits(25s, () => turn_after(outage: 1m, patience: 1h)) fails error.Error { .. }
-}
-
 test "a simulation that panics is given up, and its worker goes on" {
   sim.allow_panics(1)
   unchecked = Scenario { ..lossy(100), faults: [:crash(Crash { node: 10, at_ms: 0 })] }
   with Workers = work_queue.new(100) {
     tasks.cancel_when(
       () => {
-        expect take_turn("red", Frozen.of(Work(unchecked)), 1m) is none
-        expect take_turn("red", Frozen.of(Work(lossy(100))), 1m) is not none
+        expect take_turn("red", Frozen.of(Work(unchecked))) is none
+        expect take_turn("red", Frozen.of(Work(lossy(100)))) is not none
       },
       () => serve(1),
     )

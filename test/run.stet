@@ -1,5 +1,7 @@
 // A check of the built server, for what a simulation can't show: real sockets and files, speed and
 // memory. It runs in an empty folder, with the program's path in PROGRAM and its address in URL.
+import backoff
+import error
 import exec
 import json { Json }
 import settings
@@ -125,6 +127,11 @@ const endless_run = """
                   "suspicion_timeout_ms": 5000, "indirect_probes": 3}}
   """
 
+// README.md allows a request to be refused while memory is full.
+fn despite_refusals<T>(call: fn() -> T fails error.Error) -> T {
+  backoff.retry(call, should_retry: _ => true, max_attempts: 10, max_delay: 1s)
+}
+
 // The hungry runs are shared out among `teams`.
 data Crowd { folder: Literal, workers: Literal, teams: Int = 1, has_endless_run: Bool = false }
 
@@ -146,12 +153,15 @@ fn run_hungry(crowd: Crowd, patience: Duration) -> (Duration, List<Run>) {
   share = hungry_runs / crowd.teams
   sweeps = List.filled_by(crowd.teams, at => {
     seeds = List.filled_by(share, seed => at * share + seed + 1)
-    (copy teams[at], api.post_json<Created>("/teams/{teams[at]}/sweeps", hungry_sweep(seeds)).id)
+    sweep = despite_refusals(
+      () => api.post_json<Created>("/teams/{teams[at]}/sweeps", hungry_sweep(seeds))
+    )
+    (copy teams[at], sweep.id)
   })
 
   for (team, id) in sweeps {
     loop {
-      runs = api.get_json<Sweep>("/teams/{team}/sweeps/{id}").runs
+      runs = despite_refusals(() => api.get_json<Sweep>("/teams/{team}/sweeps/{id}")).runs
       check(runs.failed == 0, "no run is lost because others took the memory")
       if runs.finished == share { break }
       check(Clock.monotonic() - began < patience, "runs that don't fit together finish in time")
