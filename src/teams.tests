@@ -142,3 +142,32 @@ test "whenever a sweep can be deleted, only adding or promoting someone is refus
     expect people[0].delete(sweep).status() == 204
   })
 }
+
+type Repeat = cancel | same_role | login
+
+test "on a full disk, nobody can put off their removal by repeating a request" with scenarios {
+  set_time_limit(10m)
+  repeat = each(Repeat.all)
+  with_server(() => {
+    (ann, bob) = (sign_up("ann"), sign_up("bob"))
+    team = create_team(ann, "red")
+    seat = add_member(ann, team, bob, "owner")
+    sweep = submit_sweep(ann, team)
+    wait_for_status(ann, sweep)
+
+    // If each of these saved its reply, they'd use up the store's reserve.
+    fill_disk()
+    for number in 0..20_000 {
+      client = bob.with_header("idempotency-key", "{number}")
+      reply = match repeat {
+        :cancel => client.post("{sweep}/cancel", "")
+        :same_role => client.put(seat, `{"role":"owner"}`)
+        :login => scenarios.anonymous().post("/login", "name=bob&password=bob+password", :form)
+      }
+
+      if reply.status() != 200 { break }
+    }
+
+    expect ann.delete(seat).status() == 204
+  })
+}
