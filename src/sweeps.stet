@@ -149,7 +149,6 @@ fn list_runs(
 fn cancel(caller: SignedIn<Text>, request: Request, team: Str, id: Str) -> Response {
   access.write(caller, request, team, :delete, (state, tx, viewer) => {
     _ = viewer.open(state.sweeps.get(viewer.key(id)))
-    tx.allow_when_full()
     for (run_id, _) in runs_of(state, viewer, id) {
       runner.cancel(edit state, edit tx, viewer, run_id)
     }

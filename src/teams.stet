@@ -83,10 +83,9 @@ fn set_member(
   access.write(caller, request, team, :manage, (state, tx, viewer) => {
     account = error.found(tx.members.get(id))
     role = state.role(viewer.team(), account.id)
-
-    // Unless it adds or promotes someone, it has to work on a full disk, as a removal does.
-    if role == :owner or role == seat.role { tx.allow_when_full() }
     if role != seat.role {
+      // A demotion has to work on a full disk, as a removal does.
+      if role == :owner { tx.allow_when_full() }
       _ = state.teams.update(viewer.team(), row => { row.roles[account.id] = seat.role })
     }
 

@@ -99,7 +99,7 @@ table power(role: Role?) -> Int {
   some(:owner)  => 2
 }
 
-test "whenever a sweep can be deleted, only adding or promoting someone is refused for room" (
+test "whenever a sweep can be deleted, no removal, demotion or departure is refused for room" (
   shortage: Shortage,
   others: (Role, Role),
   changes: Changes,
@@ -134,7 +134,8 @@ test "whenever a sweep can be deleted, only adding or promoting someone is refus
         client.delete(seats[person])
       }
 
-      expect reply.status() < 500 or power(role) > power(roles[person])
+      only_saves_reply = has_idempotency_key and role is not none and role == roles[person]
+      expect reply.status() < 500 or power(role) > power(roles[person]) or only_saves_reply
       if reply.status() < 300 { roles[person] = role }
     }
 
