@@ -1,7 +1,7 @@
 # Notes
 
 ## Open questions
-None.
+- **Is it worth changing how teams are stored, to close the last gap in rule 17?** On a full disk, removals and demotions share about 1 MB of the store's reserve, and the store keeps a little more for changes that delete rows. Each removal rewrites its whole team. That's room for thousands in small teams, but only about 20 in a team of 1,000. After that they get 507 until space is freed, though deleting still works. A row for each member would likely close the gap, but the upgrade would have to rewrite every team, and earlier releases couldn't read the result. So it's left as it is.
 
 ## Rules that must always hold
 1. Only a node itself raises its incarnation number, and that number never decreases.
@@ -45,7 +45,7 @@ None.
 - Runs that finished before detection was measured are measured from their logs after the upgrade, each team's newest first, with teams taking turns. One with no real death counts as measured at once. No stream says `changed` when a run is measured.
 - A run whose log would pass a limit fails, with `too_many_events` or `over_quota`, and keeps no results. A sweep is `finished` once all of its runs have ended, even if some failed or were cancelled.
 - A cancelled run's log stops counting toward the quota at once, and is removed in the background. A worker that has the run ends its turn first, and that work is dropped.
-- Deleting, cancelling, removing someone, demoting an owner and leaving can use the store's reserve when memory is short, or once the disk is known to be full. Adding or promoting someone then gets 507.
+- Deleting, cancelling, removing someone, demoting an owner and leaving can use the store's reserve when memory is short, or once the disk is known to be full. Adding or promoting someone then gets 507, and so may a cancel or a change of role that changes nothing.
 - Runs that an earlier release left waiting go on, as quick runs if they are.
 - Once a run's detection times are saved, an earlier release won't start on the data unless it's told to drop them, as its log explains. This release then measures those runs again when it returns. One from before quick runs leaves unfinished runs waiting until then.
 - After a restart, a run that was in progress begins again from its seed.

@@ -189,7 +189,7 @@ The compiler also checks that a simulation uses no clock, system randomness or o
 - That a seed gives the same log however the run is divided into turns, after a restart, and from one release to the next.
 - That quick and longer runs don't wait for each other's places, beside generated crowds whose runs never end, and on the built server beside 60 busy teams.
 - That a team's limits on members, runs and keys don't change an outsider's answer.
-- That removing, demoting and leaving work on a full disk and in short memory, over generated changes of members.
+- That removing, demoting and leaving work on a full disk and in short memory, over generated changes of members. They draw on a small reserve, whose limit is in NOTES.md.
 - That runs in short memory take at most three times as long as one after another, both for generated sweeps on a model of memory and on the built server. With enough memory, none of the model's runs waits.
 - Storing and serving logs and timelines, that turns are fair and short, and that an accepted run survives crashes, disk faults and short memory.
 
