@@ -195,3 +195,8 @@ The compiler also checks that a simulation uses no clock, system randomness or o
 
 ## Where things are
 src/gossip/ is the simulation, which knows nothing of the server. src/workers.stet shares out the turns, src/room.stet says which runs stay in memory when it's short, and src/runner.stet takes each run through them. src/backfill.stet measures old runs, and src/samples.stet fetches runs for comparisons and rankings. src/state.stet has the stored data, src/access.stet says who may do what, and src/privacy.stet has the proof about outsiders. The other files in src/ have the routes.
+
+slow/memory.stet tries short memory with more teams and workers than test/run.stet does. To run it:
+
+    stet build && stet build slow/memory.stet --dev -o tmp/memory
+    (top=$PWD; cd "$(mktemp -d)"; PROGRAM=$top/tmp/main PORT=8099 URL=http://127.0.0.1:8099 $top/tmp/memory)

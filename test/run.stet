@@ -1,62 +1,14 @@
 // A check of the built server, for what a simulation can't show: real sockets and files, speed and
 // memory. It runs in an empty folder, with the program's path in PROGRAM and its address in URL.
-import backoff
-import error
 import exec
-import json { Json }
-import settings
+import json
 import tasks
 import unix
 import web
-
-data Login is Json { name: Text, password: Text }
-data Joined is Json { token: Text }
-data Created is Json { id: Text }
-data Counts { false_deaths: Int, real_deaths: Int, missed_deaths: Int }
-data Run is Json { status: Text, event_count: Int, counts: Counts? }
-data RunCounts { queued: Int, running: Int, finished: Int, failed: Int, cancelled: Int }
-data Sweep is Json { runs: RunCounts }
-data Page<T> { items: List<T> }
-
-Page<T: Json> is Json
-
-data Pause { kind: Text, node: Int, from_ms: Int, until_ms: Int }
-Pause is Json { kind as "type" }
-
-data Crash { kind: Text, node: Int, at_ms: Int }
-Crash is Json { kind as "type" }
-
-// Starts the server, and waits until it says that it's ready.
-fn start(take variables: List<exec.EnvVar> = []) -> exec.Child {
-  program = settings.program("PROGRAM") else panic("PROGRAM isn't set")
-  options = exec.Start {
-    output: :pipe,
-    error: :inherit,
-    settings: variables,
-    overrides: exec.any_environment(),
-  }
-
-  :started(server) = exec.start(program, options) else panic("the server didn't start")
-  if Exec.stream(server, :output)?.next() is none { panic("the server didn't start") }
-  server
+import ./hungry { Crowd }
+import ./lab {
+  check, Counts, Crash, create_team, Created, join, Page, Pause, Run, RunCounts, start, Sweep,
 }
-
-fn check(holds: Bool, what: Literal) {
-  if not holds { panic("it isn't true that {what}") }
-}
-
-// Signs up a member with a team of their own. Returns their client and the team's id.
-fn join(name: Str) -> (web.Client, Text) {
-  url = settings.url("URL") else panic("URL isn't set")
-  var api = web.Client { site: web.site(url) }
-  token =
-    api.post_json<Joined>("/join", json.encode(Login { name, password: "a long password" })).token
-  api.auth = web.bearer_from_secret(copy token, url)
-  team = create_team(api)
-  (api, team)
-}
-
-fn create_team(api: web.Client) -> Text { api.post_json<Created>("/teams", `{"name":"lab"}`).id }
 
 fn wait_for_counts(api: web.Client, team: Str, id: Str, patience: Duration) -> Counts {
   deadline = Clock.monotonic() + patience
@@ -97,98 +49,6 @@ const two_hours = """
                   "suspicion_timeout_ms": 2000, "indirect_probes": 3, "loss_rate": 0.1},
    "faults": [\{"type": "crash", "node": 7, "at_ms": 3600000}]}
   """
-
-// Runs in which 300 paused nodes fill their buffers. Each fits in 320 MB, but not all at once.
-fn hungry_sweep(seeds: List<Int>) -> Text {
-  parameters = json.object()
-    .put("cluster_size", [512])
-    .put("probe_interval_ms", [200])
-    .put("fanout", [10])
-    .put("suspicion_timeout_ms", [60_000])
-    .put("indirect_probes", [3])
-    .put("loss_rate", [0.3])
-
-  pauses = List.filled_by(300, node => Pause { kind: "pause", node, from_ms: 0, until_ms: 20_000 })
-  json
-    .object()
-    .object("parameters", parameters)
-    .put("seeds", seeds)
-    .put("duration_ms", 20_000)
-    .put("faults", pauses)
-    .finish()
-}
-
-const hungry_runs = 40
-
-// It needs little memory, and takes many minutes.
-const endless_run = """
-  \{"seed": 1, "duration_ms": 86400000,
-   "parameters": \{"cluster_size": 200, "probe_interval_ms": 50, "fanout": 3,
-                  "suspicion_timeout_ms": 5000, "indirect_probes": 3}}
-  """
-
-// README.md allows a request to be refused while memory is full.
-fn despite_refusals<T>(call: fn() -> T fails error.Error) -> T {
-  backoff.retry(call, should_retry: _ => true, max_attempts: 10, max_delay: 1s)
-}
-
-// The hungry runs are shared out among `teams`.
-data Crowd { folder: Literal, workers: Literal, teams: Int = 1, has_endless_run: Bool = false }
-
-// Returns how long the hungry runs take in 320 MB, and their results.
-fn run_hungry(crowd: Crowd, patience: Duration) -> (Duration, List<Run>) {
-  server = start([
-    exec.EnvVar { name: "DATA", value: "hungry-{crowd.folder}" },
-    exec.EnvVar { name: "STET_MEMORY", value: "320M" },
-    exec.EnvVar { name: "WORKERS", value: "{crowd.workers}" },
-  ])
-
-  (api, first) = join("gil")
-  teams = [first] + List.filled_by(crowd.teams - 1, _ => create_team(api))
-  if crowd.has_endless_run {
-    _ = api.post_json<Created>("/teams/{first}/runs", endless_run)
-  }
-
-  began = Clock.monotonic()
-  share = hungry_runs / crowd.teams
-  sweeps = List.filled_by(crowd.teams, at => {
-    seeds = List.filled_by(share, seed => at * share + seed + 1)
-    sweep = despite_refusals(
-      () => api.post_json<Created>("/teams/{teams[at]}/sweeps", hungry_sweep(seeds))
-    )
-    (copy teams[at], sweep.id)
-  })
-
-  for (team, id) in sweeps {
-    loop {
-      runs = despite_refusals(() => api.get_json<Sweep>("/teams/{team}/sweeps/{id}")).runs
-      check(runs.failed == 0, "no run is lost because others took the memory")
-      if runs.finished == share { break }
-      check(Clock.monotonic() - began < patience, "runs that don't fit together finish in time")
-      _ = tasks.sleep(200ms)
-    }
-  }
-
-  elapsed = Clock.monotonic() - began
-  results = sweeps.flat_map(((team, id)) => {
-    api.get_json<Page<Run>>("/teams/{team}/sweeps/{id}/runs").items
-  })
-
-  _ = exec.stop(server, :kill, 0s)
-  (elapsed, results)
-}
-
-fn check_short_memory() {
-  (one_by_one, expected) = run_hungry(Crowd { folder: "alone", workers: "1" }, 3m)
-  for crowd in [
-    Crowd { folder: "teams", workers: "4", teams: 4 },
-    Crowd { folder: "sweep", workers: "4" },
-    Crowd { folder: "many", workers: "1", teams: 20 },
-    Crowd { folder: "endless", workers: "16", has_endless_run: true },
-  ] {
-    check(run_hungry(crowd, one_by_one * 3).1 == expected, "short memory changes no result")
-  }
-}
 
 const long_run = """
   \{"seed": 1, "duration_ms": 86400000,
@@ -387,7 +247,7 @@ fn main() {
   stopped = exec.stop(server, :term, 30s)
   check(stopped is :exited(0) or Process.system() is :windows, "the server stops cleanly")
 
-  check_short_memory()
+  hungry.check_short_memory(16, [Crowd { folder: "sweep", workers: "4" }])
   check_crowded_server()
   check_most_deaths()
   check_cancel_outlasts_kill()
