@@ -1,8 +1,5 @@
 # Notes
 
-## Open questions
-- **Is it worth changing how teams are stored, to close the last gap in rule 17?** On a full disk, removals and demotions share about 1 MB of the store's reserve, and the store keeps a little more for changes that delete rows. Each removal rewrites its whole team. That's room for thousands in small teams, but only about 20 in a team of 1,000. After that they get 507 until space is freed, though deleting still works. A row for each member would likely close the gap, but the upgrade would have to rewrite every team, and earlier releases couldn't read the result. So it's left as it is.
-
 ## Rules that must always hold
 1. Only a node itself raises its incarnation number, and that number never decreases.
 2. Of two reports about a member, the higher incarnation wins. At equal incarnation, dead outranks suspect, and suspect outranks alive.
@@ -20,7 +17,7 @@
 14. Once my cancel is answered, none of that sweep's runs starts, finishes or fails, even after a restart.
 15. Cancelling never costs me a finished run's results, and never touches a run outside that sweep.
 16. A setting is `too_slow` only if a run showed a death still undetected at my deadline.
-17. Whenever a member could delete my results, I can remove them.
+17. Whenever a member could delete my results, I can remove them, except past this limit on a full disk. There, all teams' removals and demotions share about 1 MB of the store's reserve, and each rewrites its whole team. That's room for thousands in small teams, but only about 20 in a team of 1,000. After that they get 507 until space is freed, though deleting still works.
 18. No limit that my team has reached changes an outsider's answer.
 19. If each accepted run fits in memory alone, runs keep finishing, however many are waiting.
 
