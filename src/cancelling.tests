@@ -1,67 +1,28 @@
 // Cancelling a sweep. Simulating takes no time in a scene, so these have workers that take a second
 // over each turn, and log it.
-import error
 import tasks
-import server/http
-import server/saved_state
-import server/saved_state_disk
 import server/scenarios { Reply, TestClient, becomes_true }
-import server/work_queue
 import ./census { row_counts }
 import ./clients {
   add_member, add_rig, create_team, id_of, long_run, sign_up, small_sweep, submit_run, submit_sweep,
   wait_for_status,
 }
-import ./main
 import ./runner { Capacity }
-import ./state { database }
-import ./workers { Work, Workers }
+import ./servers { StandIn, two_workers }
 
-const turn_line = "a worker took a turn"
-
-fn paced_turn(work: Frozen<Work>) -> Frozen<Work>? {
-  Log.line("{turn_line}")
-  if tasks.sleep(1s) is not :woke { fail error.unavailable("the turn was canceled") }
-  workers.run_turn(work)
-}
-
-fn serve(capacity: Capacity) {
-  with saved_state.Store = saved_state_disk.open(database), Workers = work_queue.new(1024) {
-    http.serve("127.0.0.1", 8090, http.Config {}, main.sign_in, http.coded_errors, router => {
-      main.add_routes(edit router, capacity)
-      router.background(() => {
-        tasks.each_index(capacity.workers, _ => work_queue.worker(Workers, paced_turn))
-      })
-    }, store: database.upkeep())
-  }
-}
-
-fn paced_main(capacity: Capacity) -> u8 {
-  if not Env.args().is_empty() { return census.serve_or_count() }
-
-  // Like `main`, this exits if the disk fails as it starts, and the scene then starts it again.
-  serve(capacity) catch e {
-    Log.line("the server failed: {e}")
-    return 1
-  }
-
-  0
-}
-
-const two_workers = Capacity {
-  workers: 2,
-  events_per_run: 1_000_000,
-  log_bytes_per_team: 10_000_000,
+fn serve_or_count(capacity: Capacity) -> u8 {
+  if not Env.args().is_empty() { return census.count_rows() }
+  servers.serve(StandIn { capacity, turns: :paced })
 }
 
 fn with_paced_server(capacity: Capacity = two_workers, scene: fn()) {
-  scenarios.run(() => paced_main(capacity), scene)
+  scenarios.run(() => serve_or_count(capacity), scene)
 }
 
 fn are_workers_idle() -> Bool {
   since = scenarios.checkpoint()
   scenarios.wait(20s)
-  not since.was_logged(turn_line)
+  not since.was_logged(servers.paced_turn_line)
 }
 
 fn cancel(client: TestClient, sweep: Str) -> Reply { client.post("{sweep}/cancel", "") }

@@ -20,8 +20,12 @@ pub fn row_counts() -> Text {
   counted.stdout.trim()
 }
 
-pub fn serve_or_count() -> u8 {
-  if Env.args().is_empty() { return main.main() }
+fn serve_or_count() -> u8 {
+  if Env.args().is_empty() { main.main() } else { count_rows() }
+}
+
+// The command that `row_counts` runs.
+pub fn count_rows() -> u8 {
   print_row_counts() catch e { panic("the store can't be read: {e}") }
   0
 }

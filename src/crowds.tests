@@ -1,53 +1,17 @@
 // Who waits for whom when the server is full. These scenes have few places, and workers that never
 // get to the end of the crowd's runs, so whatever waits for one of those waits for good.
-import error
 import tasks
-import server/http
-import server/saved_state
-import server/saved_state_disk
 import server/scenarios { TestClient, becomes_true }
-import server/work_queue
 import ./clients { create_team, sign_up, submit_run, submit_sweep }
 import ./gossip/scenario { ProbeIntervalMs }
-import ./main
 import ./runner { Capacity }
-import ./state { database }
-import ./workers { Work, Workers }
+import ./servers { endless_size, StandIn, two_workers, with_stand_in }
 
-// A run with this many nodes is one of the crowd's.
-const endless_size = 3
-
-fn slow_turn(work: Frozen<Work>) -> Frozen<Work>? {
-  if tasks.sleep(1s) is not :woke { fail error.unavailable("the turn was canceled") }
-  if work.simulation.cluster.nodes.size == endless_size { return work }
-  var next = copy work.value
-  next.detector.follow(next.simulation.advance(200_000))
-  Frozen.of(next)
+pub fn crowded_server(places: Int) -> StandIn {
+  StandIn { capacity: Capacity { ..two_workers, places }, turns: :stalling }
 }
 
-fn serve(places: Int) {
-  capacity = Capacity {
-    workers: 2,
-    places,
-    events_per_run: 1_000_000,
-    log_bytes_per_team: 1_000_000,
-  }
-
-  with saved_state.Store = saved_state_disk.open(database), Workers = work_queue.new(1024) {
-    http.serve("127.0.0.1", 8090, http.Config {}, main.sign_in, http.coded_errors, router => {
-      main.add_routes(edit router, capacity)
-      router.background(() => work_queue.worker(Workers, slow_turn))
-    }, store: database.upkeep())
-  }
-}
-
-// Stands in for `main`.
-pub fn serve_places(places: Int) -> u8 {
-  serve(places) catch e { panic("the server failed: {e}") }
-  0
-}
-
-fn with_places(places: Int, scene: fn()) { scenarios.run(() => serve_places(places), scene) }
+pub fn with_places(places: Int, scene: fn()) { with_stand_in(crowded_server(places), scene) }
 
 pub data Shape { cluster_size: Int, probe_interval_ms: Int, duration_ms: Int }
 

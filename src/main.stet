@@ -1,16 +1,17 @@
 // A server that runs seeded simulations of a gossip membership protocol for teams. NOTES.md lists
 // the rules that must always hold, and README.md says what checks each of them.
 import cores
+import net
 import settings
 import system
 import server/auth
 import server/config
 import server/http
+import server/marks
 import server/members
 import server/private_rows
 import server/saved_state
 import server/saved_state_disk
-import server/work_queue
 import ./access
 import ./accounts
 import ./comparison
@@ -42,33 +43,44 @@ claim never uses saved_state.Database.write except [access.write, teams.create]
 // another.
 claim never uses saved_state.Tx.withhold_stored_responses
 
-// Only privacy.tests leaves out the ranking, and it says why.
-pub fn add_routes(
-  edit router: http.Router<Text>,
-  capacity: runner.Capacity,
-  has_ranking: Bool = true,
-) {
+// For routes that take a team's API key as well as a session.
+const admits_keys = http.Options { caller_kinds: ["_", "team_key"] }
+
+pub fn add_routes(edit router: http.Router<Text>) {
+  add_routes_except_ranking(edit router)
+  router.with(admits_keys, group => ranking.add_routes(edit group))
+}
+
+// A new route goes here. privacy.tests also serves these by themselves, and says why.
+pub fn add_routes_except_ranking(edit router: http.Router<Text>) {
   accounts.add_routes(edit router)
   teams.add_routes(edit router)
   keys.add_routes(edit router)
-
-  // These take a team's API key as well as a session.
-  router.with(http.Options { caller_kinds: ["_", "team_key"] }, group => {
+  router.with(admits_keys, group => {
     runs.add_routes(edit group)
     results.add_routes(edit group)
     sweeps.add_routes(edit group)
     comparison.add_routes(edit group)
-    if has_ranking { ranking.add_routes(edit group) }
     downloads.add_routes(edit group)
     live.add_routes(edit group)
   })
 
-  runner.start(edit router, capacity)
   router.health("/healthz", () => true)
 }
 
-pub fn sign_in(request: http.SignInRequest) -> auth.SignIn<Text> {
+fn sign_in(request: http.SignInRequest) -> auth.SignIn<Text> {
   members.identify_caller(request, database.members())
+}
+
+const http_config = http.Config { max_body: 256 << 10, logged_params: ["team", "id"] }
+
+// Serves on one core. `set_up` adds the routes and the background work.
+pub fn serve(
+  host: Host,
+  port: net.Port,
+  set_up: scope readonly fn(edit http.Router<Text>) allowing marks.Routing,
+) {
+  http.serve(host, port, http_config, sign_in, http.coded_errors, set_up, store: database.upkeep())
 }
 
 fn main() {
@@ -81,16 +93,15 @@ fn main() {
     log_bytes_per_team: settings.int("MAX_TEAM_LOG_BYTES", min: 1) else 20_000_000_000,
   }
 
-  http_config = http.Config { max_body: 256 << 10, logged_params: ["team", "id"] }
-
   // Check the settings first, since opening the data may upgrade it, and that can't be undone.
   http_config.validate(host)
-  with saved_state.Store = saved_state_disk.open(database), Workers = work_queue.new(1024) {
+  with saved_state.Store = saved_state_disk.open(database), Workers = workers.new_queue() {
     cores.each(config.core_count(port), _ => {
-      http.serve(host, port, http_config, sign_in, http.coded_errors, router => {
-        add_routes(edit router, capacity)
+      serve(host, port, router => {
+        add_routes(edit router)
+        runner.start(edit router, capacity)
         router.background(() => workers.serve(capacity.workers))
-      }, store: database.upkeep())
+      })
     })
   }
 }

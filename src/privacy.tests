@@ -1,20 +1,13 @@
 // What an outsider is sent. The access test in main.tests knows a leak by a team's name, which a
 // report, a timeline and a stream don't have, so these compare whole replies.
-import server/http
-import server/saved_state
-import server/saved_state_disk
 import server/scenarios { TestClient }
 import server/two_worlds
-import server/work_queue
 import ./clients {
   add_member, add_rig, create_team, id_of, sign_up, small_run, small_sweep, submit_run,
   submit_sweep, wait_for_status, with_server,
 }
-import ./crowds { endless_long }
-import ./main
-import ./state { database }
-import ./workers { Workers }
-import ./runner
+import ./crowds { endless_long, with_places }
+import ./servers { StandIn, with_stand_in }
 
 const one_run_sweep = small_sweep.replace("[1, 2]", "[1]").replace("[4000, 60000]", "[4000]")
 
@@ -47,27 +40,7 @@ fn hide_sweep(edit worlds: two_worlds.Worlds, body: Str, routes: [Str]) {
 // `two_worlds` tries every combination of the values in a scene's replies as a route's required
 // inputs. The ranking has three of those, which is too many for a run with a real log. So that run
 // is hidden on a server without the ranking, and a run with few values on the whole server.
-fn serve_without_ranking() {
-  capacity = runner.Capacity {
-    workers: 4,
-    events_per_run: 1_000_000,
-    log_bytes_per_team: 1_000_000_000,
-  }
-
-  with saved_state.Store = saved_state_disk.open(database), Workers = work_queue.new(1024) {
-    http.serve("127.0.0.1", 8090, http.Config {}, main.sign_in, http.coded_errors, router => {
-      main.add_routes(edit router, capacity, has_ranking: false)
-      router.background(() => workers.serve(capacity.workers))
-    }, store: database.upkeep())
-  }
-}
-
-fn main_without_ranking() -> u8 {
-  serve_without_ranking() catch e { panic("the server failed: {e}") }
-  0
-}
-
-fn without_ranking(scene: fn()) { scenarios.run(main_without_ranking, scene) }
+fn without_ranking(scene: fn()) { with_stand_in(StandIn { has_ranking: false }, scene) }
 
 test "another team can't tell that a sweep and its run exist" with scenarios {
   set_time_limit(10m)
@@ -141,32 +114,29 @@ test "whatever limit a team has reached, an outsider is refused as if it didn't 
     with scenarios {
   set_time_limit(10m)
   limit = each(Limit.all)
-  scenarios.run(
-    () => crowds.serve_places(1),
-    () => {
-      (ann, bo, cy) = (sign_up("ann"), sign_up("bo"), sign_up("cy"))
-      red = create_team(ann, "red")
-      (rig, _) = add_rig(bo, create_team(bo, "blue"), "rig")
-      seat = add_member(ann, red, cy, "owner")
-      expect ann.delete(seat).status() == 204
-      reach(limit, ann, red)
+  with_places(1, () => {
+    (ann, bo, cy) = (sign_up("ann"), sign_up("bo"), sign_up("cy"))
+    red = create_team(ann, "red")
+    (rig, _) = add_rig(bo, create_team(bo, "blue"), "rig")
+    seat = add_member(ann, red, cy, "owner")
+    expect ann.delete(seat).status() == 204
+    reach(limit, ann, red)
 
-      additions: List<(Text, Text, Text)> = [
-        ("POST", "{red}/keys", `{"label":"x"}`),
-        ("PUT", seat, `{"role":"member"}`),
-        ("POST", "{red}/runs", small_run),
-        ("POST", "{red}/sweeps", small_sweep),
-      ]
+    additions: List<(Text, Text, Text)> = [
+      ("POST", "{red}/keys", `{"label":"x"}`),
+      ("PUT", seat, `{"role":"member"}`),
+      ("POST", "{red}/runs", small_run),
+      ("POST", "{red}/sweeps", small_sweep),
+    ]
 
-      for (method, path, body) in additions {
-        for outsider in [bo, cy, rig] {
-          real = outsider.call(method, path, body)
-          missing = outsider.call(method, path.replace(red, "/teams/missing"), body)
-          expect real.status() == missing.status() and real.body == missing.body
-        }
+    for (method, path, body) in additions {
+      for outsider in [bo, cy, rig] {
+        real = outsider.call(method, path, body)
+        missing = outsider.call(method, path.replace(red, "/teams/missing"), body)
+        expect real.status() == missing.status() and real.body == missing.body
       }
+    }
 
-      expect additions.any(((method, path, body)) => ann.call(method, path, body).status() == 409)
-    },
-  )
+    expect additions.any(((method, path, body)) => ann.call(method, path, body).status() == 409)
+  })
 }

@@ -1,21 +1,13 @@
 import server/saved_state_disk
 import server/scenarios { Reply, TestClient, becomes_true }
-import server/work_queue
 import ./census { row_counts, with_census }
 import ./clients {
   create_team, long_run, plain_detection, plain_run, sign_up, small_run, submit_run, submit_sweep,
   wait_for_status, with_server, with_setting,
 }
-import ./crowds { endless_long }
+import ./crowds { crowded_server, endless_long }
 import ./main
-import ./ranking
-import ./workers { Workers }
-import ./accounts
-import ./teams
-import ./runs
-import ./sweeps
-import ./comparison
-import ./downloads
+import ./servers { StandIn }
 
 const small_counts =
   `{"false_deaths":1,"false_deaths_while_paused":1,"real_deaths":1,"missed_deaths":0}`
@@ -162,7 +154,7 @@ fn unsort_jobs() {
 }
 
 fn serve_or_unsort() -> u8 {
-  if Env.args().is_empty() { return crowds.serve_places(1) }
+  if Env.args().is_empty() { return servers.serve(crowded_server(1)) }
   unsort_jobs() catch e { panic("the store can't be changed: {e}") }
   0
 }
@@ -191,37 +183,21 @@ fn save_unmeasured(edit state: State, edit tx: Tx, id: RunId, ending: Ending) {
   state.detections.remove((id.team, id.run))
 }
 
-// Finishes runs as the release before detection times did, and never measures them. It has today's
-// routes, so it also shows what they answer until a run is measured.
-fn serve_unmeasured() {
-  capacity = Capacity { workers: 2, events_per_run: 1_000_000, log_bytes_per_team: 10_000_000 }
-  with saved_state.Store = saved_state_disk.open(database),
-      Workers = work_queue.new(1024),
-      Room = Occupancy() {
-    http.serve("127.0.0.1", 8090, http.Config {}, main.sign_in, http.coded_errors, router => {
-      accounts.add_routes(edit router)
-      teams.add_routes(edit router)
-      runs.add_routes(edit router)
-      results.add_routes(edit router)
-      sweeps.add_routes(edit router)
-      comparison.add_routes(edit router)
-      ranking.add_routes(edit router)
-      downloads.add_routes(edit router)
-      router.background(() => workers.serve(capacity.workers))
-      router.background(() => {
-        QuickRuns {}.run(
-          database,
-          :exact,
-          job => simulate_run(job.value, capacity),
-          save_unmeasured,
-        )
-      })
+// Finishes runs as the release before detection times did, and never measures them. Beside today's
+// routes, it also shows what they answer until a run is measured.
+pub fn start_without_measuring(edit router: http.Router<Text>, capacity: Capacity) {
+  router.background(() => {
+    with Room = Occupancy() {
+      _ = tasks.all(
+        () => run_unmeasured(QuickRuns {}, capacity),
+        () => run_unmeasured(LongRuns {}, capacity),
+      )
+    }
+  })
+}
 
-      router.background(() => {
-        LongRuns {}.run(database, :exact, job => simulate_run(job.value, capacity), save_unmeasured)
-      })
-    }, store: database.upkeep())
-  }
+fn run_unmeasured(queue: any jobs.Queue of RunId, capacity: Capacity) {
+  queue.run(database, :exact, job => simulate_run(job.value, capacity), save_unmeasured)
 }
 
 // Leaves the job of a backfill that had got past the newest run, before going back dropped its
@@ -242,9 +218,11 @@ fn either_release() -> u8 {
     return 0
   }
 
-  if Env.get("RELEASE") == "new" { return main.main() }
-  serve_unmeasured() catch e { panic("the server failed: {e}") }
-  0
+  if Env.get("RELEASE") == "new" {
+    main.main()
+  } else {
+    servers.serve(StandIn { measures_deaths: false })
+  }
 }
 
 fn upgrade() {

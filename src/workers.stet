@@ -52,6 +52,8 @@ fn Work.advanced(take self) -> Work {
 // A turn's result is none if the simulation has met a bug.
 pub locked port Workers = work_queue.Queue<Frozen<Work>, Frozen<Work>?>
 
+pub fn new_queue() -> work_queue.Queue<Frozen<Work>, Frozen<Work>?> { work_queue.new(1024) }
+
 // Runs `count` workers until it's canceled.
 pub fn serve(count: Int) {
   tasks.each_index(count, _ => work_queue.worker(Workers, run_turn))
