@@ -4,8 +4,8 @@ import tasks
 import server/scenarios { Reply, TestClient, becomes_true }
 import ./census { row_counts }
 import ./clients {
-  add_member, add_rig, create_team, id_of, long_run, sign_up, small_sweep, submit_run, submit_sweep,
-  wait_for_status,
+  add_member, add_rig, create_team, id_of, long_run, ranking_of, runs_of, sign_up, small_sweep,
+  submit_run, submit_sweep, wait_for_status,
 }
 import ./runner { Capacity }
 import ./servers { StandIn, two_workers }
@@ -27,12 +27,6 @@ fn are_workers_idle() -> Bool {
 
 fn cancel(client: TestClient, sweep: Str) -> Reply { client.post("{sweep}/cancel", "") }
 
-// The paths of a sweep's runs.
-fn runs_of(client: TestClient, team: Str, sweep: Str) -> List<Text> {
-  listed = client.get("{sweep}/runs")
-  List.filled_by(listed.int_at("items.size"), at => "{team}/runs/{listed.text_at("items.{at}.id")}")
-}
-
 // A run's own reply, and then its five kinds of result.
 fn results_of(client: TestClient, run: Str) -> List<Reply> {
   parts: List<Text> = ["", "/report", "/detection", "/events", "/timeline", "/views"]
@@ -53,26 +47,24 @@ fn expect_cancelled(client: TestClient, run: Str) {
 }
 
 // Its first three runs take a few turns, and the others take thousands.
-const sweep_c = """
+const uneven_sweep = """
   \{"seeds": [1, 2, 3], "duration_ms": 86400000,
    "parameters": \{"cluster_size": [200], "probe_interval_ms": [60000, 50], "fanout": [3],
                   "suspicion_timeout_ms": [5000], "indirect_probes": [3]},
    "faults": [\{"type": "crash", "node": 9, "at_ms": 60000}]}
   """
 
-// Returns the path of sweep C, once its short runs have finished and two long ones are running.
+// Returns the path of an `uneven_sweep`, once its short runs have finished and two long ones are
+// running.
 fn half_finished(client: TestClient, team: Str) -> Text {
-  sweep = submit_sweep(client, team, sweep_c)
+  sweep = submit_sweep(client, team, uneven_sweep)
   wanted = `{"queued":1,"running":2,"finished":3,"failed":0,"cancelled":0}`
   expect becomes_true(5m, () => client.get(sweep).json_at("runs") == wanted)
   sweep
 }
 
-fn ranking_of(client: TestClient, team: Str, sweeps: [Text]) -> Reply {
-  client.get(
-    "{team}/ranking?{sweeps.map(sweep => "sweep={id_of(sweep)}&").join("")}deadline_ms=600000"
-  )
-}
+// Every death in a finished run of `uneven_sweep` is detected within this.
+const deadline_ms = 600_000
 
 // Settings are named by their probe intervals.
 fn verdicts(ranking: Reply) -> List<Text> {
@@ -99,7 +91,7 @@ fn expect_half_cancelled(client: TestClient, team: Str, sweep: Str, kept: [Text]
     "200,60000,3,5000,3,0,3,0,0,0,0,0,0,3,0,0,0,244306,273809",
   ]
 
-  ranking = ranking_of(client, team, [sweep])
+  ranking = ranking_of(client, team, [sweep], deadline_ms)
   expect verdicts(ranking) == ["60000 meets"] and ranking.int_at("best.probe_interval_ms") == 60_000
 }
 
@@ -114,7 +106,7 @@ test "a cancel ends a sweep and keeps what has finished, even if the server is k
     sweep = half_finished(ann, team)
     runs = runs_of(ann, team, sweep)
     kept = bodies_of(ann, runs[..3])
-    expect ranking_of(ann, team, [sweep]).json_at("best") == "null"
+    expect ranking_of(ann, team, [sweep], deadline_ms).json_at("best") == "null"
     expect not are_workers_idle()
 
     streams = ([copy sweep] + runs[3..]).map(path => ann.stream("{path}/updates"))
@@ -141,34 +133,35 @@ test "the next sweep doesn't wait for cancelled runs, and a ranking passes over 
   with_paced_server(scene: () => {
     ann = sign_up("ann")
     team = create_team(ann, "red")
-    c = half_finished(ann, team)
-    f = submit_sweep(ann, team, sweep_c.replace("86400000", "600000"))
-    expect cancel(ann, c).status() == 200
-    wait_for_status(ann, f)
+    cancelled = half_finished(ann, team)
+    next = submit_sweep(ann, team, uneven_sweep.replace("86400000", "600000"))
+    expect cancel(ann, cancelled).status() == 200
+    wait_for_status(ann, next)
 
-    before = ann.get(f)
+    before = ann.get(next)
     expect before.json_at("runs")
       == `{"queued":0,"running":0,"finished":6,"failed":0,"cancelled":0}`
-    reply = cancel(ann, f)
+    reply = cancel(ann, next)
     expect reply.status() == 200 and reply.body == before.body
-    expect ranking_of(ann, team, [f]).int_at("best.probe_interval_ms") == 50
+    expect ranking_of(ann, team, [next], deadline_ms).int_at("best.probe_interval_ms") == 50
 
-    both = ranking_of(ann, team, [c, f])
+    both = ranking_of(ann, team, [cancelled, next], deadline_ms)
     expect verdicts(both) == ["60000 meets", "50 unproven"]
     expect both.int_at("best.probe_interval_ms") == 60_000
   })
 }
 
-const sweep_g = sweep_c.replace("[60000, 50]", "[50]")
+// Each of its runs takes thousands of turns.
+const slow_sweep = uneven_sweep.replace("[60000, 50]", "[50]")
 
 test "a sweep that's cancelled at once has nothing to rank, and can be deleted" with scenarios {
   with_paced_server(scene: () => {
     ann = sign_up("ann")
     team = create_team(ann, "red")
-    sweep = submit_sweep(ann, team, sweep_g)
+    sweep = submit_sweep(ann, team, slow_sweep)
     reply = cancel(ann, sweep)
     expect reply.text_at("status") == "finished" and reply.int_at("runs.cancelled") == 3
-    expect ranking_of(ann, team, [sweep]).body == `{"best":null,"items":[]}`
+    expect ranking_of(ann, team, [sweep], deadline_ms).body == `{"best":null,"items":[]}`
 
     runs = runs_of(ann, team, sweep)
     expect ann.delete(sweep).status() == 204
@@ -181,7 +174,7 @@ test "only a member can cancel, and only a sweep of their team" with scenarios {
     (ann, bo) = (sign_up("ann"), sign_up("bo"))
     (red, blue) = (create_team(ann, "red"), create_team(bo, "blue"))
     (rig, _) = add_rig(ann, red, "rig")
-    sweep = submit_sweep(ann, red, sweep_g)
+    sweep = submit_sweep(ann, red, slow_sweep)
     expect cancel(rig, sweep).status() == 403
 
     missing = cancel(ann, "{red}/sweeps/missing")

@@ -1,6 +1,6 @@
 // Helpers for the tests that run the real server on a simulated network, disk and clock.
 import json
-import server/scenarios { TestClient, anonymous, as_user, becomes_true }
+import server/scenarios { Reply, TestClient, anonymous, as_user, becomes_true }
 import ./main
 
 pub fn with_server(scene: fn()) { scenarios.run(main.main, scene) }
@@ -92,3 +92,15 @@ pub fn wait_for_status(client: TestClient, path: Str, status: Str = "finished") 
 }
 
 pub fn id_of(path: Str) -> Str { path.cut_last('/').1 else panic("a path has a slash") }
+
+// The paths of a sweep's runs.
+pub fn runs_of(client: TestClient, team: Str, sweep: Str) -> List<Text> {
+  listed = client.get("{sweep}/runs")
+  List.filled_by(listed.int_at("items.size"), at => "{team}/runs/{listed.text_at("items.{at}.id")}")
+}
+
+// `sweeps` are paths.
+pub fn ranking_of(client: TestClient, team: Str, sweeps: [Text], deadline_ms: Int) -> Reply {
+  chosen = sweeps.map(sweep => "sweep={id_of(sweep)}").join("&")
+  client.get("{team}/ranking?{chosen}&deadline_ms={deadline_ms}")
+}

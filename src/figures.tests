@@ -4,7 +4,9 @@
 import csv
 import json
 import server/scenarios { Reply, TestClient }
-import ./clients { create_team, id_of, sign_up, submit_sweep, wait_for_status, with_server }
+import ./clients {
+  create_team, id_of, runs_of, sign_up, submit_sweep, wait_for_status, with_server,
+}
 import ./gossip/events { Event }
 import ./gossip/outcome { Counts, FalseDeaths, Outcome }
 import ./paging { Page }
@@ -66,14 +68,14 @@ fn tally(log: [Event]) -> Tally {
 // Returns the paths of a finished `rough_sweep`'s runs, and what each one's log says.
 fn tally_runs(client: TestClient, team: Str, sweep: Str) -> List<(Text, Tally)> {
   wait_for_status(client, sweep)
-  listed = client.get("{sweep}/runs")
-  List.filled_by(4, at => {
-    run = "{team}/runs/{listed.text_at("items.{at}.id")}"
+  runs = runs_of(client, team, sweep)
+  expect runs.size == 4
+  runs.map(run => {
     log = json.decode<Page<Event>>(client.get("{run}/events?limit=10000").body)
     expect log.next is none
     found = tally(log.items)
     expect Set.of(count_figures([found.counts]).values() + ["{found.nodes.size}"]).size == 5
-    (run, found)
+    (copy run, found)
   })
 }
 
@@ -179,8 +181,7 @@ test "a comparison and its sheet pool the runs' own detection times" with scenar
     team = create_team(ann, "red")
     sweep = submit_sweep(ann, team, body)
     wait_for_status(ann, sweep)
-    listed = ann.get("{sweep}/runs")
-    runs = List.filled_by(4, at => "{team}/runs/{listed.text_at("items.{at}.id")}")
+    runs = runs_of(ann, team, sweep)
 
     compared = ann.get("{team}/comparison?sweep={id_of(sweep)}")
     sheet = ann.get("{team}/comparison.csv?sweep={id_of(sweep)}")

@@ -3,15 +3,15 @@ import ./gossip/detection { Detection }
 import ./gossip/outcome { Counts }
 import ./state { Order, Progress, Run }
 import ./clients {
-  add_rig, create_team, id_of, sign_up, submit_sweep, timeout_sweep, wait_for_status, with_server,
-  with_setting,
+  add_rig, create_team, id_of, ranking_of, runs_of, sign_up, submit_sweep, timeout_sweep,
+  wait_for_status, with_server, with_setting,
 }
 
-// Returns the id of a sweep whose runs have all ended.
+// Returns the path of a sweep whose runs have all ended.
 fn swept(client: TestClient, team: Str, body: Str) -> Text {
   sweep = submit_sweep(client, team, body)
   wait_for_status(client, sweep)
-  id_of(sweep)
+  sweep
 }
 
 fn ranked(reply: Reply) -> Ranking { json.decode<Ranking>(reply.body) }
@@ -26,7 +26,7 @@ test "the best setting has the fewest false deaths of those that meet the deadli
     ann = sign_up("ann")
     team = create_team(ann, "red")
     a = swept(ann, team, timeout_sweep)
-    reply = ann.get("{team}/ranking?sweep={a}&deadline_ms=7690")
+    reply = ranking_of(ann, team, [a], 7690)
     expect ranked(reply).verdicts()
       == [(5000, :meets), (1000, :meets), (20_000, :too_slow), (90_000, :too_slow)]
     expect reply.json_at("best")
@@ -42,13 +42,13 @@ test "the best setting has the fewest false deaths of those that meet the deadli
     expect slowest.int_at("parameters.suspicion_timeout_ms") == 5000
 
     (rig, _) = add_rig(ann, team, "rig")
-    expect rig.get("{team}/ranking?sweep={a}&sweep={a}&deadline_ms=7690").body == reply.body
+    expect ranking_of(rig, team, [a, a], 7690).body == reply.body
 
-    tighter = ranked(ann.get("{team}/ranking?sweep={a}&deadline_ms=7689"))
+    tighter = ranked(ranking_of(ann, team, [a], 7689))
     expect tighter.verdicts()[1] == (5000, :too_slow) and tighter.items[1].late_deaths == 1
     expect tighter.best?.suspicion_timeout_ms == 1000
 
-    tightest = ann.get("{team}/ranking?sweep={a}&deadline_ms=3000")
+    tightest = ranking_of(ann, team, [a], 3000)
     expect ranked(tightest).verdicts()
       == [(5000, :too_slow), (20_000, :too_slow), (90_000, :too_slow), (1000, :too_slow)]
     expect ranked(tightest).items.map(item => item.late_deaths) == [6, 6, 6, 4]
@@ -68,11 +68,11 @@ test "a setting is unproven without a real death, or if one of the sweeps didn't
     ann = sign_up("ann")
     team = create_team(ann, "red")
     (a, b) = (swept(ann, team, timeout_sweep), swept(ann, team, calm_sweep))
-    alone = ann.get("{team}/ranking?sweep={b}&deadline_ms=30000")
+    alone = ranking_of(ann, team, [b], 30_000)
     expect ranked(alone).verdicts() == [(20_000, :unproven)]
     expect alone.json_at("items.0.slowest_run") == "null" and alone.json_at("best") == "null"
 
-    both = ranked(ann.get("{team}/ranking?sweep={a}&sweep={b}&deadline_ms=30000"))
+    both = ranked(ranking_of(ann, team, [a, b], 30_000))
     expect both.verdicts()
       == [(20_000, :meets), (5000, :unproven), (1000, :unproven), (90_000, :too_slow)]
     expect both.best?.suspicion_timeout_ms == 20_000
@@ -87,7 +87,7 @@ test "a setting with a failed run is never the best" with scenarios {
     ann = sign_up("ann")
     team = create_team(ann, "red")
     a = swept(ann, team, timeout_sweep)
-    ranking = ranked(ann.get("{team}/ranking?sweep={a}&deadline_ms=15000"))
+    ranking = ranked(ranking_of(ann, team, [a], 15_000))
     expect ranking.verdicts()
       == [(1000, :unproven), (5000, :unproven), (20_000, :too_slow), (90_000, :too_slow)]
     expect ranking.best is none and ranking.items.all(item => item.totals.runs.failed == 3)
@@ -102,9 +102,8 @@ test "of runs that are equally slow, the slowest is the first in the sweep named
     body = timeout_sweep.replace("1000, 5000, 20000, ", "")
     (a, b) = (swept(ann, team, body), swept(ann, team, body))
     for (first, second) in [(a, b), (b, a)] {
-      reply = ann.get("{team}/ranking?sweep={first}&sweep={second}&sweep={first}&deadline_ms=0")
-      expect reply.text_at("items.0.slowest_run")
-        == ann.get("{team}/sweeps/{first}/runs").text_at("items.0.id")
+      reply = ranking_of(ann, team, [first, second, first], 0)
+      expect reply.text_at("items.0.slowest_run") == id_of(runs_of(ann, team, first)[0])
     }
   })
 }
@@ -113,7 +112,7 @@ test "a ranking needs a deadline of up to a day, and 1 to 20 of the team's sweep
   with_server(() => {
     ann = sign_up("ann")
     team = create_team(ann, "red")
-    chosen = "sweep={swept(ann, team, calm_sweep)}&"
+    chosen = "sweep={id_of(swept(ann, team, calm_sweep))}&"
     for (query, status) in [
       ("{chosen}deadline_ms=0", 200),
       ("{chosen.repeat(20)}deadline_ms=86400000", 200),
@@ -149,10 +148,6 @@ fn crash_after(faults: List<Text>) -> Text {
   lossy_sweep(60_000, 600_000, faults + [crash_at(300_000)])
 }
 
-fn ranking_of(client: TestClient, team: Str, sweeps: [Text], deadline_ms: Int) -> Ranking {
-  ranked(client.get("{team}/ranking?sweep={sweeps.join("&sweep=")}&deadline_ms={deadline_ms}"))
-}
-
 // Each setting's timeout, verdict and late deaths.
 fn Ranking.findings(self) -> List<(Int, Verdict, Int)> {
   @items.map(item => (item.setting.suspicion_timeout_ms, item.verdict, item.late_deaths))
@@ -169,22 +164,23 @@ test "a node that was doubted before it crashed doesn't prove a setting" with sc
 
     paused = swept(ann, team, crash_after([pause_from(100_000)]))
     for (sweep, longest_ms) in [(paused, 0), (swept(ann, team, crash_after(cuts)), 8495)] {
-      alone = ranking_of(ann, team, [sweep], 10_000)
+      alone = ranked(ranking_of(ann, team, [sweep], 10_000))
       expect alone.findings() == [(60_000, :unproven, 0), (2000, :unproven, 0)]
       expect alone.best is none and alone.items[0].totals.max_detection_ms == longest_ms
     }
 
     healthy = swept(ann, team, crash_after([]))
-    tight = ranking_of(ann, team, [paused, healthy], 10_000)
+    tight = ranked(ranking_of(ann, team, [paused, healthy], 10_000))
     expect tight.findings() == [(2000, :meets, 0), (60_000, :too_slow, 5)]
     expect tight.best?.suspicion_timeout_ms == 2000
 
-    loose = ranking_of(ann, team, [paused, healthy], 70_000)
+    loose = ranked(ranking_of(ann, team, [paused, healthy], 70_000))
     expect loose.verdicts() == [(60_000, :meets), (2000, :meets)]
     expect loose.best?.suspicion_timeout_ms == 60_000
 
     // A death with a head start can still be late.
-    late = ranking_of(ann, team, [swept(ann, team, crash_after([pause_from(245_000)]))], 10_000)
+    briefly_paused = swept(ann, team, crash_after([pause_from(245_000)]))
+    late = ranked(ranking_of(ann, team, [briefly_paused], 10_000))
     expect late.findings() == [(2000, :unproven, 0), (60_000, :too_slow, 1)]
     expect late.best is none and late.items[1].totals.max_detection_ms == 11_396
   })
@@ -198,24 +194,24 @@ test "a run that ends before the deadline has passed doesn't make a setting too 
     team = create_team(ann, "red")
     short = swept(ann, team, lossy_sweep(15_000, 600_000, [crash_at(590_000)]))
     for deadline_ms in [60_000, 10_000] {
-      ranking = ranking_of(ann, team, [short], deadline_ms)
+      ranking = ranked(ranking_of(ann, team, [short], deadline_ms))
       expect ranking.findings() == [(2000, :meets, 0), (15_000, :unproven, 0)]
       expect ranking.best?.suspicion_timeout_ms == 2000
 
       Item { totals, slowest_run, .. } = ranking.items[1]
       expect totals.undetected_deaths == 5 and totals.max_detection_ms is none
-      expect slowest_run == ann.get("{team}/sweeps/{short}/runs").text_at("items.5.id")
+      expect slowest_run == id_of(runs_of(ann, team, short)[5])
     }
 
-    expect ranking_of(ann, team, [short], 9999).findings()[1] == (15_000, :too_slow, 5)
+    expect ranked(ranking_of(ann, team, [short], 9999)).findings()[1] == (15_000, :too_slow, 5)
 
     long = swept(ann, team, lossy_sweep(15_000, 660_000, [crash_at(590_000)]))
-    alone = ranking_of(ann, team, [long], 60_000)
+    alone = ranked(ranking_of(ann, team, [long], 60_000))
     expect alone.verdicts() == [(15_000, :meets), (2000, :meets)]
     expect alone.best?.suspicion_timeout_ms == 15_000
     expect alone.items[0].totals.max_detection_ms == 20_651
 
-    both = ranking_of(ann, team, [short, long], 60_000)
+    both = ranked(ranking_of(ann, team, [short, long], 60_000))
     expect both.findings() == [(2000, :meets, 0), (15_000, :unproven, 0)]
     expect both.best?.suspicion_timeout_ms == 2000
   })
@@ -313,12 +309,12 @@ fn RunSketch.sample(self, id: Str) -> Sample {
   Sample.of(id, Run { order, progress: @progress() }, 0, deaths)
 }
 
-// Stands for a null, which the ticket puts last.
+// Stands for a null, which a ranking puts last.
 const last = 1000
 
 fn DeathSketch.time(self) -> Int { Int(@detection_ms else return last) }
 
-// Checks one item by the ticket's words, and returns what it should be ordered by.
+// Checks one item by README.md's words, and returns what it should be ordered by.
 fn audit_item(item: Item, all: [RunSketch], deadline_ms: Int) -> (Int, F64, Int, List<Int>) {
   own = all.filter(run => run.setting() == item.setting and not run.is_cancelled())
   expect item.totals.runs.cancelled == all.count(run => run.setting() == item.setting) - own.size
@@ -365,10 +361,7 @@ fn audit_item(item: Item, all: [RunSketch], deadline_ms: Int) -> (Int, F64, Int,
   (place, rate, longest, [probe_interval_ms, fanout, suspicion_timeout_ms, indirect_probes])
 }
 
-test "any runs are ranked as the ticket's words say" (
-  sketches: List<RunSketch>,
-  deadline_ms: Small,
-) {
+test "any runs are ranked as README.md says" (sketches: List<RunSketch>, deadline_ms: Small) {
   all = sketches.sorted_by(run => run.sweep)
   sweeps = Set.of(all.map(run => "{run.sweep}")).keys()
   Ranking { best, items } =

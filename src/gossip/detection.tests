@@ -57,7 +57,7 @@ test "the times are right in a larger cluster, where false deaths come and go" {
   expect detect(scenario) == detect_slowly(scenario)
 }
 
-// Returns both times of each death in two minutes of the ticket's usual cluster.
+// Returns both times of each death in a run of two minutes, with a timeout of 5 seconds.
 fn times(faults: Str, cluster_size: ClusterSize = 20) -> List<(TimeMs?, TimeMs?)> {
   parameters = Parameters {
     cluster_size,
