@@ -73,6 +73,14 @@ pub const small_sweep = """
               \{"type": "crash", "node": 2, "at_ms": 35000}]}
   """
 
+// `plain_run` with three seeds.
+pub const plain_sweep = """
+  \{"seeds": [1, 2, 3], "duration_ms": 120000,
+   "parameters": \{"cluster_size": [20], "probe_interval_ms": [1000], "fanout": [3],
+                  "suspicion_timeout_ms": [5000], "indirect_probes": [3], "loss_rate": [0]},
+   "faults": [\{"type": "crash", "node": 9, "at_ms": 60000}]}
+  """
+
 // 24 runs like `plain_run`, with four timeouts, two loss rates and three seeds.
 pub const timeout_sweep = """
   \{"seeds": [1, 2, 3], "duration_ms": 120000,

@@ -1,7 +1,7 @@
 import server/scenarios
 import ./clients {
-  create_team, id_of, sign_up, small_sweep, submit_sweep, timeout_sweep, wait_for_status,
-  with_server, with_setting,
+  create_team, id_of, plain_sweep, sign_up, small_sweep, submit_sweep, wait_for_status, with_server,
+  with_setting,
 }
 
 test "two sweeps line up by their parameters, with rates over all their seeds" with scenarios {
@@ -64,11 +64,7 @@ test "an undetected death is slower than any other, and the median is the faster
   with_server(() => {
     ann = sign_up("ann")
     team = create_team(ann, "red")
-    body = timeout_sweep
-      .replace("[1000, 5000, 20000, 90000]", "[5000]")
-      .replace("[0, 0.2]", "[0]")
-      .replace("60000}", `60000}, {"type": "crash", "node": 3, "at_ms": 119000}`)
-
+    body = plain_sweep.replace("60000}", `60000}, {"type": "crash", "node": 3, "at_ms": 119000}`)
     sweep = submit_sweep(ann, team, body)
     wait_for_status(ann, sweep)
     reply = ann.get("{team}/comparison?sweep={id_of(sweep)}")
@@ -76,5 +72,41 @@ test "an undetected death is slower than any other, and the median is the faster
       figures = ["real_deaths", "undetected_deaths", "median_detection_ms", "max_detection_ms"]
       expect figures.map(name => reply.json_at("{totals}.{name}")) == ["6", "3", "7690", "null"]
     }
+  })
+}
+
+test "a sweep that's named twice is compared with itself" with scenarios {
+  with_server(() => {
+    ann = sign_up("ann")
+    team = create_team(ann, "red")
+    sweep = submit_sweep(ann, team, plain_sweep)
+    wait_for_status(ann, sweep)
+
+    id = id_of(sweep)
+    reply = ann.get("{team}/comparison?sweep={id}&sweep={id}")
+    Comparison { sweeps: columns, rows } = json.decode<Comparison>(reply.body)
+    expect columns.size == 2 and rows.size == 1
+    cells = rows[0].cells
+    expect cells.size == 2 and cells[0] == cells[1] and cells[0]?.max_detection_ms == 7690
+
+    // It has no name, so its id heads its columns.
+    headings = ann.get("{team}/comparison.csv?sweep={id}&sweep={id}").body.lines()[0]
+    for number in [1, 2] { expect headings.contains(",{number}. {id}: finished_runs,") }
+  })
+}
+
+test "a loss rate of -0 is in the same row as 0" with scenarios {
+  with_server(() => {
+    ann = sign_up("ann")
+    team = create_team(ann, "red")
+    first = submit_sweep(ann, team, plain_sweep)
+    second = submit_sweep(ann, team, plain_sweep.replace("[0]", "[0.2, -0.0]"))
+    for sweep in [first, second] { wait_for_status(ann, sweep) }
+
+    reply = ann.get("{team}/comparison?sweep={id_of(first)}&sweep={id_of(second)}")
+    rows = json.decode<Comparison>(reply.body).rows
+    expect rows.map(row => row.parameters.loss_rate) == [0.0, 0.2]
+    expect rows[0].cells[0] is not none and rows[0].cells[0] == rows[0].cells[1]
+    expect reply.json_at("rows.1.cells.0") == "null" and rows[1].cells[1] is not none
   })
 }

@@ -2,7 +2,7 @@
 // get to the end of the crowd's runs, so whatever waits for one of those waits for good.
 import tasks
 import server/scenarios { TestClient, becomes_true }
-import ./clients { create_team, sign_up, submit_run, submit_sweep }
+import ./clients { create_team, plain_sweep, sign_up, submit_run, submit_sweep }
 import ./gossip/scenario { ProbeIntervalMs }
 import ./runner { Capacity }
 import ./servers { endless_size, StandIn, two_workers, with_stand_in }
@@ -39,6 +39,12 @@ const endless_quick = Shape {
 }
 
 pub const endless_long = Shape { ..endless_quick, duration_ms: 33_333_334 }
+
+// Submits the 50,000 runs that a team may have, none of which ends. Returns their sweeps' paths.
+pub fn fill_with_sweeps(client: TestClient, team: Str) -> List<Text> {
+  body = endless_long.sweep().replace("[1, 2, 3]", "{List.filled_by(2000, seed => seed)}")
+  List.filled_by(25, _ => submit_sweep(client, team, body))
+}
 
 type Places = Int where 1 <= it <= 5
 type TeamNumber = Int where 0 <= it < 4
@@ -115,5 +121,21 @@ test "runs of each kind that come at once fill their own places, and no more" wi
     for kind in runs.chunks(8) {
       expect kind.count(run => ann.get(run).text_at("status") == "running") == 3
     }
+  })
+}
+
+test "a deleted sweep's runs still fill their line, but hold up no quick run and no other team"
+    with scenarios {
+  set_time_limit(5m)
+  with_stand_in(StandIn { turns: :stalling }, () => {
+    (ann, bo) = (sign_up("ann"), sign_up("bo"))
+    (red, blue) = (create_team(ann, "red"), create_team(bo, "blue"))
+    sweeps = fill_with_sweeps(ann, red)
+    expect ann.delete(sweeps[sweeps.size - 1]).status() == 204
+
+    refusal = ann.post("{red}/sweeps", plain_sweep)
+    expect refusal.status() == 409 and refusal.text_at("error") == "queue_full"
+    expect finishes(ann, submit_run(ann, red))
+    expect finishes(bo, submit_sweep(bo, blue, plain_sweep))
   })
 }

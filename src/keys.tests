@@ -1,8 +1,8 @@
 import tasks
 import server/scenarios
 import ./clients {
-  add_member, add_rig, create_team, sign_up, small_run, submit_run, submit_sweep, wait_for_status,
-  with_server,
+  add_member, add_rig, create_team, plain_sweep, sign_up, small_run, submit_run, submit_sweep,
+  wait_for_status, with_server,
 }
 
 test "a rig submits and reads its team's runs, and does nothing else, until it's revoked"
@@ -25,6 +25,21 @@ test "a rig submits and reads its team's runs, and does nothing else, until it's
 
     expect ann.delete(key).status() == 204
     expect rig.get(run).status() == 401 and rig.post("{red}/runs", small_run).status() == 401
+  })
+}
+
+test "a key outlives its maker's membership, until it's revoked" with scenarios {
+  with_server(() => {
+    (ann, cat) = (sign_up("ann"), sign_up("cat"))
+    team = create_team(ann, "red")
+    membership = add_member(ann, team, cat, "owner")
+    (rig, key) = add_rig(cat, team, "rig")
+    expect ann.delete(membership).status() == 204
+    expect cat.get("{team}/sweeps").status() == 404
+    expect rig.post("{team}/sweeps", plain_sweep).status() == 202
+
+    expect ann.delete(key).status() == 204
+    expect rig.post("{team}/sweeps", plain_sweep).status() == 401
   })
 }
 

@@ -6,7 +6,7 @@ import ./clients {
   add_member, add_rig, create_team, id_of, sign_up, small_run, small_sweep, submit_run,
   submit_sweep, wait_for_status, with_server,
 }
-import ./crowds { endless_long, with_places }
+import ./crowds { fill_with_sweeps, with_places }
 import ./servers { StandIn, with_stand_in }
 
 const one_run_sweep = small_sweep.replace("[1, 2]", "[1]").replace("[4000, 60000]", "[4000]")
@@ -101,12 +101,7 @@ fn reach(limit: Limit, owner: TestClient, team: Str) {
       if number == 500 { scenarios.wait(1h) }  // Sign-ups have a limit on their rate.
       _ = add_member(owner, team, sign_up("member{number}"))
     }
-    :runs => {
-      seeds = List.filled_by(2000, seed => seed)
-      for _ in 0..25 {
-        _ = submit_sweep(owner, team, endless_long.sweep().replace("[1, 2, 3]", "{seeds}"))
-      }
-    }
+    :runs => _ = fill_with_sweeps(owner, team)
   }
 }
 

@@ -3,8 +3,8 @@ import ./gossip/detection { Detection }
 import ./gossip/outcome { Counts }
 import ./state { Order, Progress, Run }
 import ./clients {
-  add_rig, create_team, id_of, ranking_of, runs_of, sign_up, submit_sweep, timeout_sweep,
-  wait_for_status, with_server, with_setting,
+  add_rig, create_team, id_of, plain_sweep, ranking_of, runs_of, sign_up, submit_sweep,
+  timeout_sweep, wait_for_status, with_server, with_setting,
 }
 
 // Returns the path of a sweep whose runs have all ended.
@@ -214,6 +214,29 @@ test "a run that ends before the deadline has passed doesn't make a setting too 
     both = ranked(ranking_of(ann, team, [short, long], 60_000))
     expect both.findings() == [(2000, :meets, 0), (15_000, :unproven, 0)]
     expect both.best?.suspicion_timeout_ms == 2000
+  })
+}
+
+test "each of a run's undetected deaths is late or not by the time of its own crash"
+    with scenarios {
+  with_server(() => {
+    ann = sign_up("ann")
+    team = create_team(ann, "red")
+    body = plain_sweep
+      .replace("[5000]", "[90000]")
+      .replace("60000}", `60000}, {"type": "crash", "node": 3, "at_ms": 119000}`)
+
+    sweep = swept(ann, team, body)
+    for (deadline_ms, verdict, late_deaths) in [
+      (999, Verdict.too_slow, 6),
+      (1000, :too_slow, 3),
+      (59_999, :too_slow, 3),
+      (60_000, :unproven, 0),
+    ] {
+      ranking = ranked(ranking_of(ann, team, [sweep], deadline_ms))
+      expect ranking.findings() == [(90_000, verdict, late_deaths)]
+      expect ranking.best is none and ranking.items[0].totals.undetected_deaths == 6
+    }
   })
 }
 

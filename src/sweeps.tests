@@ -1,9 +1,9 @@
 import tasks
-import server/scenarios
+import server/scenarios { TestClient }
 import ./census { row_counts, with_census }
 import ./clients {
-  create_team, sign_up, small_run, small_sweep, submit_run, submit_sweep, wait_for_status,
-  with_server,
+  create_team, plain_sweep, sign_up, small_run, small_sweep, submit_run, submit_sweep,
+  wait_for_status, with_server,
 }
 
 test "a sweep runs every combination, and each run is the same as if submitted alone"
@@ -27,6 +27,31 @@ test "a sweep runs every combination, and each run is the same as if submitted a
     wait_for_status(ann, alone)
     expect ann.get("{first}/events").body == ann.get("{alone}/events").body
     expect ann.get(first).json_at("faults") == ann.get(sweep).json_at("faults")
+  })
+}
+
+// Reads a list of three items, two at a time, and returns one field of each page's items.
+fn two_pages(client: TestClient, path: Str, field: Str) -> List<List<Text>> {
+  first = client.get("{path}?limit=2")
+  second = client.get("{path}?limit=2&cursor={first.text_at("next")}")
+  expect second.json_at("next") == "null"
+  [first, second].map(page => {
+    expect not page.contains("faults")
+    List.filled_by(page.int_at("items.size"), at => page.text_at("items.{at}.{field}"))
+  })
+}
+
+test "sweeps and their runs are listed in pages, without their faults" with scenarios {
+  with_server(() => {
+    ann = sign_up("ann")
+    team = create_team(ann, "red")
+    paths = ["a", "b", "c"].map(name => {
+      submit_sweep(ann, team, plain_sweep.replace(`"seeds"`, "\"name\": \"{name}\", \"seeds\""))
+    })
+
+    expect two_pages(ann, "{team}/sweeps", "name") == [["c", "b"], ["a"]]
+    expect two_pages(ann, "{paths[0]}/runs", "seed") == [["1", "2"], ["3"]]
+    expect ann.get(paths[0]).json_at("faults") == `[{"type":"crash","node":9,"at_ms":60000}]`
   })
 }
 
