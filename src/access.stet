@@ -9,16 +9,16 @@ import server/private_rows { Private, Reader }
 import server/saved_state { Tx }
 import ./state { database, Key, Role, State }
 
-pub type Action = see_runs | submit | delete | see_people | leave | manage
+pub type Action = see_runs | submit | cancel_or_delete | see_people | leave | manage
 
 // A rig is a caller with one of the team's API keys.
 type Standing = person(Role) | rig
 
 table may(standing: Standing, action: Action) -> Bool {
-  _               | :see_runs or :submit             => true
-  :person(_)      | :delete or :see_people or :leave => true
-  :person(:owner) | :manage                          => true
-  _               | _                                => false
+  _               | :see_runs or :submit => true
+  :person(_)      | :cancel_or_delete or :see_people or :leave => true
+  :person(:owner) | :manage              => true
+  _               | _                    => false
 }
 
 // The right to work with one team's rows. It can't be saved, so each request gets its own.

@@ -20,9 +20,9 @@ pub fn create_team(owner: TestClient, name: Str) -> Text {
 
 // Returns the path of the membership.
 pub fn add_member(owner: TestClient, team: Str, member: TestClient, role: Str = "member") -> Text {
-  seat = "{team}/members/{member.get("/me").text_at("id")}"
-  expect owner.put(seat, json.object().put("role", role).finish()).status() == 200
-  seat
+  membership = "{team}/members/{member.get("/me").text_at("id")}"
+  expect owner.put(membership, json.object().put("role", role).finish()).status() == 200
+  membership
 }
 
 // Returns a client that has a new key of the team's, and the key's path.

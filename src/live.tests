@@ -31,14 +31,14 @@ test "a stream ends when its watcher leaves the team, or its run is deleted" wit
   with_server(() => {
     (ann, bo) = (sign_up("ann"), sign_up("bo"))
     team = create_team(ann, "red")
-    seat = add_member(ann, team, bo)
+    membership = add_member(ann, team, bo)
     run = submit_run(ann, team)
     wait_for_status(ann, run)
 
     stream = bo.stream("{run}/updates")
     expect stream.next(2s).contains("changed")
     expect not stream.next(2s).is_closed()
-    expect ann.delete(each(seat, run)).status() == 204
+    expect ann.delete(each(membership, run)).status() == 204
     expect stream.next(2s).is_closed()
   })
 }

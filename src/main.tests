@@ -12,7 +12,7 @@ fn set_up_customer(name: Str) -> Customer {
   (owner, member, spare) = (sign_up(name), sign_up("{name}-member"), sign_up("{name}-spare"))
   team = create_team(owner, name)
   _ = add_member(owner, team, member)
-  spare_seat = add_member(owner, team, spare, "owner")
+  spare_membership = add_member(owner, team, spare, "owner")
   (rig, _) = add_rig(owner, team, "{name}-rig")
   (old_rig, old_key) = add_rig(owner, team, "{name}-old-rig")
 
@@ -44,7 +44,7 @@ fn set_up_customer(name: Str) -> Customer {
       (rig, "POST /teams/:team/sweeps/:id/cancel"),
     ],
     leavers: [
-      (spare, owner.new_request("DELETE", spare_seat, "")),
+      (spare, owner.new_request("DELETE", spare_membership, "")),
       (old_rig, owner.new_request("DELETE", old_key, "")),
     ],
   }

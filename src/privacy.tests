@@ -113,13 +113,13 @@ test "whatever limit a team has reached, an outsider is refused as if it didn't 
     (ann, bo, cy) = (sign_up("ann"), sign_up("bo"), sign_up("cy"))
     red = create_team(ann, "red")
     (rig, _) = add_rig(bo, create_team(bo, "blue"), "rig")
-    seat = add_member(ann, red, cy, "owner")
-    expect ann.delete(seat).status() == 204
+    membership = add_member(ann, red, cy, "owner")
+    expect ann.delete(membership).status() == 204
     reach(limit, ann, red)
 
     additions: List<(Text, Text, Text)> = [
       ("POST", "{red}/keys", `{"label":"x"}`),
-      ("PUT", seat, `{"role":"member"}`),
+      ("PUT", membership, `{"role":"member"}`),
       ("POST", "{red}/runs", small_run),
       ("POST", "{red}/sweeps", small_sweep),
     ]

@@ -32,10 +32,10 @@ test "a retry in a team that has removed me shows nothing, and does nothing" wit
     (ann, bo) = (sign_up("ann"), sign_up("bo"))
     blue = create_team(bo, "blue")
     for (kind, body) in submissions {
-      seat = add_member(bo, blue, ann)
+      membership = add_member(bo, blue, ann)
       retrier = ann.with_header("idempotency-key", kind)
       id = retrier.post("{blue}/{kind}", body).text_at("id")
-      expect bo.delete(seat).status() == 204
+      expect bo.delete(membership).status() == 204
 
       retry = retrier.post("{blue}/{kind}", body)
       expect 400 <= retry.status() < 500 and not retry.contains(id)
@@ -64,14 +64,16 @@ test "a retry of creating a team shows it only while I'm in it" with scenarios {
 test "stepping down as an owner and leaving can each be retried" with scenarios {
   with_server(() => {
     (ann, bo) = (sign_up("ann"), sign_up("bo"))
-    seat = add_member(bo, create_team(bo, "blue"), ann, "owner")
+    membership = add_member(bo, create_team(bo, "blue"), ann, "owner")
     for _ in 0..2 {
-      expect ann.with_header("idempotency-key", "down").put(seat, `{"role":"member"}`).status()
+      expect ann.with_header("idempotency-key", "down")
+          .put(membership, `{"role":"member"}`)
+          .status()
         == 200
     }
 
     for _ in 0..2 {
-      expect ann.with_header("idempotency-key", "out").delete(seat).status() == 204
+      expect ann.with_header("idempotency-key", "out").delete(membership).status() == 204
     }
   })
 }
@@ -80,10 +82,10 @@ test "retries that race with each other and with my removal make at most one run
   with_server(() => {
     (ann, bo) = (sign_up("ann"), sign_up("bo"))
     blue = create_team(bo, "blue")
-    seat = add_member(bo, blue, ann)
+    membership = add_member(bo, blue, ann)
     retrier = ann.with_header("idempotency-key", "k")
     replies = simulate(only: [], () => tasks.map_index(3, i => {
-      if i == 2 { bo.delete(seat) } else { retrier.post("{blue}/runs", small_run) }
+      if i == 2 { bo.delete(membership) } else { retrier.post("{blue}/runs", small_run) }
     }))
 
     accepted = replies[..2].filter(reply => reply.status() != 404)
@@ -94,7 +96,7 @@ test "retries that race with each other and with my removal make at most one run
 }
 
 type TeamNumber = Int where 0 <= it < 2
-type Write = run | sweep | seat
+type Write = run | sweep | membership
 type Step = write(Write) | be_added | be_removed | leave
 type Steps = List<(TeamNumber, Step)> where it.size <= 10
 
@@ -105,7 +107,7 @@ fn send(client: TestClient, team: Str, write: Write, guest: Str) -> Reply {
   match write {
     :run => client.post("{team}/runs", small_run)
     :sweep => client.post("{team}/sweeps", small_sweep)
-    :seat => client.put("{team}/members/{guest}", `{"role":"member"}`)
+    :membership => client.put("{team}/members/{guest}", `{"role":"member"}`)
   }
 }
 
@@ -115,7 +117,7 @@ test "a retry's answer depends only on whether I'm in its team now" (steps: Step
     (ann, bo) = (sign_up("ann"), sign_up("bo"))
     guest = sign_up("cy").get("/me").text_at("id")
     teams = [create_team(bo, "red"), create_team(bo, "blue")]
-    seats = teams.map(team => add_member(bo, team, ann, "owner"))
+    memberships = teams.map(team => add_member(bo, team, ann, "owner"))
 
     var is_in = [true, true], history = List<Done>()
     for at, (team, step) in steps {
@@ -132,7 +134,7 @@ test "a retry's answer depends only on whether I'm in its team now" (steps: Step
         }
         :be_removed | :leave => {
           remover = if step is :leave { ann } else { bo }
-          expect remover.delete(seats[team]).status() == if is_in[team] { 204 } else { 404 }
+          expect remover.delete(memberships[team]).status() == if is_in[team] { 204 } else { 404 }
           is_in[team] = false
         }
       }

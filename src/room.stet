@@ -20,7 +20,7 @@ data Guest { id: Int, team: Text, size: Int }
 data Holder {
   guest: Guest,
   began: MonotonicTime,
-  effort: Int = 0,  // its size, for each step that it has begun
+  node_steps: Int = 0,  // its size, for each step that it has begun
   must_give_way: Bool = false,
   is_owed_room: Bool = false,   // room is being made for it, which no new run may take
   has_more_room: Bool = false,  // another has left since its latest step began
@@ -31,7 +31,7 @@ data Waiter {
   guest: Guest,
   since: MonotonicTime,
   lost_time: Duration = 0s,
-  lost_effort: Int = 0,
+  lost_node_steps: Int = 0,
   is_invited: Bool = false,
 }
 
@@ -64,7 +64,7 @@ pub unique type Seat { id: Int } cleanup Room.leave(id)
 // A new run may begin at once, unless one of its team's that's no larger has had to give way.
 fn Occupancy.arrive(edit self, team: Str, size: Int) -> Seat {
   is_invited = not @waiters.any(waiter => {
-    waiter.lost_effort > 0 and waiter.guest.team == team and waiter.guest.size <= size
+    waiter.lost_node_steps > 0 and waiter.guest.team == team and waiter.guest.size <= size
   })
 
   @last_id += 1
@@ -105,7 +105,7 @@ fn Occupancy.position(self, id: Int) -> Size {
 fn Occupancy.begin_step(edit self, id: Int) -> Bool {
   edit holder = @holders[@position(id)]
   holder.has_more_room = false
-  holder.effort += holder.guest.size
+  holder.node_steps += holder.guest.size
   not holder.must_give_way
 }
 
@@ -156,9 +156,9 @@ fn Occupancy.release(edit self, id: Int) -> Holder {
 }
 
 fn Occupancy.give_way(edit self, id: Int) {
-  Holder { guest, began, effort, .. } = @release(id)
+  Holder { guest, began, node_steps, .. } = @release(id)
   now = Clock.monotonic()
-  @waiters.push(Waiter { guest, since: now, lost_time: now - began, lost_effort: effort })
+  @waiters.push(Waiter { guest, since: now, lost_time: now - began, lost_node_steps: node_steps })
   @still_since = now
 }
 
@@ -169,9 +169,10 @@ fn Occupancy.leave(edit self, id: Int) {
   changed.wake_all()
   if not @holders.any(holder => holder.guest.id == id) { return }
 
-  effort = @release(id).effort
-  edit next = @waiters.first_where(waiter => not waiter.is_invited and waiter.lost_effort <= effort)
-    else return
+  node_steps = @release(id).node_steps
+  edit next = @waiters.first_where(
+    waiter => not waiter.is_invited and waiter.lost_node_steps <= node_steps
+  ) else return
   next.is_invited = true
   @still_since = Clock.monotonic()
 }

@@ -131,7 +131,7 @@ fn show(caller: SignedIn<Text>, request: Request, team: Str, id: Str) -> RunRepl
 }
 
 fn delete(caller: SignedIn<Text>, request: Request, team: Str, id: Str) -> Response {
-  access.write(caller, request, team, :delete, (state, tx, viewer) => {
+  access.write(caller, request, team, :cancel_or_delete, (state, tx, viewer) => {
     if viewer.open(state.runs.get(viewer.key(id))).order.sweep is not none {
       fail error.conflict("a sweep's runs are deleted with the sweep", "in_sweep")
     }

@@ -147,7 +147,7 @@ fn list_runs(
 }
 
 fn cancel(caller: SignedIn<Text>, request: Request, team: Str, id: Str) -> Response {
-  access.write(caller, request, team, :delete, (state, tx, viewer) => {
+  access.write(caller, request, team, :cancel_or_delete, (state, tx, viewer) => {
     _ = viewer.open(state.sweeps.get(viewer.key(id)))
     for (run_id, _) in runs_of(state, viewer, id) {
       runner.cancel(edit state, edit tx, viewer, run_id)
@@ -158,7 +158,7 @@ fn cancel(caller: SignedIn<Text>, request: Request, team: Str, id: Str) -> Respo
 }
 
 fn delete(caller: SignedIn<Text>, request: Request, team: Str, id: Str) -> Response {
-  access.write(caller, request, team, :delete, (state, tx, viewer) => {
+  access.write(caller, request, team, :cancel_or_delete, (state, tx, viewer) => {
     _ = viewer.open(state.sweeps.get(viewer.key(id)))
     for (run_id, _) in runs_of(state, viewer, id) {
       runner.remove(edit state, edit tx, viewer, run_id)

@@ -69,7 +69,7 @@ fn list_members(caller: SignedIn<Text>, request: Request, team: Str) -> MembersR
   MembersReply { items }
 }
 
-data Seat is Json { role: Role }
+data NewRole is Json { role: Role }
 
 // Adds an account, with no need for its consent, or changes its role. It goes by id, which can't be
 // guessed as a name can.
@@ -78,18 +78,18 @@ fn set_member(
   request: Request,
   team: Str,
   id: Str,
-  seat: Seat,
+  new: NewRole,
 ) -> Response {
   access.write(caller, request, team, :manage, (state, tx, viewer) => {
     account = error.found(tx.members.get(id))
     role = state.role(viewer.team(), account.id)
-    if role != seat.role {
+    if role != new.role {
       // A demotion has to work on a full disk, as a removal does.
       if role == :owner { tx.allow_when_full() }
-      _ = state.teams.update(viewer.team(), row => { row.roles[account.id] = seat.role })
+      _ = state.teams.update(viewer.team(), row => { row.roles[account.id] = new.role })
     }
 
-    http.json_of(200, MemberReply { id: account.id, name: account.name, role: seat.role })
+    http.json_of(200, MemberReply { id: account.id, name: account.name, role: new.role })
   })
 }
 

@@ -25,13 +25,13 @@ test "an owner adds people, who can look and leave but not manage" with scenario
     expect bo.get("{team}/members").status() == 404
     expect ann.put("{team}/members/nobody", `{"role":"member"}`).status() == 404
 
-    (bo_seat, cy_seat) = (add_member(ann, team, bo), add_member(ann, team, cy))
+    (bo_membership, cy_membership) = (add_member(ann, team, bo), add_member(ann, team, cy))
     expect bo.get("/teams").text_at("items.0.role") == "member"
     expect bo.get("{team}/members").text_at("items.2.name") == "cy"
-    expect bo.put(bo_seat, `{"role":"owner"}`).status() == 403
-    expect bo.delete(cy_seat).status() == 403
+    expect bo.put(bo_membership, `{"role":"owner"}`).status() == 403
+    expect bo.delete(cy_membership).status() == 403
 
-    expect bo.delete(bo_seat).status() == 204
+    expect bo.delete(bo_membership).status() == 204
     expect bo.get("{team}/members").status() == 404
     expect bo.get("/teams").int_at("items.size") == 0
   })
@@ -41,9 +41,9 @@ test "when both owners leave at once, one has to stay" with scenarios {
   with_server(() => {
     owners = [sign_up("ann"), sign_up("bo")]
     team = create_team(owners[0], "red")
-    seats = owners.map(owner => add_member(owners[0], team, owner, "owner"))
+    memberships = owners.map(owner => add_member(owners[0], team, owner, "owner"))
     statuses =
-      simulate(only: [], () => tasks.map_index(2, i => owners[i].delete(seats[i]).status()))
+      simulate(only: [], () => tasks.map_index(2, i => owners[i].delete(memberships[i]).status()))
     expect statuses.sorted() == [204, 409]
   })
 }
@@ -62,24 +62,24 @@ test "on a full disk, people can be removed or demoted, and can leave" with scen
   with_server(() => {
     (ann, bob, cat, dan) = (sign_up("ann"), sign_up("bob"), sign_up("cat"), sign_up("dan"))
     team = create_team(ann, "red")
-    (bob_seat, dan_seat) = (add_member(ann, team, bob), add_member(ann, team, dan))
-    (ann_seat, cat_seat) =
+    (bob_membership, dan_membership) = (add_member(ann, team, bob), add_member(ann, team, dan))
+    (ann_membership, cat_membership) =
       (add_member(ann, team, ann, "owner"), add_member(ann, team, cat, "owner"))
     (sweep, spare) = (submit_sweep(ann, team), submit_sweep(ann, team))
     for path in [sweep, spare] { wait_for_status(ann, path) }
 
     fill_disk()
     expect bob.delete(spare).status() == 204
-    expect ann.delete(bob_seat).status() == 204
-    expect ann.put(cat_seat, `{"role":"member"}`).status() == 200
-    expect dan.delete(dan_seat).status() == 204
+    expect ann.delete(bob_membership).status() == 204
+    expect ann.put(cat_membership, `{"role":"member"}`).status() == 200
+    expect dan.delete(dan_membership).status() == 204
     expect ann.post("{team}/sweeps", small_sweep).status() == 507
 
     for _ in 0..2 {
       expect bob.delete(sweep).status() == 404 and ann.get(sweep).status() == 200
       expect dan.get(sweep).status() == 404
       expect cat.get("/teams").text_at("items.0.role") == "member"
-      expect ann.delete(ann_seat).status() == 409
+      expect ann.delete(ann_membership).status() == 409
       kill()
       start([])
     }
@@ -109,7 +109,7 @@ test "whenever a sweep can be deleted, no removal, demotion or departure is refu
     people = ["ann", "bob", "cat"].map(name => sign_up(name))
     (team, own) = (create_team(people[0], "red"), create_team(people[0], "green"))
     var roles: List<Role?> = [Role.owner, others.0, others.1]
-    seats = List.filled_by(3, at => {
+    memberships = List.filled_by(3, at => {
       add_member(people[0], team, people[at], [Role.owner, others.0, others.1][at].name)
     })
 
@@ -129,9 +129,9 @@ test "whenever a sweep can be deleted, no removal, demotion or departure is refu
       }
 
       reply = if role is some(wanted) {
-        client.put(seats[person], json.encode(Seat { role: wanted }))
+        client.put(memberships[person], json.encode(NewRole { role: wanted }))
       } else {
-        client.delete(seats[person])
+        client.delete(memberships[person])
       }
 
       only_saves_reply = has_idempotency_key and role is not none and role == roles[person]
@@ -152,7 +152,7 @@ test "on a full disk, nobody can put off their removal by repeating a request" w
   with_server(() => {
     (ann, bob) = (sign_up("ann"), sign_up("bob"))
     team = create_team(ann, "red")
-    seat = add_member(ann, team, bob, "owner")
+    membership = add_member(ann, team, bob, "owner")
     sweep = submit_sweep(ann, team)
     wait_for_status(ann, sweep)
 
@@ -162,13 +162,13 @@ test "on a full disk, nobody can put off their removal by repeating a request" w
       client = bob.with_header("idempotency-key", "{number}")
       reply = match repeat {
         :cancel => client.post("{sweep}/cancel", "")
-        :same_role => client.put(seat, `{"role":"owner"}`)
+        :same_role => client.put(membership, `{"role":"owner"}`)
         :login => scenarios.anonymous().post("/login", "name=bob&password=bob+password", :form)
       }
 
       if reply.status() != 200 { break }
     }
 
-    expect ann.delete(seat).status() == 204
+    expect ann.delete(membership).status() == 204
   })
 }

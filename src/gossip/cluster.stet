@@ -10,33 +10,33 @@ pub type NodeId = Int where 0 <= it < max_nodes
 pub type Process = running | paused | crashed
 
 // Whether one incarnation of a node was falsely declared dead, and what it was doing at the time.
-pub type Verdict = not_declared | while_running | while_paused
+pub type Declaration = not_declared | while_running | while_paused
 
-// `view` has a report for each member, including the node itself. `verdicts` has one item for each
-// incarnation that the node has had.
+// `view` has a report for each member, including the node itself. `declarations` has one item for
+// each incarnation that the node has had.
 pub data Node {
   view: List<Report>,
   process: Process = :running,
-  verdicts: List<Verdict> = [:not_declared],
+  declarations: List<Declaration> = [:not_declared],
 }
 
 pub type Cluster { pub readonly nodes: List<Node> }
   claim every id, node in @nodes {
     node.view.size == @nodes.size
       and node.view[id].status is :alive
-      and node.verdicts.size == Int(node.view[id].incarnation) + 1
+      and node.declarations.size == Int(node.view[id].incarnation) + 1
   }
 
   // Nobody holds an incarnation for a member that the member hasn't reached itself.
   claim every node in @nodes {
-    every member, report in node.view { report.incarnation < @nodes[member].verdicts.size }
+    every member, report in node.view { report.incarnation < @nodes[member].declarations.size }
   }
 
   // Whoever is dead in any view, and hasn't crashed, is on record as a false death.
   claim every node in @nodes {
     every member, report in node.view {
       if report.status is :dead and @nodes[member].process is not :crashed {
-        @nodes[member].verdicts[report.incarnation] is not :not_declared
+        @nodes[member].declarations[report.incarnation] is not :not_declared
       }
     }
   }
@@ -50,10 +50,10 @@ pub spec fn Cluster.comes_after(self, earlier: Cluster) -> Bool {
 
 spec fn follows(was: Node, now: Node) -> Bool {
   now.view.size == was.view.size
-    and now.verdicts.size >= was.verdicts.size
+    and now.declarations.size >= was.declarations.size
     and (every member, held in was.view { now.view[member].incarnation >= held.incarnation })
-    and (every at, verdict in was.verdicts {
-      verdict is :not_declared or now.verdicts[at] == verdict
+    and (every at, declaration in was.declarations {
+      declaration is :not_declared or now.declarations[at] == declaration
     })
 }
 
@@ -65,8 +65,8 @@ pub fn Cluster.new(size: ClusterSize) -> Cluster {
 // What `node` believes about `member`.
 pub fn Cluster.view(self, node: NodeId, member: NodeId) -> Report { @nodes[node].view[member] }
 
-spec fn Cluster.verdict(self, member: NodeId, incarnation: u32) -> Verdict {
-  @nodes[member].verdicts[incarnation]
+spec fn Cluster.declaration(self, member: NodeId, incarnation: u32) -> Declaration {
+  @nodes[member].declarations[incarnation]
 }
 
 pub fn Cluster.set_process(edit self, node: NodeId, process: Process) {
@@ -105,9 +105,9 @@ pub fn Cluster.learn(edit self, node: NodeId, member: NodeId, report: Report) ->
 
   // Nothing else is recorded as a false death.
   claim every id, subject in @nodes {
-    every at, verdict in subject.verdicts {
-      verdict is :not_declared
-        or (old @nodes)[id].verdicts.get(at) == verdict
+    every at, declaration in subject.declarations {
+      declaration is :not_declared
+        or (old @nodes)[id].declarations.get(at) == declaration
         or (id == member
           and @view(node, member) == Report { status: :dead, incarnation: report.incarnation }
           and at == report.incarnation
@@ -117,9 +117,11 @@ pub fn Cluster.learn(edit self, node: NodeId, member: NodeId, report: Report) ->
 
   // A new false death is reported to the caller, and says what the member's process was doing.
   claim (result is :false_death)
-    == (@verdict(member, report.incarnation) != (old self).verdict(member, report.incarnation))
+    == (@declaration(member, report.incarnation)
+      != (old self).declaration(member, report.incarnation))
   claim if result is :false_death {
-    (@verdict(member, report.incarnation) is :while_paused) == (@nodes[member].process is :paused)
+    (@declaration(member, report.incarnation) is :while_paused)
+      == (@nodes[member].process is :paused)
   }
 
   claim every id, was in old @nodes { @nodes[id].process == was.process }
@@ -130,15 +132,15 @@ pub fn Cluster.learn(edit self, node: NodeId, member: NodeId, report: Report) ->
 
   if member == node {
     @nodes[node].view[node] = Report { status: :alive, incarnation: previous.incarnation + 1 }
-    @nodes[node].verdicts.push(:not_declared)
+    @nodes[node].declarations.push(:not_declared)
     return :refuted
   }
 
   @nodes[node].view[member] = merged
   edit subject = @nodes[member]
   if merged.status is not :dead or subject.process is :crashed { return :merged }
-  if subject.verdicts[merged.incarnation] is not :not_declared { return :merged }
-  subject.verdicts[merged.incarnation] = if subject.process is :paused {
+  if subject.declarations[merged.incarnation] is not :not_declared { return :merged }
+  subject.declarations[merged.incarnation] = if subject.process is :paused {
     :while_paused
   } else {
     :while_running

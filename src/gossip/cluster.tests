@@ -20,10 +20,10 @@ test "each incarnation is one false death, however many nodes come to believe it
 
   cluster.set_process(1, :paused)
   expect cluster.learn(2, 1, Report { status: :dead, incarnation: 1 }) == :false_death
-  expect cluster.nodes[1].verdicts == [:while_running, :while_paused]
+  expect cluster.nodes[1].declarations == [:while_running, :while_paused]
 }
 
-test "a late verdict on an earlier incarnation is a false death too" {
+test "a late declaration about an earlier incarnation is a false death too" {
   var cluster = Cluster(3)
   expect cluster.learn(1, 1, suspect) == :refuted
   expect cluster.learn(0, 1, Report { status: :dead, incarnation: 1 }) == :false_death
@@ -34,5 +34,5 @@ test "declaring a crashed node dead isn't a false death" {
   var cluster = Cluster(2)
   cluster.set_process(1, :crashed)
   expect cluster.learn(0, 1, dead) == :merged
-  expect cluster.nodes[1].verdicts == [:not_declared]
+  expect cluster.nodes[1].declarations == [:not_declared]
 }

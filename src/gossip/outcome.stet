@@ -14,7 +14,7 @@ pub Outcome is Json
 pub fn Outcome.of(cluster: Cluster) -> Outcome {
   // Every false death on record is reported, and nothing else is.
   claim every id, node in cluster.nodes {
-    node.verdicts.all(verdict => verdict is :not_declared)
+    node.declarations.all(declaration => declaration is :not_declared)
       or any entry in result.false_deaths { entry.node == id }
   }
 
@@ -59,8 +59,8 @@ pub fn Outcome.of(cluster: Cluster) -> Outcome {
       == cluster.nodes[..id].sum(it => times_declared_while_paused(it))
     invariant real_deaths.size == cluster.nodes[..id].count(it => it.process is :crashed)
 
-    count = node.verdicts.count(verdict => verdict is not :not_declared)
-    while_paused = node.verdicts.count(verdict => verdict is :while_paused)
+    count = node.declarations.count(declaration => declaration is not :not_declared)
+    while_paused = node.declarations.count(declaration => declaration is :while_paused)
     if count > 0 {
       false_deaths.push(FalseDeaths { node: id, count, while_paused })
     }
@@ -72,11 +72,11 @@ pub fn Outcome.of(cluster: Cluster) -> Outcome {
 }
 
 spec fn times_declared(node: Node) -> Int {
-  node.verdicts.count(verdict => verdict is :while_running | :while_paused)
+  node.declarations.count(declaration => declaration is :while_running | :while_paused)
 }
 
 spec fn times_declared_while_paused(node: Node) -> Int {
-  node.verdicts.count(verdict => verdict is :while_paused)
+  node.declarations.count(declaration => declaration is :while_paused)
 }
 
 // Someone survives, and every survivor sees `crashed` as dead.

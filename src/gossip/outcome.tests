@@ -42,11 +42,11 @@ test "the counts add up every incarnation of every node, and those while paused 
   ]
 
   for (node, process) in deaths {
-    verdict = Report { ..cluster.view(node, node), status: :dead }
+    report = Report { ..cluster.view(node, node), status: :dead }
     cluster.set_process(node, process)
-    expect cluster.learn(0, node, verdict) == :false_death
+    expect cluster.learn(0, node, report) == :false_death
     cluster.set_process(node, :running)
-    expect cluster.learn(node, node, verdict) == :refuted
+    expect cluster.learn(node, node, report) == :refuted
   }
 
   expect Outcome.of(cluster).false_deaths == [
