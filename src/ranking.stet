@@ -147,7 +147,7 @@ fn rank(runs: [Sample], sweeps: [Text], deadline_ms: TimeMs) -> Ranking {
   }
 
   items.sort_by(item => item.sort_key())
-  is_settled = runs.all(sample => sample.run.progress is :finished(_) | :failed(_) | :cancelled)
+  is_settled = runs.all(sample => sample.run.has_ended())
   if is_settled and items.first_where(item => item.may_be_best()) is some(first) {
     return Ranking { best: first.setting, items }
   }

@@ -136,7 +136,7 @@ pub fn cancel(edit state: State, edit tx: Tx, viewer: Viewer, id: Str) {
   }
 
   run = viewer.open(state.runs.get(viewer.key(id)))
-  if run.progress is not :queued | :running { return }
+  if run.has_ended() { return }
   tx.allow_when_full()
   state.runs.put(viewer.key(id), viewer.seal(Run { order: run.order, progress: :cancelled }))
   discard_log(edit tx, viewer, id, run)

@@ -8,7 +8,7 @@ import ./gossip/outcome { Counts }
 import ./gossip/scenario { LengthMs, Parameters, Script }
 import ./paging { Page, Wanted }
 import ./runner
-import ./state { State, database, Failure, Name, Order, Run, StoredScript }
+import ./state { State, database, Failure, Name, no_sweep, Order, Run, StoredScript }
 
 pub fn add_routes(edit router: http.Router<Text>) {
   router.write("POST /teams/:team/runs", submit)
@@ -113,7 +113,7 @@ fn submit(caller: SignedIn<Text>, request: Request, team: Str, new: NewRun) -> R
 // Lists the runs that aren't in a sweep, newest first.
 fn list(caller: SignedIn<Text>, request: Request, team: Str, wanted: Wanted) -> Page<RunReply> {
   access.read(caller, request, team, :see_runs, (state, viewer) => {
-    rows = state.runs.all_with_key(it => it.sweep, viewer.key("")).reversed()
+    rows = state.runs.all_with_key(it => it.sweep, viewer.key(no_sweep)).reversed()
     Page.of(rows.page(wanted.cursor, wanted.limit, ((_, id), stored) => {
       RunReply.of(id, viewer.open(stored))
     }))
