@@ -62,7 +62,7 @@ pub fn viewer_for(
   Viewer { reader: private_rows.read_as(team) }
 }
 
-// For a job that works on one of `team`'s runs. Only src/runner.stet may call this.
+// For a job that works on one of `team`'s runs. Only runner.stet and its parts may call this.
 pub fn viewer_for_job(team: Str) -> Viewer {
   claim result.reader.owner == team
 

@@ -1,12 +1,8 @@
-import server/saved_state_disk
-import server/scenarios { Reply, TestClient, becomes_true }
+import server/scenarios { becomes_true }
 import ./census { row_counts, with_census }
 import ./clients {
-  create_team, long_run, plain_detection, plain_run, sign_up, small_run, submit_run, submit_sweep,
-  wait_for_status, with_server, with_setting,
+  create_team, long_run, sign_up, small_run, submit_run, wait_for_status, with_server, with_setting,
 }
-import ./crowds { crowded_server, endless_long }
-import ./servers { StandIn }
 
 const small_counts =
   `{"false_deaths":1,"false_deaths_while_paused":1,"real_deaths":1,"missed_deaths":0}`
@@ -136,65 +132,14 @@ test "a run that's deleted at any step of its job leaves nothing behind" with sc
   })
 }
 
-// Leaves each run's job as a release that had only one queue would have saved it.
-fn unsort_jobs() {
-  with saved_state.Store = saved_state_disk.open(database) {
-    database.upkeep().run(() => database.change(rules.no_caller(), (state, tx) => {
-      for ((team, run), stored) in state.runs.all().to_list() {
-        line = line_for(team, access.viewer_for_job(team).open(stored).order)
-        QuickRuns {}.remove_for(edit tx, line)
-        LongRuns {}.remove_for(edit tx, line)
-        UnsortedRuns {}.add(edit tx, line, RunId { team, run })
-      }
-
-      UnsortedRuns {}.add(edit tx, "red", RunId { team: "red", run: "deleted" })
-    }))
-  }
-}
-
-fn serve_or_unsort() -> u8 {
-  if Env.args().is_empty() { return servers.serve(crowded_server(1)) }
-  unsort_jobs() catch e { panic("the store can't be changed: {e}") }
-  0
-}
-
-test "runs that an earlier release left waiting finish, and a quick one doesn't wait"
-    with scenarios {
-  expect UnsortedRuns.name == "simulations"
-  scenarios.run(serve_or_unsort, () => {
-    ann = sign_up("ann")
-    team = create_team(ann, "red")
-    endless = submit_run(ann, team, endless_long.run())
-    (sweep, quick) = (submit_sweep(ann, team), submit_run(ann, team))
-    expect [sweep, quick].all(path => ann.get(path).text_at("status") != "finished")
-    scenarios.kill()
-    expect scenarios.run_command("unsort").exit_code == 0
-
-    scenarios.start([])
-    wait_for_status(ann, quick)
-    expect ann.delete(endless).status() == 204
-    wait_for_status(ann, sweep)
-  })
-}
-
 fn save_unmeasured(edit state: State, edit tx: Tx, id: RunId, ending: Ending) {
   save_ending(edit state, edit tx, id, ending)
   state.detections.remove((id.team, id.run))
 }
 
 // Finishes runs as the release before detection times did, and never measures them. Beside today's
-// routes, it also shows what they answer until a run is measured.
+// routes, it also shows what they answer until a run is measured. It's for backfill.tests, but is
+// here because servers.tests can't import a part.
 pub fn start_without_measuring(edit router: http.Router<Text>, capacity: Capacity) {
-  router.background(() => {
-    with Room = Occupancy() {
-      _ = tasks.all(
-        () => run_unmeasured(QuickRuns {}, capacity),
-        () => run_unmeasured(LongRuns {}, capacity),
-      )
-    }
-  })
-}
-
-fn run_unmeasured(queue: any jobs.Queue of RunId, capacity: Capacity) {
-  queue.run(database, :exact, job => simulate_run(job.value, capacity), save_unmeasured)
+  router.background(() => simulate_runs(capacity, save_unmeasured))
 }

@@ -15,14 +15,7 @@ Measurements is jobs.Queue {
 }
 
 fn start_backfill(edit router: http.Router<Text>) {
-  options = jobs.Options {
-    waits: [1s, 5s, 15s],
-    give_up: :not_ever,
-    max_concurrent: 4,
-    try_timeout: forever,
-    limits: tasks.Limits { cpu: :per_slice(10s) },
-  }
-
+  options = jobs.Options { ..long_job_options, max_concurrent: 4 }
   router.background(() => add_measurements())
   router.background(() => {
     Measurements {}.run(database, :exact, job => measure_next(job.value), save_measured, options)

@@ -1,11 +1,11 @@
 import server/saved_state_disk
 import server/scenarios { Reply, TestClient, becomes_true }
-import ./clients {
+import ../clients {
   create_team, long_run, plain_detection, plain_run, ranking_of, sign_up, small_run, submit_run,
   submit_sweep, wait_for_status,
 }
-import ./main
-import ./servers { StandIn }
+import ../main
+import ../servers { StandIn }
 
 // Leaves the job of a backfill that had got past the newest run, before going back dropped its
 // times.
