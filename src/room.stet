@@ -16,14 +16,22 @@ fn patience(going_for: Duration) -> Duration { min(going_for / 4, 1m) }
 // `size` is the run's number of nodes.
 data Guest { id: Int, team: Text, size: Int }
 
-// A run that has its simulation in memory.
+// A run that has its simulation in memory. Its flags pass room from one run to another:
+// 1. A step runs short, and `ask_for_room` sets its run's `is_owed_room`, which keeps any waiter
+//    from beginning. If more room is needed, it sets `must_give_way` on that run or a newer one.
+// 2. That run is refused by `begin_step`, and gives way. It never clears the flag, but stops being
+//    a holder. Once no holder has the flag, the step that ran short is tried again.
+// 3. `end_step` clears `is_owed_room`, whether or not the step had enough this time.
+//
+// `has_more_room` means that another run has left since this one's latest step began, so the step
+// may work if it's just tried again. `release` sets it, and `begin_step` clears it.
 data Holder {
   guest: Guest,
   began: MonotonicTime,
   node_steps: Int = 0,  // its size, for each step that it has begun
   must_give_way: Bool = false,
-  is_owed_room: Bool = false,   // room is being made for it, which no new run may take
-  has_more_room: Bool = false,  // another has left since its latest step began
+  is_owed_room: Bool = false,
+  has_more_room: Bool = false,
 }
 
 // A run that has yet to begin, or has given way and lost what it had done.
@@ -73,10 +81,13 @@ fn Occupancy.arrive(edit self, team: Str, size: Int) -> Seat {
   Seat { id: @last_id }
 }
 
+// A run that isn't invited rests for this many times as long as the try that it lost.
+const rest_per_lost_time = 4
+
 // Room can come without an invitation, so a run also tries again after a while. Those tries are
 // spread out, to waste only a small share of the time however many runs are waiting.
 fn Occupancy.is_due(self, waiter: Waiter, now: MonotonicTime) -> Bool {
-  rest = pause + waiter.lost_time * 4
+  rest = pause + waiter.lost_time * rest_per_lost_time
   waiter.is_invited or now - @still_since >= rest or now - waiter.since >= rest * @waiters.size
 }
 
@@ -120,29 +131,49 @@ fn Occupancy.ask_for_room(edit self, id: Int, waited: Duration) -> Answer {
   claim @holders.first()?.must_give_way == (old @holders).first()?.must_give_way
 
   at = @position(id)
-  asker = @holders[at]
-  if asker.must_give_way { return :room_is_coming }
+  if @holders[at].must_give_way { return :room_is_coming }
 
-  // Of this run and the newer ones, the largest gives way, and of those the newest.
-  var chosen = at
-  for other in at + 1..@holders.size {
-    if @holders[other].must_give_way { continue }
-    if chosen == 0 or @holders[other].guest.size >= @holders[chosen].guest.size { chosen = other }
-  }
-
-  // One shortage often stops several steps, and the room that's already been made may be enough.
-  is_last_resort = chosen == at or @holders[chosen].guest.size < asker.guest.size
-  may_have_room = asker.has_more_room or @holders.any(holder => holder.must_give_way)
-  if not (is_last_resort and may_have_room) {
-    going_for = Clock.monotonic() - @holders[chosen].began
-    if waited + pause <= patience(going_for) { return :be_patient }
-    if chosen == 0 { return :does_not_fit }
-    @holders[chosen].must_give_way = true
-    changed.wake_all()
+  match @remedy(at, waited, Clock.monotonic()) {
+    :wait_it_out => return :be_patient
+    :give_up => return :does_not_fit
+    :use_freed_room => {}
+    :drop_run(chosen) => {
+      @holders[chosen].must_give_way = true
+      changed.wake_all()
+    }
   }
 
   @holders[at].is_owed_room = true
   :room_is_coming
+}
+
+type Remedy = use_freed_room | wait_it_out | drop_run(Size) | give_up
+
+// What to do for the holder at this position, which is short of memory.
+fn Occupancy.remedy(self, at: Size, waited: Duration, now: MonotonicTime) -> Remedy {
+  asker = @holders[at]
+  chosen = @next_to_give_way(at)
+  loser = @holders[chosen else at]  // If no run can give way, the asker's own work is at stake.
+
+  // One shortage often stops several steps, and the room that's already been made may be enough.
+  is_last_resort = loser.guest.id == asker.guest.id or loser.guest.size < asker.guest.size
+  may_have_room = asker.has_more_room or not @is_room_made()
+  if is_last_resort and may_have_room { return :use_freed_room }
+  if waited + pause <= patience(now - loser.began) { return :wait_it_out }
+  if chosen is some(position) { :drop_run(position) } else { :give_up }
+}
+
+// Of the holder at this position and the newer ones, the largest gives way, and of those the
+// newest. The oldest holder never does, and nor is one chosen twice, so there may be none.
+fn Occupancy.next_to_give_way(self, at: Size) -> Size? {
+  var chosen: Size? = none
+  for position in max(at, 1)..@holders.size {
+    holder = @holders[position]
+    is_smaller = chosen is some(largest) and holder.guest.size < @holders[largest].guest.size
+    if not holder.must_give_way and not is_smaller { chosen = position }
+  }
+
+  chosen
 }
 
 fn Occupancy.must_give_way(self, id: Int) -> Bool { @holders[@position(id)].must_give_way }
