@@ -54,7 +54,7 @@ pub fn Totals.of(runs: [Sample]) -> Totals {
   claim result.runs.cancelled == runs.count(sample => sample.is_cancelled())
 
   var totals = Totals {}
-  for sample in runs { totals.add(sample.run, sample.crashed_node_ms) }
+  for sample in runs { totals.add(sample.run.value, sample.crashed_node_ms) }
 
   var delays = samples.pooled(runs) else return totals
   totals.undetected_deaths = delays.count(delay => delay == undetected)

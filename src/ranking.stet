@@ -8,6 +8,7 @@ import ./gossip/scenario { Parameters, TimeMs }
 import ./results
 import ./samples { Delay, Sample }
 import ./state { State }
+import ./verdicts { Trial, Verdict }
 
 pub fn add_routes(edit router: http.Router<Text>) {
   router.with(samples.route_options, group => group.read("GET /teams/:team/ranking", show))
@@ -37,25 +38,19 @@ spec fn has_setting(parameters: Parameters, setting: Setting) -> Bool {
 }
 
 // Every run that has this setting has finished, and detected each of its real deaths in time.
-spec fn is_safe(setting: Setting, runs: [Sample], deadline_ms: Int) -> Bool {
-  every sample in runs {
-    if has_setting(sample.run.order.parameters, setting) {
-      sample.run.progress is :finished(_) and sample.is_detected_within(deadline_ms)
+spec fn is_safe(setting: Setting, trials: [Trial]) -> Bool {
+  every trial in trials {
+    if has_setting(trial.sample.run.order.parameters, setting) {
+      trial.sample.run.progress is :finished(_) and trial.is_detected_in_time()
     }
   }
 }
 
 // One of this setting's real deaths had no head start.
-spec fn is_fairly_tried(setting: Setting, runs: [Sample]) -> Bool {
-  any sample in runs {
-    has_setting(sample.run.order.parameters, setting) and sample.has_fair_death
+spec fn is_fairly_tried(setting: Setting, trials: [Trial]) -> Bool {
+  any trial in trials {
+    has_setting(trial.sample.run.order.parameters, setting) and trial.has_death_without_head_start()
   }
-}
-
-table Verdict | place: Int {
-  meets       | 0
-  unproven    | 1
-  too_slow    | 2
 }
 
 data Item {
@@ -72,50 +67,45 @@ Item is Json { writes_null = true }
 // their setting from being the best (rule 12 in NOTES.md).
 fn Item.may_be_best(self) -> Bool { @verdict is :meets and @totals.runs.cancelled == 0 }
 
-// `runs` are all of those that have this setting, in the order in which they win ties.
-fn Item.of(setting: Setting, runs: [Sample], sweeps: [Text], deadline_ms: TimeMs) -> Item {
-  claim if succeeds { result.setting == setting }
-  claim if succeeds and result.verdict is :meets {
-    every sample in runs {
-      sample.run.progress is :finished(_) | :cancelled and sample.is_detected_within(deadline_ms)
+// `trials` are all of those that have this setting, in the order in which they win ties.
+fn Item.of(setting: Setting, trials: [Trial], sweeps: [Text]) -> Item {
+  claim result.setting == setting
+  claim if result.verdict is :meets {
+    every trial in trials {
+      trial.sample.run.progress is :finished(_) | :cancelled and trial.is_detected_in_time()
     }
   }
 
-  claim if succeeds and result.verdict is :meets {
-    any sample in runs { sample.has_fair_death }
+  claim if result.verdict is :meets {
+    any trial in trials { trial.has_death_without_head_start() }
   }
 
-  claim if succeeds and result.may_be_best() {
-    every sample in runs { sample.run.progress is :finished(_) }
+  claim if result.may_be_best() {
+    every trial in trials { trial.sample.run.progress is :finished(_) }
   }
 
-  claim if succeeds {
-    (result.verdict is :too_slow) == any sample in runs { sample.shows_undetected_at(deadline_ms) }
-  }
+  claim (result.verdict is :too_slow)
+    == any trial in trials { trial.shows_undetected_at_deadline() }
 
+  runs = trials.map(trial => trial.sample)
+  Item {
+    setting,
+    totals: Totals.of(runs),
+    late_deaths: trials.sum(trial => trial.late_deaths),
+    slowest_run: slowest_run(runs),
+    verdict: Verdict.of(trials, sweeps),
+  }
+}
+
+// Returns the id of the first run that has the slowest death, or none if there's no real death.
+fn slowest_run(runs: [Sample]) -> Text? {
   var slowest: (Delay, Text)? = none
   for sample in runs {
-    delays = sample.delays else fail results.not_measured()
-    longest = delays.max() else continue
+    longest = sample.delays?.max() else continue
     if not (slowest is some((record, _)) and record >= longest) { slowest = (longest, sample.id) }
   }
 
-  late_deaths = samples.late_deaths(runs, deadline_ms)
-  totals = Totals.of(runs)
-  is_proven = runs.any(sample => sample.has_fair_death)
-    and totals.max_detection_ms is not none
-    and runs.all(sample => sample.run.progress is :finished(_) | :cancelled)
-    and sweeps.all(
-      id => runs.any(sample => sample.run.order.sweep == id and not sample.is_cancelled())
-    )
-
-  Item {
-    setting,
-    totals,
-    late_deaths,
-    slowest_run: slowest.map(((_, id)) => id),
-    verdict: if late_deaths > 0 { :too_slow } else if is_proven { :meets } else { :unproven },
-  }
+  slowest.map(((_, id)) => id)
 }
 
 // A figure that's none sorts after any other.
@@ -127,27 +117,27 @@ fn Item.sort_key(self) -> (Int, (Bool, F64), (Bool, Int), Setting) {
 data Ranking { best: Setting?, items: List<Item> }
 Ranking is Json { writes_null = true }
 
-// `runs` are all of the sweeps' runs. Fails with 409 if one of them hasn't been measured.
-fn rank(runs: [Sample], sweeps: [Text], deadline_ms: TimeMs) -> Ranking {
-  claim if succeeds and result.best is some(best) {
-    is_safe(best, runs, deadline_ms)
-      and is_fairly_tried(best, runs)
-      and every sample in runs { sample.run.progress is not :queued | :running }
+// `trials` are all of the sweeps' runs.
+fn rank(trials: [Trial], sweeps: [Text]) -> Ranking {
+  claim if result.best is some(best) {
+    is_safe(best, trials)
+      and is_fairly_tried(best, trials)
+      and every trial in trials { trial.sample.run.progress is not :queued | :running }
   }
 
   var items = List<Item>()
-  for setting, alike in runs.group_by(sample => Setting.of(sample)) {
+  for setting, alike in trials.group_by(trial => Setting.of(trial.sample)) {
     invariant every item in items {
       not item.may_be_best()
-        or is_safe(item.setting, runs, deadline_ms) and is_fairly_tried(item.setting, runs)
+        or is_safe(item.setting, trials) and is_fairly_tried(item.setting, trials)
     }
 
-    if alike.all(sample => sample.is_cancelled()) { continue }
-    items.push(Item.of(setting, alike, sweeps, deadline_ms))
+    if alike.all(trial => trial.sample.is_cancelled()) { continue }
+    items.push(Item.of(setting, alike, sweeps))
   }
 
   items.sort_by(item => item.sort_key())
-  is_settled = runs.all(sample => sample.run.has_ended())
+  is_settled = trials.all(trial => trial.sample.run.has_ended())
   if is_settled and items.first_where(item => item.may_be_best()) is some(first) {
     return Ranking { best: first.setting, items }
   }
@@ -155,11 +145,24 @@ fn rank(runs: [Sample], sweeps: [Text], deadline_ms: TimeMs) -> Ranking {
   Ranking { best: none, items }
 }
 
+// Fails with 404 if any of the sweeps is unknown, and otherwise with 409 if a run isn't measured.
+fn read_trials(state: State, viewer: Viewer, sweeps: [Text], deadline_ms: TimeMs) -> List<Trial> {
+  claim if succeeds {
+    every trial in result { trial.deadline_ms == deadline_ms }
+  }
+
+  for id in sweeps { _ = viewer.open(state.sweeps.get(viewer.key(id))) }
+  sweeps.flat_map(id => samples.map_sweep(state, viewer, id, (sample, measured) => {
+    deaths = measured else fail results.not_measured()
+    Trial.of(sample, deaths, deadline_ms)
+  }))
+}
+
 data Question is http.Query { sweep: SweepIds, deadline_ms: TimeMs }
 
 fn show(caller: SignedIn<Text>, request: Request, team: Str, question: Question) -> Ranking {
   access.read(caller, request, team, :see_runs, (state, viewer) => {
     sweeps = Set.of(question.sweep).keys()
-    rank(sweeps.flat_map(id => samples.of_sweep(state, viewer, id)), sweeps, question.deadline_ms)
+    rank(read_trials(state, viewer, sweeps, question.deadline_ms), sweeps)
   })
 }

@@ -310,7 +310,7 @@ fn RunSketch.size(self) -> Int {
   if @is_large { 8 } else { 4 }
 }
 
-fn RunSketch.sample(self, id: Str) -> Sample {
+fn RunSketch.trial(self, id: Str, deadline_ms: TimeMs) -> Trial {
   Setting { probe_interval_ms, fanout, suspicion_timeout_ms, indirect_probes } = @setting()
   order = Order {
     name: none,
@@ -329,7 +329,7 @@ fn RunSketch.sample(self, id: Str) -> Sample {
   }
 
   deaths = @deaths.filter(_ => @is_finished()).map(death => death.detection())
-  Sample.of(id, Run { order, progress: @progress() }, 0, deaths)
+  Trial.of(Sample.of(id, Run { order, progress: @progress() }, 0, deaths), deaths, deadline_ms)
 }
 
 // Stands for a null, which a ranking puts last.
@@ -388,7 +388,7 @@ test "any runs are ranked as README.md says" (sketches: List<RunSketch>, deadlin
   all = sketches.sorted_by(run => run.sweep)
   sweeps = Set.of(all.map(run => "{run.sweep}")).keys()
   Ranking { best, items } =
-    rank(List.filled_by(all.size, at => all[at].sample("{at}")), sweeps, deadline_ms)
+    rank(List.filled_by(all.size, at => all[at].trial("{at}", deadline_ms)), sweeps)
   expect items.map(item => item.setting).sorted()
     == Set.of(all.filter(run => not run.is_cancelled()).map(run => run.setting())).keys().sorted()
   expect items.map(item => audit_item(item, all, deadline_ms)).is_sorted()
@@ -415,7 +415,7 @@ const good = RunSketch {
 
 test "no setting is the best while another's run is still to end" {
   other = RunSketch { ..good, choice: 1, trouble: (3, each(1, 2, 3)) }
-  ranking = rank([good.sample("a"), other.sample("b")], ["0"], 2)
+  ranking = rank([good.trial("a", 2), other.trial("b", 2)], ["0"])
   expect ranking.items.map(item => item.verdict) == [:meets, :unproven]
   expect (ranking.best == good.setting()) == (other.progress() is :failed(_))
 }
@@ -423,7 +423,7 @@ test "no setting is the best while another's run is still to end" {
 fn RunSketch.cancelled(self) -> RunSketch { RunSketch { ..self, trouble: (3, 0) } }
 
 fn rank_sketches(all: [RunSketch]) -> Ranking {
-  rank(all.map(run => run.sample("a")), Set.of(all.map(run => "{run.sweep}")).keys(), 2)
+  rank(all.map(run => run.trial("a", 2)), Set.of(all.map(run => "{run.sweep}")).keys())
 }
 
 test "a setting with a cancelled run is ranked by those that are left, but is never the best" {
