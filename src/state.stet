@@ -148,20 +148,3 @@ pub spec fn State.run(self, team: Text, id: Text) -> Run? {
 }
 
 pub const database = saved_state.Database<State>.new()
-
-pub State is saved_state.Stored {
-  keeps_members = true
-  keeps_jobs = true
-
-  fn rules(before: State, after: State, edit tx: Tx) {
-    // A new table won't compile until it's listed here. Give it its rules too.
-    State { teams: _, sweeps: _, runs: _, scripts: _, outcomes: _, detections: _, logs: _ } = after
-
-    guard_teams(before, after, edit tx)
-    guard_sweeps(before, after, edit tx)
-    guard_runs(before, after, edit tx)
-    guard_scripts_and_reports(before, after, edit tx)
-    guard_detections(before, after, edit tx)
-    guard_logs(before, after, edit tx)
-  }
-}

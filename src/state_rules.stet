@@ -1,18 +1,46 @@
-// The rules that every change to the stored data has to pass, which `State.rules` runs.
+// The rules that every change to the stored data has to pass.
 //
 // A rule with a message is one that a request may break, and gets 409 with that text. Only a bug
 // breaks any other.
-//
-// It isn't enough that a script or a result is never overwritten, since it could be removed in one
-// change and replaced in the next. So the rules for each also say when it may go.
 part of state
 
-fn guard_teams(before: State, after: State, edit tx: Tx) {
-  true_creator =
-    after.teams.all_new_values(before.teams, team => team.creator, id => id == tx.user_id)
-  kept_true_creator = tx.keeps_rule("a team's creator is the member who made it", true_creator)
-  proved require kept_true_creator
+pub State is saved_state.Stored {
+  keeps_members = true
+  keeps_jobs = true
 
+  fn rules(before: State, after: State, edit tx: Tx) {
+    // A new table won't compile until it's listed here. Give it its rules too.
+    State { teams: _, sweeps: _, runs: _, scripts: _, outcomes: _, detections: _, logs: _ } = after
+
+    // A rule is proved of every route and job only if its `proved require` is in this function.
+    kept_true_creator = tx.keeps_rule(
+      "a team's creator is the member who made it",
+      has_true_creators(before, after, tx),
+    )
+    proved require kept_true_creator
+    guard_teams(before, after, edit tx)
+
+    guard_sweeps(before, after, edit tx)
+    guard_runs(before, after, edit tx)
+
+    // Being fixed isn't enough, since a row could be removed in one change and replaced in the
+    // next. So the rules for scripts and results also say when each may go.
+    kept_are_fixed = tx.keeps_rule(
+      "a fault script or a report never changes",
+      are_scripts_and_reports_fixed(before, after),
+    )
+    proved require kept_are_fixed
+    guard_scripts_and_reports(before, after, edit tx)
+    guard_detections(before, after, edit tx)
+    guard_logs(before, after, edit tx)
+  }
+}
+
+fn has_true_creators(before: State, after: State, tx: Tx) -> Bool {
+  after.teams.all_new_values(before.teams, team => team.creator, id => id == tx.user_id)
+}
+
+fn guard_teams(before: State, after: State, edit tx: Tx) {
   by_owner = after.teams.all_changes(before.teams, (_, was, now) => match (was, now) {
     (none, _) => true
     (some(old_team), some(new_team)) => {
@@ -113,13 +141,12 @@ fn State.has_sweep_ended(self, sweep: Key) -> Bool {
   @runs.sum_by(it => it.sweep, sweep) == last_stage * @runs.count_by(it => it.sweep, sweep)
 }
 
-fn guard_scripts_and_reports(before: State, after: State, edit tx: Tx) {
-  are_fixed = after.scripts.all_changes(before.scripts, (_, was, now) => was is none or now is none)
+fn are_scripts_and_reports_fixed(before: State, after: State) -> Bool {
+  after.scripts.all_changes(before.scripts, (_, was, now) => was is none or now is none)
     and after.outcomes.all_changes(before.outcomes, (_, was, now) => was is none or now is none)
+}
 
-  kept_are_fixed = tx.keeps_rule("a fault script or a report never changes", are_fixed)
-  proved require kept_are_fixed
-
+fn guard_scripts_and_reports(before: State, after: State, edit tx: Tx) {
   scripts_stay = after.scripts.all_changes(before.scripts, (key, _, now) => {
     now is not none or not (after.runs.has(key) or after.sweeps.has(key))
   })
