@@ -15,10 +15,11 @@ pub type Action = see_runs | submit | cancel_or_delete | see_people | leave | ma
 type Standing = person(Role) | rig
 
 table may(standing: Standing, action: Action) -> Bool {
-  _               | :see_runs or :submit => true
-  :person(_)      | :cancel_or_delete or :see_people or :leave => true
-  :person(:owner) | :manage              => true
-  _               | _                    => false
+  _               | :see_runs or :submit  => true
+  :person(_)      | :cancel_or_delete     => true
+  :person(_)      | :see_people or :leave => true
+  :person(:owner) | :manage               => true
+  _               | _                     => false
 }
 
 // The right to work with one team's rows. It can't be saved, so each request gets its own.
