@@ -26,7 +26,12 @@ pub fn known_ms(delay: Delay) -> Int? {
 // parts are shared.
 pub data Sample { id: Text, run: Frozen<Run>, crashed_node_ms: Int, delays: Frozen<List<Delay>>? }
 
-pub fn Sample.of(id: Str, run: Run, crashed_node_ms: Int, measured: List<Detection>?) -> Sample {
+pub fn Sample.of(
+  take id: Text,
+  take run: Run,
+  crashed_node_ms: Int,
+  measured: List<Detection>?,
+) -> Sample {
   delays = measured.map(deaths => Frozen.of(delays_of(deaths)))
   Sample { id, run: Frozen.of(run), crashed_node_ms, delays }
 }
@@ -43,15 +48,18 @@ pub fn map_sweep<T: Owned>(
   state: State,
   viewer: Viewer,
   sweep_id: Str,
-  f: fn(Sample, List<Detection>?) -> T fails error.Error,
+  f: fn(take Sample, List<Detection>?) -> T fails error.Error,
 ) -> List<T> {
   sweep = viewer.open(state.sweeps.get(viewer.key(sweep_id)))
   script = viewer.open(state.scripts.get(viewer.key(sweep_id)))
   crashed_node_ms = scenario.crashed_node_ms(script.faults, sweep.duration_ms)
-  sweeps.runs_of(state, viewer, sweep_id).map(((id, run)) => {
+  var all = List<T>()
+  for (id, run) in take sweeps.runs_of(state, viewer, sweep_id) {
     measured = results.measured_deaths(state, viewer, id, run)
-    f(Sample.of(id, run, crashed_node_ms, measured), measured)
-  })
+    all.push(f(Sample.of(id, run, crashed_node_ms, measured), measured))
+  }
+
+  all
 }
 
 fn delays_of(deaths: [Detection]) -> List<Delay> {

@@ -15,10 +15,10 @@ pub table Verdict | place: Int {
 pub fn Verdict.of(trials: [Trial], sweeps: [Text]) -> Verdict {
   if trials.any(trial => trial.late_deaths > 0) { return :too_slow }
 
-  is_unproven = trials.any(trial => trial.undetected_deaths > 0)
+  is_unproven = trials.any(trial => trial.has_undetected_death)
     or trials.any(trial => trial.sample.run.progress is :queued | :running | :failed(_))
     or sweeps.any(sweep => not has_tried(sweep, trials))
-    or trials.all(trial => trial.deaths_without_head_start == 0)
+    or trials.all(trial => trial.all_had_head_starts)
 
   if is_unproven { :unproven } else { :meets }
 }
@@ -45,16 +45,16 @@ fn has_tried(sweep: Str, trials: [Trial]) -> Bool {
 pub type Trial {
   pub readonly sample: Sample,
   pub readonly late_deaths: Size,
-  undetected_deaths: Size,
-  deaths_without_head_start: Size,
+  has_undetected_death: Bool,
+  all_had_head_starts: Bool,
   deaths: ProofOnly<List<Detection>>,
   pub readonly deadline_ms: ProofOnly<TimeMs>,
 }
   claim (@late_deaths > 0) == @shows_undetected_at_deadline()
-  claim if @late_deaths == 0 and @undetected_deaths == 0 { @is_detected_in_time() }
-  claim (@deaths_without_head_start > 0) == @has_death_without_head_start()
+  claim if @late_deaths == 0 and not @has_undetected_death { @is_detected_in_time() }
+  claim @all_had_head_starts == not @has_death_without_head_start()
 
-pub fn Trial.of(sample: Sample, deaths: List<Detection>, deadline_ms: TimeMs) -> Trial {
+pub fn Trial.of(take sample: Sample, deaths: List<Detection>, deadline_ms: TimeMs) -> Trial {
   claim identical(result.sample, sample)
   claim result.deaths == deaths and result.deadline_ms == deadline_ms
 
@@ -62,8 +62,8 @@ pub fn Trial.of(sample: Sample, deaths: List<Detection>, deadline_ms: TimeMs) ->
   Trial {
     sample,
     late_deaths: deaths.count(death => is_late(death, order, deadline_ms)),
-    undetected_deaths: deaths.count(death => death.detection_ms is none),
-    deaths_without_head_start: deaths.count(death => not had_head_start(death, order)),
+    has_undetected_death: deaths.any(death => death.detection_ms is none),
+    all_had_head_starts: deaths.all(death => had_head_start(death, order)),
     deaths: proof_only(deaths),
     deadline_ms: proof_only(deadline_ms),
   }
